@@ -1,0 +1,20 @@
+// What the player can cut into the slope.
+import json { Json }
+import ./grid { Spot }
+
+// A spillway leads one level down and one column across, and a fall leads straight down.
+pub table Cut    | across: Int | label: Str {
+  pool           | 0           | "pool"
+  left_spillway  | -1          | "spillway to the left"
+  fall           | 0           | "fall"
+  right_spillway | 1           | "spillway to the right"
+}
+
+pub Cut is Json
+
+pub data Carving { spot: Spot, cut: Cut }
+pub Carving is Json
+
+pub fn Carving.new(spot: Spot, cut: Cut) -> Carving { Carving { spot, cut } }
+
+pub fn has_pool(carvings: [Carving], spot: Spot) -> Bool { carvings.has(Carving(spot, :pool)) }
