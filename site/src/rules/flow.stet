@@ -1,0 +1,158 @@
+// Follows the water from the springs to the river, a level at a time. Water only ever goes down, so
+// one pass finds where all of it goes.
+import ./basin { Basin, Stream, span_from }
+import ./carving { Carving }
+import ./grid { Column, Level, Span, Spot, column_count, level_count }
+import ./water { Water }
+
+// A hot spring, or a source of meltwater.
+pub data Spring { spot: Spot, water: Water }
+
+// `basins` are in reading order, and `runoff` is what leaves the lowest level.
+pub data Flow { basins: List<Basin>, runoff: List<Stream> }
+
+// Water that's reaching a level, from a spring or from above.
+data Arrival { column: Column, water: Water }
+
+pub fn Flow.new(springs: [Spring], carvings: [Carving]) -> Flow {
+  // All the water leaves the slope.
+  claim result.runoff.sum(stream => stream.water.units) == springs.sum(spring => spring.water.units)
+
+  // No basin is hotter than everything that runs into it, so heat can be traced back to a spring.
+  claim every basin in result.basins { has_hotter_source(basin, springs, result.basins) }
+  claim every basin in result.basins { has_hotter_spring(basin, springs) }
+
+  var basins = List<Basin>(), above = List<Basin>()
+  for level in 0..level_count {
+    invariant above.sum(basin => basin.water.units) == units_rising_above(level, springs)
+    invariant every basin in above { basin.span.level + 1 == level and basins.has(basin) }
+    invariant every basin in basins { has_hotter_source(basin, springs, basins) }
+    invariant every basin in basins { has_hotter_spring(basin, springs) }
+
+    proof one_more_level(level, springs)
+
+    above = next_level(level, springs, above, carvings)
+    basins.extend(above)
+  }
+
+  proof streams_carry_everything(above)
+  Flow { basins, runoff: above.flat_map(basin => basin.streams) }
+}
+
+spec fn has_hotter_source(basin: Basin, springs: [Spring], basins: [Basin]) -> Bool {
+  basin.water.units == 0
+    or any spring in springs {
+      basin.span.has(spring.spot) and basin.water.temperature <= spring.water.temperature
+    }
+    or any upper in basins {
+      feeds(upper, basin) and basin.water.temperature <= upper.water.temperature
+    }
+}
+
+spec fn feeds(upper: Basin, lower: Basin) -> Bool {
+  upper.span.level + 1 == lower.span.level and any stream in upper.streams {
+    stream.water.units > 0 and lower.span.first <= stream.outlet.to <= lower.span.last
+  }
+}
+
+spec fn has_hotter_spring(basin: Basin, springs: [Spring]) -> Bool {
+  basin.water.units == 0 or any spring in springs {
+    spring.spot.level <= basin.span.level and basin.water.temperature <= spring.water.temperature
+  }
+}
+
+fn next_level(level: Level, springs: [Spring], above: [Basin], carvings: [Carving]) -> List<Basin> {
+  proved require every basin in above { basin.span.level + 1 == level }
+  claim result.sum(basin => basin.water.units)
+    == above.sum(basin => basin.water.units) + units_rising_at(level, springs)
+  claim every basin in result { basin.span.level == level }
+  claim every basin in result { has_hotter_source(basin, springs, above) }
+
+  fill_level(level, arrivals_at(level, springs, above), carvings)
+}
+
+fn arrivals_at(level: Level, springs: [Spring], above: [Basin]) -> List<Arrival> {
+  claim result.sum(arrival => arrival.water.units)
+    == above.sum(basin => basin.water.units) + units_rising_at(level, springs)
+  claim every arrival in result {
+    (any spring in springs {
+      spring.spot == Spot { level, column: arrival.column } and spring.water == arrival.water
+    })
+      or any basin in above {
+        any stream in basin.streams {
+          stream.outlet.to == arrival.column and stream.water == arrival.water
+        }
+      }
+  }
+
+  rising = springs.filter(spring => spring.spot.level == level)
+  falling = above.flat_map(basin => basin.streams)
+  proof streams_carry_everything(above)
+  rising.map(spring => Arrival { column: spring.spot.column, water: spring.water })
+    + falling.map(stream => Arrival { column: stream.outlet.to, water: stream.water })
+}
+
+fn fill_level(level: Level, arrivals: [Arrival], carvings: [Carving]) -> List<Basin> {
+  claim result.sum(basin => basin.water.units) == arrivals.sum(arrival => arrival.water.units)
+  claim every basin in result {
+    basin.span.level == level
+      and (basin.water.units == 0 or any arrival in arrivals {
+        basin.span.first <= arrival.column <= basin.span.last
+          and arrival.water.units > 0
+          and basin.water.temperature <= arrival.water.temperature
+      })
+  }
+
+  var basins = List<Basin>(), column = 0
+  while column < column_count {
+    invariant basins.sum(basin => basin.water.units) == units_left_of(column, arrivals)
+
+    span = span_from(Spot(level, column), carvings)
+    caught = arrivals.filter(arrival => span.first <= arrival.column <= span.last)
+    basins.push(Basin(span, caught.map(arrival => arrival.water), carvings))
+    proof one_more_span(span, arrivals)
+    column = span.last + 1
+  }
+
+  basins
+}
+
+pub fn Flow.basin_at(self, spot: Spot) -> read Basin {
+  @basins.first_where(basin => basin.span.has(spot)) else panic("the basins cover the slope")
+}
+
+pub fn Flow.units_leaving(self) -> Int { @runoff.sum(stream => stream.water.units) }
+
+spec fn units_rising_at(level: Int, springs: [Spring]) -> Int {
+  springs.filter(spring => spring.spot.level == level).sum(spring => spring.water.units)
+}
+
+spec fn units_rising_above(level: Int, springs: [Spring]) -> Int {
+  springs.filter(spring => spring.spot.level < level).sum(spring => spring.water.units)
+}
+
+spec fn units_left_of(column: Int, arrivals: [Arrival]) -> Int {
+  arrivals.filter(arrival => arrival.column < column).sum(arrival => arrival.water.units)
+}
+
+proof fn one_more_level(level: Int, springs: [Spring]) {
+  claim units_rising_above(level + 1, springs)
+    == units_rising_above(level, springs) + units_rising_at(level, springs)
+
+  if springs.size > 0 { one_more_level(level, springs[..springs.size - 1]) }
+}
+
+proof fn one_more_span(span: Span, arrivals: [Arrival]) {
+  spec caught = arrivals.filter(arrival => span.first <= arrival.column <= span.last)
+  claim units_left_of(span.last + 1, arrivals)
+    == units_left_of(span.first, arrivals) + caught.sum(arrival => arrival.water.units)
+
+  if arrivals.size > 0 { one_more_span(span, arrivals[..arrivals.size - 1]) }
+}
+
+proof fn streams_carry_everything(basins: [Basin]) {
+  claim basins.flat_map(basin => basin.streams).sum(stream => stream.water.units)
+    == basins.sum(basin => basin.water.units)
+
+  if basins.size > 0 { streams_carry_everything(basins[..basins.size - 1]) }
+}
