@@ -29,3 +29,7 @@ pub fn Span.has(self, spot: Spot) -> Bool {
 pub fn Span.spots(self) -> List<Spot> {
   List.filled_by(@width(), offset => Spot(@level, @first + offset))
 }
+
+pub fn all_spots() -> List<Spot> {
+  List.filled_by(level_count * column_count, at => Spot(at / column_count, at % column_count))
+}
