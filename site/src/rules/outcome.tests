@@ -1,0 +1,63 @@
+import ./carving { Cut }
+import ./flow { Spring }
+import ./water { Water }
+
+// A pool at the spring's foot is at 39.1°, and each one below that is about 2° cooler.
+fn slope_for(take troop: List<Monkey>, temperature: Int = 417) -> Slope {
+  Slope {
+    name: "Test",
+    springs: [Spring { spot: Spot(0, 4), water: Water { units: 12, temperature } }],
+    troop,
+  }
+}
+
+fn moods(slope: Slope, pool_levels: [Int]) -> List<Mood> {
+  pools = pool_levels.map(level => Carving(Spot(level, 4), :pool))
+  Outcome(slope, pools).guests.map(guest => guest.mood)
+}
+
+const home = Spot(6, 0)
+
+test "comfort reaches exactly two degrees each way" {
+  felt = [370, 371, 411, 412].map(
+    favorite => moods(slope_for([Monkey("A", :elder, favorite, home)]), [1])[0]
+  )
+  expect felt == [:too_hot, :content, :content, :too_cold]
+}
+
+test "a dry pool isn't a bath, and a full one has no seat" {
+  slope = slope_for(["A", "B", "C"].map(name => Monkey(name, :elder, 390, home)))
+  expect Outcome(slope, [Carving(Spot(1, 1), :pool)]).guests[0].mood == :no_bath
+  expect moods(slope, [1]) == [:content, :content, :no_seat]
+}
+
+test "an elder wants quiet, and a youngster wants a playmate" {
+  young = ["B", "C"].map(name => Monkey(name, :youngster, 375, home))
+  expect moods(slope_for(young), [1]) == [:content, :content]
+  mixed = slope_for([Monkey("A", :elder, 390, home)] + young)
+  expect moods(mixed, [1]) == [:wrong_company, :wrong_company, :no_seat]
+  expect moods(mixed, [1, 2]) == [:content, :content, :content]
+}
+
+test "a mother wants her own child in her bath, or in the one just below" {
+  mother = Monkey("A", :mother("B"), 390, home)
+  slope =
+    slope_for([mother, Monkey("B", :youngster, 360, home), Monkey("C", :youngster, 390, home)])
+  expect moods(slope, [1])[0] == :content
+  expect moods(slope, [1, 2])[0] == :content
+  expect moods(slope, [1, 3])[0] == :wrong_company
+}
+
+test "a scalding stream cuts a monkey off, until a pool's rim bridges it" {
+  melt = Spring { spot: Spot(0, 7), water: Water { units: 12, temperature: 417 } }
+  hot = slope_for([Monkey("A", :elder, 390, home)], temperature: 900)
+  slope = Slope { ..hot, springs: hot.springs + [melt] }
+  beyond = Carving(Spot(1, 7), :pool)
+  expect Outcome(slope, [beyond]).guests[0].mood == :cut_off
+  expect Outcome(slope, [beyond, Carving(Spot(3, 4), :pool)]).is_solved()
+}
+
+test "crags cut a monkey off" {
+  slope = Slope { ..slope_for([Monkey("A", :elder, 390, home)]), crags: [Spot(5, 0), Spot(6, 1)] }
+  expect moods(slope, [1]) == [:cut_off]
+}
