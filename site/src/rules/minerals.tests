@@ -1,0 +1,27 @@
+import ./grid { Span }
+
+fn record_of(temperatures: [Temperature]) -> List<(Mineral, Int)> {
+  var crusts = List<Crust>()
+  for temperature in temperatures {
+    deposit(edit crusts, [Bath { span: Span { level: 1, first: 2, last: 3 }, temperature }])
+  }
+
+  expect bands_at(crusts, Spot(1, 2)) == bands_at(crusts, Spot(1, 3))
+  expect bands_at(crusts, Spot(1, 4)).is_empty()
+  bands_at(crusts, Spot(1, 2)).map(band => (band.mineral, band.thickness))
+}
+
+test "the bands record each temperature in turn, and how long it lasted" {
+  expect record_of([700, 400, 449, 399]) == [(:cinnabar, 1), (:coral, 2), (:ochre, 1)]
+}
+
+test "a long soak doesn't bury the earlier bands" {
+  var soak: List<Temperature> = [20]
+  soak.grow_by(100, 420)
+  expect record_of(soak) == [(:silica, 1), (:coral, 8)]
+}
+
+test "a sixth band wears away the oldest" {
+  minerals = record_of([0, 200, 300, 360, 400, 450]).map(band => band.0)
+  expect minerals == [:jade, :moss, :ochre, :coral, :rust]
+}
