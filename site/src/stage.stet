@@ -1,8 +1,11 @@
 // The canvas. The backdrop has one to itself, which is painted only when its size changes.
 import browser
+import ./game
 import ./scene/backdrop { paint_backdrop }
 import ./scene/brush { Pen }
 import ./scene/layout { Camera, Point }
+import ./scene/labels { paint_labels }
+import ./scene/picture { paint_landmarks, paint_waterworks }
 
 // Matches a canvas's pixels to its size on the screen. Returns true if that wiped it.
 fn fit(pen: Pen, camera: Camera) -> Bool {
@@ -35,8 +38,44 @@ fn keep_backdrop_painted(canvas: HTMLCanvasElement) {
   }
 }
 
+fn animate(canvas: HTMLCanvasElement) {
+  pen = canvas.get_context("2d") else return
+  loop {
+    now = await Window.next_frame()
+    camera = camera_for(canvas)
+    _ = fit(pen, camera)
+    paint_frame(pen, camera, now / 1000.0)
+  }
+}
+
+fn paint_frame(pen: Pen, camera: Camera, time: F64) {
+  pen.clear_rect(
+    camera.left(),
+    camera.top(),
+    camera.width / camera.scale(),
+    camera.height / camera.scale(),
+  )
+  paint_waterworks(pen, game.carvings, game.outcome, time)
+  paint_landmarks(pen, game.slope, time)
+  label_size = max(0.68 / camera.scale(), 1.0)
+  paint_labels(
+    pen,
+    game.slope.springs,
+    game.outcome.baths,
+    game.outcome.flow.running_streams(),
+    label_size,
+  )
+}
+
 pub view Stage() {
   <div class="picture">
     <canvas width="0" aria-hidden="true" on.mount={await keep_backdrop_painted(element)}></canvas>
+    <canvas
+      id="slope"
+      width="0"
+      role="img"
+      aria-label="The slope"
+      on.mount={await animate(element)}
+    ></canvas>
   </div>
 }

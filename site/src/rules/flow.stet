@@ -8,6 +8,8 @@ import ./water { Water }
 // A hot spring, or a source of meltwater.
 pub data Spring { spot: Spot, water: Water }
 
+pub fn Spring.is_hot(self) -> Bool { @water.temperature >= 200 }
+
 // `basins` are in reading order, and `runoff` is what leaves the lowest level.
 pub data Flow { basins: List<Basin>, runoff: List<Stream> }
 
@@ -119,6 +121,10 @@ fn fill_level(level: Level, arrivals: [Arrival], carvings: [Carving]) -> List<Ba
 
 pub fn Flow.basin_at(self, spot: Spot) -> read Basin {
   @basins.first_where(basin => basin.span.has(spot)) else panic("the basins cover the slope")
+}
+
+pub fn Flow.running_streams(self) -> List<Stream> {
+  @basins.flat_map(basin => basin.streams.filter(stream => stream.water.units > 0))
 }
 
 pub fn Flow.units_leaving(self) -> Int { @runoff.sum(stream => stream.water.units) }

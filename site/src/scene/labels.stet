@@ -1,0 +1,38 @@
+// The figures that are written on the picture.
+import browser
+import ../rules/basin { Stream }
+import ../rules/flow { Spring }
+import ../rules/seating { Bath }
+import ../words { degrees }
+import ./brush { Pen, line }
+import ./layout { Point, center, place }
+
+// `size` is above 1 on a small screen, so that the figures can still be read.
+pub fn paint_labels(pen: Pen, springs: [Spring], baths: [Bath], streams: [Stream], size: F64) {
+  for stream in streams {
+    outlet = stream.outlet
+    if outlet.course == :trickle { continue }
+    midway = center(outlet.from).toward(place(outlet.from.level + 1, outlet.to), 0.62)
+    paint_tag(pen, midway, "{stream.water.units}", 11.0 * size)
+  }
+
+  for spring in springs {
+    words = "{spring.water.units} × {degrees(spring.water.temperature)}"
+    paint_tag(pen, center(spring.spot).moved(0, -42), words, 14.0 * size)
+  }
+
+  for bath in baths {
+    corner = place(bath.span.level, bath.span.first).moved(-34, 30)
+    paint_tag(pen, corner, degrees(bath.temperature), 14.0 * size)
+  }
+}
+
+fn paint_tag(pen: Pen, at: Point, words: Str, height: F64) {
+  pen.font = "600 {height.to_fixed(0)}px system-ui, sans-serif"
+  pen.text_align = :center
+  pen.text_baseline = :middle
+  reach = max(pen.measure_text(words).width / 2.0 - height * 0.3, 0.1)
+  line(pen, [at.moved(-reach, 0), at.moved(reach, 0)], height * 1.5, "#141936d0")
+  pen.fill_style = "#fff6ea"
+  pen.fill_text(words, at.x, at.y + 1.0)
+}

@@ -1,0 +1,36 @@
+// Paints the slope and its water, from the back to the front.
+import browser
+import ../rules/carving { Carving }
+import ../rules/outcome { Outcome }
+import ../rules/slope { Slope }
+import ./brush { Pen }
+import ./landmarks { paint_crag, paint_spring, paint_stone }
+import ./streams { paint_channel, paint_gully, paint_spray, paint_stream }
+import ./terraces { paint_bath_water, paint_bowl }
+
+// Streams run between the middles of spots. The water in the baths goes on top and hides their
+// ends, which leaves a notch in each rim that they cross.
+pub fn paint_waterworks(pen: Pen, carvings: [Carving], outcome: Outcome, time: F64) {
+  streams = outcome.flow.running_streams()
+  bowls = outcome.flow.basins.filter(basin => basin.is_bath)
+  for stream in streams {
+    if stream.outlet.course == :trickle { paint_gully(pen, stream) }
+  }
+
+  for carving in carvings {
+    if carving.cut != :pool { paint_channel(pen, carving) }
+  }
+
+  for bowl in bowls { paint_bowl(pen, bowl.span) }
+  for stream in streams { paint_stream(pen, stream, time) }
+  for bowl in bowls { paint_bath_water(pen, bowl, time) }
+  for stream in streams {
+    if stream.outlet.course == :fall { paint_spray(pen, stream, time) }
+  }
+}
+
+pub fn paint_landmarks(pen: Pen, slope: Slope, time: F64) {
+  for spring in slope.springs { paint_spring(pen, spring, time) }
+  for monkey in slope.troop { paint_stone(pen, monkey.home) }
+  for crag in slope.crags { paint_crag(pen, crag) }
+}
