@@ -30,3 +30,13 @@ h1 { font-size: 1.7rem; font-weight: 500; line-height: 1.1 }
 .stage { grid-area: stage; position: relative }
 .picture { position: relative; height: 100% }
 .picture canvas { position: absolute; inset: 0; width: 100%; height: 100% }
+#slope { cursor: crosshair; touch-action: none; outline-offset: -3px }
+
+.readout {
+  position: absolute;
+  inset: auto 1rem 0.8rem;
+  text-align: center;
+  text-shadow: 0 1px 4px var(--night);
+  font-size: 1rem;
+  pointer-events: none;
+}

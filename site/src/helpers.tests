@@ -1,5 +1,5 @@
 import test_tabs { BrowserTab, css, open_tab, wait }
-import ./scene/layout { Camera, Point }
+import ./scene/layout { Camera, Point, place }
 
 // A low frame rate makes the long waits quick.
 pub fn open_game() -> BrowserTab {
@@ -21,4 +21,28 @@ pub fn color_at(tab: BrowserTab, point: Point) -> Text {
   pixel = pixel_of(tab, point)
   color = tab.color_at(slope_canvas(), pixel.x, pixel.y)
   if color.a == 0 { "clear" } else { "rgb({color.r} {color.g} {color.b})" }
+}
+
+pub fn point_at(tab: BrowserTab, level: Int, column: Int) {
+  pixel = pixel_of(tab, place(level, column))
+  tab.point_at(slope_canvas(), pixel.x, pixel.y)
+}
+
+// Each end is a level and a column.
+pub fn drag(tab: BrowserTab, from: (Int, Int), to: (Int, Int)) {
+  point_at(tab, from.0, from.1)
+  tab.pointer_down()
+  point_at(tab, to.0, to.1)
+  tab.pointer_up()
+}
+
+pub fn click_at(tab: BrowserTab, level: Int, column: Int) {
+  drag(tab, (level, column), (level, column))
+}
+
+pub fn readout(tab: BrowserTab) -> Text { tab.texts(css(".readout")).join("") }
+
+pub fn readout_at(tab: BrowserTab, level: Int, column: Int) -> Text {
+  point_at(tab, level, column)
+  readout(tab)
 }

@@ -1,11 +1,14 @@
 // The canvas. The backdrop has one to itself, which is painted only when its size changes.
 import browser
 import ./game
+import ./pointer
 import ./scene/backdrop { paint_backdrop }
 import ./scene/brush { Pen }
 import ./scene/layout { Camera, Point }
 import ./scene/labels { paint_labels }
 import ./scene/picture { paint_landmarks, paint_waterworks }
+import ./scene/plan { paint_plan }
+import ./words { describe_spot, tool_hint }
 
 // Matches a canvas's pixels to its size on the screen. Returns true if that wiped it.
 fn fit(pen: Pen, camera: Camera) -> Bool {
@@ -55,8 +58,9 @@ fn paint_frame(pen: Pen, camera: Camera, time: F64) {
     camera.width / camera.scale(),
     camera.height / camera.scale(),
   )
-  paint_waterworks(pen, game.carvings, game.outcome, time)
+  paint_waterworks(pen, game.shown, game.outcome, time)
   paint_landmarks(pen, game.slope, time)
+  if game.aim is some(aim) and game.planned is some(change) { paint_plan(pen, aim.spot, change) }
   label_size = max(0.68 / camera.scale(), 1.0)
   paint_labels(
     pen,
@@ -76,6 +80,22 @@ pub view Stage() {
       role="img"
       aria-label="The slope"
       on.mount={await animate(element)}
+      on.pointerdown={pointer.press(event)}
+      on.pointermove={pointer.move(event)}
+      on.pointerup={pointer.release(event)}
+      on.pointercancel={pointer.cancel(event)}
+      on.pointerleave={pointer.leave(event)}
     ></canvas>
   </div>
+}
+
+pub view Readout() {
+  <p class="readout" role="status">
+    if game.aim is some(aim) {
+      {describe_spot(aim.spot, game.slope, game.outcome)}
+      if game.planned is some(:refuse(refusal)) { " {refusal.reason}" }
+    } else {
+      {tool_hint(game.tool)}
+    }
+  </p>
 }

@@ -1,4 +1,8 @@
 // What the page says about the slope.
+import ./rules/grid { Spot }
+import ./rules/outcome { Outcome, is_scalding }
+import ./rules/slope { Slope }
+import ./rules/stroke { Tool }
 import ./rules/water { Temperature }
 
 pub fn degrees(temperature: Temperature) -> Text {
@@ -10,3 +14,36 @@ pub fn degrees(temperature: Temperature) -> Text {
 }
 
 expect degrees(420) == "42°" and degrees(5) == "0.5°"
+
+pub table tool_label(tool: Tool) -> Str {
+  :pool     => "Pool"
+  :spillway => "Spillway"
+  :fall     => "Fall"
+  :fill     => "Fill in"
+}
+
+pub table tool_hint(tool: Tool) -> Str {
+  :pool     => "Click the slope to carve a pool, or drag along a ledge for a broad bath."
+  :spillway => "Drag down to the left or right. A spillway leads water aside, and loses no heat."
+  :fall     => "Click a ledge to drop its water straight down. The spray takes 12% of its heat."
+  :fill     => "Click a carving to fill it in, or drag across several."
+}
+
+// What's at the spot that's being pointed at.
+pub fn describe_spot(spot: Spot, slope: Slope, outcome: Outcome) -> Text {
+  basin = outcome.flow.basin_at(spot)
+  water = "{basin.water.units.with_noun("unit", "units")} at {degrees(basin.water.temperature)}"
+  if outcome.baths.first_where(bath => bath.span.has(spot)) is some(bath) {
+    return "Bath: {water}, {outcome.guests_in(bath)} of {bath.seats()} seats taken."
+  }
+
+  if basin.is_bath { return "A dry pool. No water reaches it." }
+  if is_scalding(basin) { return "Stream: {water}, too hot to wade." }
+  if basin.water.units > 0 { return "Stream: {water}." }
+  if slope.crags.has(spot) { return "No monkey can get past here." }
+  if slope.troop.first_where(monkey => monkey.home == spot) is some(owner) {
+    return "{owner.name} sets out from here."
+  }
+
+  "Bare snow."
+}

@@ -1,5 +1,6 @@
 // Where things are in the picture. It's measured in its own units, which a Camera fits to a canvas.
-import ../rules/grid { Column, Level, Spot, column_count, level_count }
+import ../rules/grid { Spot, column_count, level_count }
+import ../rules/stroke { Aim }
 
 pub const scene_width = 1000.0
 pub const scene_height = 900.0
@@ -39,6 +40,22 @@ pub fn place(level: Int, column: Int) -> Point {
 }
 
 pub fn center(spot: Spot) -> Point { place(spot.level, spot.column) }
+
+pub fn aim_nearest(point: Point) -> Aim {
+  across = (point.x - middle) / column_width + F64(column_count) / 2.0
+  column = across.floor().to_int_clamped(0, column_count - 1)
+  var level = 0
+  while level + 1 < level_count and point.y >= ledge_y(level + 1, point.x) - headroom { level += 1 }
+  Aim {
+    spot: Spot(level, column),
+    side: if point.x < place(level, column).x { :left } else { :right },
+  }
+}
+
+pub fn is_on_slope(point: Point) -> Bool {
+  (point.x - middle).abs() <= column_width * F64(column_count) / 2.0
+    and ledge_y(0, point.x) <= point.y + headroom <= ledge_y(level_count, point.x)
+}
 
 // Shows the whole scene, standing on the canvas's bottom edge. Any spare room is filled by scenery.
 pub data Camera { width: F64, height: F64 }

@@ -1,0 +1,34 @@
+// Carving with a mouse or a finger.
+import ./game
+import ./scene/layout { Camera, Point, aim_nearest, is_on_slope }
+
+// The pointer that began the drag. A second finger mustn't move it or end it.
+var dragger = 0
+
+pub fn press(event: PointerEvent) {
+  if event.button != 0 or game.is_dragging { return }
+  @dragger = event.id
+  move(event)
+  game.begin_stroke()
+}
+
+pub fn move(event: PointerEvent) {
+  if is_bystander(event) { return }
+  point = Camera { width: event.width, height: event.height }.to_scene(Point(event.x, event.y))
+  game.point_at(if game.is_dragging or is_on_slope(point) { aim_nearest(point) } else { none })
+}
+
+pub fn release(event: PointerEvent) {
+  if not is_bystander(event) { game.finish_stroke() }
+}
+
+pub fn cancel(event: PointerEvent) {
+  if not is_bystander(event) { game.cancel_stroke() }
+}
+
+// A finger leaves as soon as it's lifted, and what it touched should still be described.
+pub fn leave(event: PointerEvent) {
+  if not game.is_dragging and not event.touch { game.point_at(none) }
+}
+
+fn is_bystander(event: PointerEvent) -> Bool { game.is_dragging and event.id != @dragger }

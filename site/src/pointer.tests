@@ -1,0 +1,74 @@
+import test_tabs { open_blank_tab }
+import ./helpers {
+  click_at, color_at, drag, open_game, pixel_of, point_at, readout, readout_at, slope_canvas,
+}
+import ./scene/colors { water_color }
+import ./scene/layout { place }
+
+with test_tabs
+
+test "a pool fills from the stream, and cools when a neighbor merges with it" {
+  tab = open_game()
+  expect readout_at(tab, 1, 4) == "Stream: 8 units at 50.9°, too hot to wade."
+  click_at(tab, 1, 4)
+  expect readout(tab) == "Bath: 8 units at 47.9°, 2 of 2 seats taken."
+  click_at(tab, 1, 3)
+  expect readout(tab) == "Bath: 8 units at 45.2°, 3 of 4 seats taken."
+  expect color_at(tab, place(1, 3).toward(place(1, 4), 0.5)) == water_color(452)
+  expect readout_at(tab, 2, 3) == "Stream: 4 units at 44.2°."
+}
+
+test "a spillway turns the stream aside, and a fall beside it takes half" {
+  tab = open_game()
+  tab.click("Spillway")
+  drag(tab, (0, 4), (1, 3))
+  expect readout(tab) == "Stream: 8 units at 52°, too hot to wade."
+  expect color_at(tab, place(3, 4)) == "clear" and color_at(tab, place(3, 3)) != "clear"
+  tab.click("Fall")
+  click_at(tab, 0, 4)
+  expect readout_at(tab, 1, 4) == "Stream: 4 units at 45.7°."
+}
+
+test "a refused carving says why, and leaves nothing to undo" {
+  tab = open_game()
+  click_at(tab, 1, 8)
+  expect readout(tab) == "Stream: 3 units at 2°. A pool would choke the spring."
+  click_at(tab, -1, 0)
+  expect tab.is_disabled("Undo")
+}
+
+test "a drag is one step to undo, and so are filling in and starting over" {
+  tab = open_game()
+  drag(tab, (6, 0), (6, 2))
+  tab.click("Fill in")
+  click_at(tab, 6, 0)
+  tab.click("Start over")
+  expect readout_at(tab, 6, 1) == "Bare snow."
+  tab.click("Undo")
+  expect readout_at(tab, 6, 1) == "A dry pool. No water reaches it."
+  expect readout_at(tab, 6, 0) == "Bare snow."
+  tab.click("Undo")
+  tab.click("Undo")
+  expect tab.is_disabled("Undo") and tab.is_disabled("Start over")
+  tab.click("Redo")
+  expect readout_at(tab, 6, 0) == "A dry pool. No water reaches it."
+}
+
+test "a drag that's let go beyond the canvas carves up to the edge" {
+  tab = open_game()
+  drag(tab, (6, 1), (6, -3))
+  expect readout_at(tab, 6, 0) == "A dry pool. No water reaches it."
+}
+
+test "an interrupted touch carves nothing, and a second finger doesn't end it" {
+  tab = open_blank_tab()
+  tab.add_touch_screen()
+  tab.visit("/")
+  (first, second) = (pixel_of(tab, place(3, 4)), pixel_of(tab, place(6, 0)))
+  tab.finger_down(slope_canvas(), first.x, first.y)
+  tab.finger_down(slope_canvas(), second.x, second.y, finger: 2)
+  tab.finger_up(finger: 2)
+  expect readout(tab) == "Bath: 8 units at 45.9°, 2 of 2 seats taken."
+  tab.cancel_touch()
+  expect readout(tab) == "Stream: 8 units at 48.8°." and tab.is_disabled("Undo")
+}

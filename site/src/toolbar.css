@@ -1,0 +1,28 @@
+.toolbar {
+  position: absolute;
+  z-index: 1;
+  top: 0.75rem;
+  left: 50%;
+  translate: -50%;
+  display: flex;
+  align-items: center;
+  gap: 0.2rem;
+  padding: 0.3rem;
+  border: 1px solid var(--line);
+  border-radius: 2rem;
+  background: var(--glass);
+}
+
+button { border-radius: 2rem; color: var(--snow); white-space: nowrap }
+.tool[aria-pressed="true"] { background: var(--warm); color: var(--night) }
+
+.tool svg {
+  flex: none;
+  width: 1.3rem;
+  height: 1.3rem;
+  fill: none;
+  stroke: currentColor;
+  stroke-width: 1.8;
+  stroke-linecap: round;
+  stroke-linejoin: round;
+}
