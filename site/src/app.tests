@@ -1,5 +1,5 @@
 import test_tabs { css, open_tab, wait }
-import ./helpers { color_at, open_game }
+import ./helpers { click_at, color_at, open_game }
 import ./scene/colors { water_color }
 import ./scene/layout { place }
 
@@ -18,4 +18,15 @@ test "each spring is drawn in the color of its temperature" {
   expect color_at(tab, place(0, 4).moved(-26, 1)) == water_color(520)
   expect color_at(tab, place(1, 8).moved(-26, 1)) == water_color(20)
   expect color_at(tab, place(3, 3)) == "clear"
+}
+
+test "the monkeys that get seats leave their stones, and come back when the pool goes" {
+  tab = open_game()
+  (goro, tetsu) = (place(2, 2).moved(0, -25), place(5, 1).moved(0, -25))
+  click_at(tab, 4, 4)
+  wait(3s)
+  expect color_at(tab, goro) == "clear" and color_at(tab, tetsu) != "clear"
+  tab.click("Undo")
+  wait(3s)
+  expect color_at(tab, goro) != "clear"
 }

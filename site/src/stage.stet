@@ -6,9 +6,13 @@ import ./scene/backdrop { paint_backdrop }
 import ./scene/brush { Pen }
 import ./scene/layout { Camera, Point }
 import ./scene/labels { paint_labels }
-import ./scene/picture { paint_landmarks, paint_waterworks }
+import ./scene/picture { paint_landmarks, paint_troop, paint_waterworks }
 import ./scene/plan { paint_plan }
+import ./scene/walker { Walker }
 import ./words { describe_spot, tool_hint }
+
+// There's one for each of the outcome's guests.
+var walkers = game.outcome.guests.map(Walker.resting)
 
 // Matches a canvas's pixels to its size on the screen. Returns true if that wiped it.
 fn fit(pen: Pen, camera: Camera) -> Bool {
@@ -43,11 +47,22 @@ fn keep_backdrop_painted(canvas: HTMLCanvasElement) {
 
 fn animate(canvas: HTMLCanvasElement) {
   pen = canvas.get_context("2d") else return
+  var last_frame = await Window.next_frame()
   loop {
     now = await Window.next_frame()
+
+    // A hidden tab gets no frames, so a long gap counts as a short one.
+    move_monkeys(min(now - last_frame, 250.0) / 1000.0)
+    last_frame = now
     camera = camera_for(canvas)
     _ = fit(pen, camera)
     paint_frame(pen, camera, now / 1000.0)
+  }
+}
+
+fn move_monkeys(seconds: F64) {
+  for at, guest in game.outcome.guests {
+    @walkers[at].advance(guest, game.outcome.walkable, seconds)
   }
 }
 
@@ -61,6 +76,7 @@ fn paint_frame(pen: Pen, camera: Camera, time: F64) {
   paint_waterworks(pen, game.shown, game.outcome, time)
   paint_landmarks(pen, game.slope, time)
   if game.aim is some(aim) and game.planned is some(change) { paint_plan(pen, aim.spot, change) }
+  paint_troop(pen, game.outcome.guests, @walkers, time)
   label_size = max(0.68 / camera.scale(), 1.0)
   paint_labels(
     pen,

@@ -1,12 +1,14 @@
-// Paints the slope and its water, from the back to the front.
+// Paints what's on the slope, from the back to the front.
 import browser
 import ../rules/carving { Carving }
-import ../rules/outcome { Outcome }
+import ../rules/outcome { Guest, Outcome }
 import ../rules/slope { Slope }
 import ./brush { Pen }
 import ./landmarks { paint_crag, paint_spring, paint_stone }
+import ./monkeys { paint_monkey, paint_thought }
 import ./streams { paint_channel, paint_gully, paint_spray, paint_stream }
 import ./terraces { paint_bath_water, paint_bowl }
+import ./walker { Walker }
 
 // Streams run between the middles of spots. The water in the baths goes on top and hides their
 // ends, which leaves a notch in each rim that they cross.
@@ -33,4 +35,18 @@ pub fn paint_landmarks(pen: Pen, slope: Slope, time: F64) {
   for spring in slope.springs { paint_spring(pen, spring, time) }
   for monkey in slope.troop { paint_stone(pen, monkey.home) }
   for crag in slope.crags { paint_crag(pen, crag) }
+}
+
+pub fn paint_troop(pen: Pen, guests: [Guest], walkers: [Walker], time: F64) {
+  back_to_front =
+    List.filled_by(guests.size, at => at).sorted_by(at => walkers[at].position.y.to_int_clamped())
+  for at in back_to_front {
+    // Each has its own clock, so that they don't all blink together.
+    own_time = time + 1.37 * F64(at)
+    paint_monkey(pen, guests[at], walkers[at].position, walkers[at].pose(guests[at]), own_time)
+  }
+
+  for at, guest in guests {
+    paint_thought(pen, guest, walkers[at].position, walkers[at].pose(guest))
+  }
 }
