@@ -40,3 +40,13 @@ h1 { font-size: 1.7rem; font-weight: 500; line-height: 1.1 }
   font-size: 1rem;
   pointer-events: none;
 }
+
+.troop {
+  grid-area: troop;
+  display: flex;
+  flex-direction: column;
+  gap: 0.55rem;
+  padding: 0.8rem 1.25rem 1rem;
+  border-top: 1px solid var(--line);
+  overflow-y: auto;
+}

@@ -46,3 +46,5 @@ pub fn readout_at(tab: BrowserTab, level: Int, column: Int) -> Text {
   point_at(tab, level, column)
   readout(tab)
 }
+
+pub fn moods(tab: BrowserTab) -> List<Text> { tab.texts(css(".mood")) }

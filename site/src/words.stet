@@ -1,6 +1,7 @@
 // What the page says about the slope.
 import ./rules/grid { Spot }
-import ./rules/outcome { Outcome, is_scalding }
+import ./rules/monkey { Kind }
+import ./rules/outcome { Guest, Outcome, is_scalding }
 import ./rules/slope { Slope }
 import ./rules/stroke { Tool }
 import ./rules/water { Temperature }
@@ -46,4 +47,31 @@ pub fn describe_spot(spot: Spot, slope: Slope, outcome: Outcome) -> Text {
   }
 
   "Bare snow."
+}
+
+pub table kind_label(kind: Kind) -> Str {
+  :elder     => "elder"
+  :mother(_) => "mother"
+  :youngster => "youngster"
+}
+
+pub fn describe_mood(guest: Guest) -> Text {
+  warmth = guest.seat.map(seat => degrees(seat.bath.temperature)) else ""
+  match guest.mood {
+    :no_bath => "Shivering. Wants a bath, and {company_wanted(guest.monkey.kind)}."
+    :cut_off => "Can't get to any bath."
+    :no_seat => "Every bath in reach is full."
+    :too_hot => "Waiting on the rim. {warmth} is too hot."
+    :too_cold => "Waiting on the rim. {warmth} is too cold."
+    :wrong_company => "Warm at {warmth}, but wants {company_wanted(guest.monkey.kind)}."
+    :content => "Blissful at {warmth}."
+  }
+}
+
+fn company_wanted(kind: Kind) -> Text {
+  match kind {
+    :elder => "no youngsters"
+    :mother(child) => "{child} close by"
+    :youngster => "a playmate"
+  }
 }

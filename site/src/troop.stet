@@ -1,0 +1,41 @@
+// The list of monkeys, with what each one wants and what it has.
+import ./game
+import ./rules/monkey { tolerance }
+import ./rules/outcome { Guest }
+import ./words { degrees, describe_mood, kind_label }
+
+pub view Troop() {
+  <h2 aria-live="polite">"{game.outcome.content_count()} of {game.outcome.guests.size} content"</h2>
+  <ul>
+    for guest in game.outcome.guests key guest.monkey.name {
+      <li class.content={guest.mood == :content}>
+        <span class="who">
+          <b>{guest.monkey.name}</b>
+          " {kind_label(guest.monkey.kind)}, likes {degrees(guest.monkey.favorite)}"
+        </span>
+        <Thermometer guest={guest}/>
+        <span class="mood">{describe_mood(guest)}</span>
+      </li>
+    }
+  </ul>
+}
+
+// It's measured in tenths of a degree from the monkey's favorite temperature.
+view Thermometer(guest: Guest) {
+  <svg class="thermometer" viewBox="-110 -12 220 24" aria-hidden="true">
+    <path d="M-100 0H0" stroke="#5d8fe0"/>
+    <path d="M0 0H100" stroke="#ee7f66"/>
+    <rect x={-tolerance} y="-9" width={2 * tolerance} height="18" rx="6"/>
+    if guest.seat is some(seat) {
+      <circle cx={(seat.bath.temperature - guest.monkey.favorite).clamp(-100, 100)} r="10"/>
+    }
+  </svg>
+}
+
+pub view WaterLedger() {
+  live rising = game.slope.springs.sum(spring => spring.water.units)
+
+  <p class="ledger">
+    "{@rising} units of water rise here, and {game.outcome.flow.units_leaving()} reach the river."
+  </p>
+}

@@ -1,0 +1,27 @@
+import test_tabs { css }
+import ./helpers { click_at, drag, moods, open_game }
+
+with test_tabs
+
+test "the list follows each monkey from shivering to bliss" {
+  tab = open_game()
+  expect tab.texts(css(".who"))
+    == ["Goro elder, likes 42°", "Ume elder, likes 41°", "Tetsu elder, likes 42°"]
+  expect moods(tab)[0] == "Shivering. Wants a bath, and no youngsters."
+  click_at(tab, 5, 4)
+  expect moods(tab)
+    == ["Blissful at 44°.", "Waiting on the rim. 44° is too hot.", "Every bath in reach is full."]
+  expect tab.is_visible("1 of 3 content")
+  expect tab.attribute(css("li:nth-child(2) .thermometer circle"), "cx") == "30"
+  click_at(tab, 2, 8)
+  expect moods(tab)[2] == "Waiting on the rim. 1.6° is too cold."
+  click_at(tab, 6, 4)
+  expect moods(tab) == ["Blissful at 40.5°.", "Blissful at 40.5°.", "Blissful at 44°."]
+  expect tab.is_visible("3 of 3 content")
+}
+
+test "all the water reaches the river, even from a bath that can't share it evenly" {
+  tab = open_game()
+  drag(tab, (4, 0), (4, 8))
+  expect tab.is_visible("11 units of water rise here, and 11 reach the river.")
+}
