@@ -1,19 +1,24 @@
 // The slope that's being played, and what has been carved in it.
+import storage
 import extra/undo
 import ./rules/carving { Carving }
 import ./rules/mountain { slopes }
 import ./rules/outcome { Outcome }
+import ./rules/progress { Progress }
 import ./rules/stroke { Aim, Stroke, Tool }
 
-pub var slope_number = 0
-var carvings = List<Carving>()
+live saved = storage.slot("progress", Progress {}, on.outside_change: forget_steps())
 var history = undo.History<List<Carving>>.new()
 
 pub var tool = Tool.pool
 pub var aim: Aim? = none
 var drag_start: Aim? = none
 
+pub live progress = @saved.value
+pub live slope_number = slopes.find_where(it => it.name == @progress.current) else 0
 pub live slope = slopes[@slope_number]
+live carvings = @progress.carvings_on(@slope)
+
 pub live is_dragging = @drag_start is not none
 pub live can_undo = @history.can_undo()
 pub live can_redo = @history.can_redo()
@@ -30,6 +35,28 @@ pub live shown = if @is_dragging and @planned is some(change) {
 }
 
 pub live outcome = Outcome(@slope, @shown)
+
+pub live is_won = @outcome.is_solved() and not @is_dragging
+
+// After the last slope, this goes round to any that were skipped.
+pub live next_unsolved = List
+  .filled_by(slopes.size, ahead => (@slope_number + ahead) % slopes.size)
+  .first_where(
+    number => number != @slope_number and @progress.standing(slopes[number]) == :unsolved
+  )
+
+pub fn visit(number: Int) {
+  if number == @slope_number { return }
+  forget_steps()
+  @aim = none
+  @saved.change(it => it.current = slopes[number].name)
+}
+
+// The history is of one slope as this tab left it, and would do harm anywhere else.
+fn forget_steps() {
+  cancel_stroke()
+  @history.clear()
+}
 
 pub fn choose_tool(chosen: Tool) {
   cancel_stroke()
@@ -48,7 +75,7 @@ pub fn finish_stroke() {
 
 pub fn start_over() { carve([]) }
 
-fn carve(take next: List<Carving>) {
+fn carve(next: [Carving]) {
   cancel_stroke()
   if next == @carvings { return }
   @history.record(@carvings)
@@ -56,16 +83,17 @@ fn carve(take next: List<Carving>) {
 }
 
 pub fn step_back() {
-  var earlier = @carvings
+  var earlier = copy @carvings
   if @history.undo(edit earlier) { keep(earlier) }
 }
 
 pub fn step_forward() {
-  var later = @carvings
+  var later = copy @carvings
   if @history.redo(edit later) { keep(later) }
 }
 
-fn keep(take next: List<Carving>) {
+fn keep(next: [Carving]) {
   cancel_stroke()
-  @carvings = next
+  carved = @slope
+  @saved.change(it => it.record(carved, next))
 }

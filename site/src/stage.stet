@@ -11,8 +11,9 @@ import ./scene/plan { paint_plan }
 import ./scene/walker { Walker }
 import ./words { describe_spot, tool_hint }
 
-// There's one for each of the outcome's guests.
-var walkers = game.outcome.guests.map(Walker.resting)
+// There's a walker for each monkey of the slope that was last drawn.
+var walkers = List<Walker>()
+var drawn_slope: Int? = none
 
 // Matches a canvas's pixels to its size on the screen. Returns true if that wiped it.
 fn fit(pen: Pen, camera: Camera) -> Bool {
@@ -61,6 +62,11 @@ fn animate(canvas: HTMLCanvasElement) {
 }
 
 fn move_monkeys(seconds: F64) {
+  if @drawn_slope != game.slope_number {
+    @drawn_slope = game.slope_number
+    @walkers = game.outcome.guests.map(Walker.resting)
+  }
+
   for at, guest in game.outcome.guests {
     @walkers[at].advance(guest, game.outcome.walkable, seconds)
   }

@@ -2,6 +2,7 @@
 import ./rules/grid { Spot }
 import ./rules/monkey { Kind }
 import ./rules/outcome { Guest, Outcome, is_scalding }
+import ./rules/progress { Standing }
 import ./rules/slope { Slope }
 import ./rules/stroke { Tool }
 import ./rules/water { Temperature }
@@ -75,3 +76,16 @@ fn company_wanted(kind: Kind) -> Text {
     :youngster => "a playmate"
   }
 }
+
+pub table standing_label(standing: Standing) -> Str {
+  :unsolved => ""
+  :solved   => ", solved"
+  :at_par   => ", solved in par"
+}
+
+pub fn describe_score(carvings: Int, par: Int) -> Text {
+  if carvings < par { return "You beat par by {par - carvings}!" }
+  if carvings == par { "And you did it in par." } else { "Can you do it in {par} carvings?" }
+}
+
+expect describe_score(4, 6) == "You beat par by 2!"

@@ -1,0 +1,60 @@
+nav { display: flex; justify-content: space-between; max-width: 24rem }
+
+nav button {
+  position: relative;
+  display: grid;
+  place-content: center;
+  width: 2rem;
+  height: 2rem;
+  min-height: 0;
+  padding: 0;
+  border: 1px solid var(--line);
+  border-radius: 50%;
+  color: var(--snow);
+}
+
+nav button[aria-pressed="true"] { box-shadow: 0 0 0 2px var(--night), 0 0 0 4px var(--warm) }
+nav button[data-standing="solved"] { background: var(--calm); color: var(--night) }
+nav button[data-standing="at_par"] { background: #ffbe2e; color: var(--night) }
+
+/* The leaf makes it a yuzu. */
+nav button[data-standing="at_par"]::after {
+  content: "";
+  position: absolute;
+  inset: -0.3rem 0.1rem auto auto;
+  width: 0.85rem;
+  height: 0.5rem;
+  border-radius: 100% 0;
+  background: #4fae62;
+}
+
+.title { display: flex; align-items: baseline; justify-content: space-between; gap: 0.5rem }
+.title h2 { color: var(--warm); font-size: 1.25rem; font-weight: 500 }
+.title p { color: var(--mist); font-size: 0.8rem; white-space: nowrap }
+.story { margin-top: -0.4rem; font-size: 0.88rem; line-height: 1.45 }
+
+.triumph {
+  position: absolute;
+  top: 4.4rem;
+  left: 50%;
+  translate: -50%;
+  display: flex;
+  align-items: center;
+  gap: 0.9rem;
+  width: max-content;
+  max-width: 96%;
+  padding: 0.35rem 0.4rem 0.35rem 1.1rem;
+  border-radius: 2rem;
+  background: #fff3e2;
+  color: var(--night);
+  box-shadow: 0 0 2.5rem #ffc08f80;
+}
+
+.triumph button { flex: none; border-radius: 2rem }
+.last { padding: 0.45rem 0.7rem 0.45rem 0; font-weight: 600 }
+
+@media (prefers-reduced-motion: no-preference) {
+  .triumph { animation: arrive 0.7s }
+}
+
+@keyframes arrive { from { opacity: 0; scale: 0.9 } }

@@ -1,0 +1,41 @@
+// Choosing a slope, and moving on from one that's solved.
+import icons { Icon }
+import ./game
+import ./rules/mountain { slopes }
+import ./words { describe_score, standing_label }
+
+pub view Trail() {
+  <nav aria-label="Slopes">
+    for number, slope in slopes key slope.name {
+      standing = game.progress.standing(slope)
+      <button
+        class="plain"
+        data-standing={standing.name}
+        aria-label="{slope.name}{standing_label(standing)}"
+        data-tip="{slope.name}{standing_label(standing)}"
+        aria-pressed={number == game.slope_number}
+        on.click={game.visit(number)}
+      >
+        "{number + 1}"
+      </button>
+    }
+  </nav>
+  <div class="title">
+    <h2>{game.slope.name}</h2>
+    <p>"{game.shown.size.with_noun("carving", "carvings")}, par {game.slope.par}"</p>
+  </div>
+  <p class="story">{game.slope.story}</p>
+}
+
+pub view Triumph() {
+  <div class="triumph">
+    <p><b>"Everyone is warm."</b> " {describe_score(game.shown.size, game.slope.par)}"</p>
+    if game.next_unsolved is some(number) {
+      <button class="primary" on.click={game.visit(number)}>
+        "Next slope" <Icon name={icons.arrow_right}/>
+      </button>
+    } else {
+      <p class="last">"That's the whole mountain!"</p>
+    }
+  </div>
+}
