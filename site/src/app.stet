@@ -1,4 +1,5 @@
 import widgets/tooltips
+import ./deposits { MineralKey }
 import ./game
 import ./stage { Readout, Stage }
 import ./toolbar { Toolbar }
@@ -14,7 +15,7 @@ view Page() {
       <Readout/>
       if game.is_won { <Triumph/> }
     </section>
-    <section class="troop" aria-label="The troop"><Troop/><WaterLedger/></section>
+    <section class="troop" aria-label="The troop"><Troop/><WaterLedger/><MineralKey/></section>
     <tooltips.Tooltips/>
   </main>
 }

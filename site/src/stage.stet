@@ -1,5 +1,6 @@
 // The canvas. The backdrop has one to itself, which is painted only when its size changes.
 import browser
+import ./deposits
 import ./game
 import ./pointer
 import ./scene/backdrop { paint_backdrop }
@@ -79,7 +80,7 @@ fn paint_frame(pen: Pen, camera: Camera, time: F64) {
     camera.width / camera.scale(),
     camera.height / camera.scale(),
   )
-  paint_waterworks(pen, game.shown, game.outcome, time)
+  paint_waterworks(pen, game.shown, game.outcome, deposits.crusts, time)
   paint_landmarks(pen, game.slope, time)
   if game.aim is some(aim) and game.planned is some(change) { paint_plan(pen, aim.spot, change) }
   paint_troop(pen, game.outcome.guests, @walkers, time)

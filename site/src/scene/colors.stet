@@ -12,12 +12,12 @@ const stops = [
   Stop { temperature: 1000, red: 244, green: 112, blue: 96 },
 ]
 
-pub fn water_color(temperature: Temperature) -> Text {
+pub fn water_color(temperature: Temperature, light: F64 = 1.0) -> Text {
   next = max(stops.partition_point(stop => stop.temperature < temperature), 1)
   (low, high) = (stops[next - 1], stops[next])
   part = F64(temperature - low.temperature) / F64(high.temperature - low.temperature)
   channels = [(low.red, high.red), (low.green, high.green), (low.blue, high.blue)]
-  blended = channels.map(((from, to)) => (F64(from) + F64(to - from) * part).to_fixed(0))
+  blended = channels.map(((from, to)) => ((F64(from) + F64(to - from) * part) * light).to_fixed(0))
   "rgb({blended.join(" ")})"
 }
 

@@ -1,6 +1,7 @@
 // Paints what's on the slope, from the back to the front.
 import browser
 import ../rules/carving { Carving }
+import ../rules/minerals { Crust }
 import ../rules/outcome { Guest, Outcome }
 import ../rules/slope { Slope }
 import ./brush { Pen }
@@ -12,7 +13,13 @@ import ./walker { Walker }
 
 // Streams run between the middles of spots. The water in the baths goes on top and hides their
 // ends, which leaves a notch in each rim that they cross.
-pub fn paint_waterworks(pen: Pen, carvings: [Carving], outcome: Outcome, time: F64) {
+pub fn paint_waterworks(
+  pen: Pen,
+  carvings: [Carving],
+  outcome: Outcome,
+  crusts: [Crust],
+  time: F64,
+) {
   streams = outcome.flow.running_streams()
   bowls = outcome.flow.basins.filter(basin => basin.is_bath)
   for stream in streams {
@@ -23,7 +30,7 @@ pub fn paint_waterworks(pen: Pen, carvings: [Carving], outcome: Outcome, time: F
     if carving.cut != :pool { paint_channel(pen, carving) }
   }
 
-  for bowl in bowls { paint_bowl(pen, bowl.span) }
+  for bowl in bowls { paint_bowl(pen, bowl.span, crusts) }
   for stream in streams { paint_stream(pen, stream, time) }
   for bowl in bowls { paint_bath_water(pen, bowl, time) }
   for stream in streams {

@@ -1,0 +1,46 @@
+// The minerals on each slope, which build up while it's being watched.
+import json { Json }
+import storage
+import ./game
+import ./rules/minerals { Crust, Mineral, deposit }
+import ./words { degrees }
+
+const time_per_layer = 1500ms
+
+data Deposits { by_slope: Map<Text, List<Crust>> = Map() }
+Deposits is Json
+
+// They're saved apart from the carvings, so that a new layer doesn't clear another tab's Undo.
+live saved = storage.slot("minerals", Deposits {})
+
+// A pool that's filled in keeps its crust under the snow, so Undo brings back its colors too.
+pub live crusts: List<Crust> = @saved.value.by_slope.get(game.slope.name) else []
+
+task gather {
+  run while not game.is_dragging
+
+  loop {
+    await sleep(time_per_layer)
+    if Window.is_visible() { add_layer(game.slope.name) }
+  }
+}
+
+fn add_layer(slope_name: Str) {
+  var grown = copy @crusts
+  deposit(edit grown, game.outcome.baths)
+  if grown != @crusts { @saved.change(it => it.by_slope[slope_name] = copy grown) }
+}
+
+pub view MineralKey() {
+  <figure>
+    <figcaption>"Minerals record each pool's warmth, newest on top."</figcaption>
+    <ol>
+      for mineral in Mineral.all {
+        <li style.border-color={mineral.color} data-tip={mineral.label}>
+          <span class="sr-only">"{mineral.label} from "</span>
+          {degrees(mineral.from)}
+        </li>
+      }
+    </ol>
+  </figure>
+}
