@@ -1,5 +1,5 @@
 import test_tabs { css, open_tab, wait }
-import ./helpers { click_at, color_at, open_game }
+import ./helpers { click_at, color_at, open_game, pixel_of }
 import ./scene/colors { water_color }
 import ./scene/layout { place }
 
@@ -9,7 +9,7 @@ test "the backdrop is painted again when the window changes size" {
   tab = open_tab("/")
   tab.resize(1100, 700)
   wait(100ms)
-  sky = tab.color_at(css("canvas[aria-hidden]"), 5, 5)
+  sky = tab.color_at(css("#backdrop"), 5, 5)
   expect sky.a == 255 and sky.b > sky.r
 }
 
@@ -29,4 +29,20 @@ test "the monkeys that get seats leave their stones, and come back when the pool
   tab.click("Undo")
   wait(3s)
   expect color_at(tab, goro) != "clear"
+}
+
+test "steam rises from the hot spring, and not from the meltwater" {
+  tab = open_game()
+  wait(200ms)
+  (hot, cold) = (pixel_of(tab, place(0, 4).moved(0, -30)), pixel_of(tab, place(1, 8).moved(0, -30)))
+  expect tab.color_at(css("#air"), hot.x, hot.y).a > 0
+  expect tab.color_at(css("#air"), cold.x, cold.y).a == 0
+}
+
+test "with reduced motion, a monkey is in its seat at once" {
+  tab = open_game()
+  tab.set_reduced_motion(true)
+  click_at(tab, 6, 4)
+  yuzu_on_head = place(6, 4).moved(-21, -34)
+  expect color_at(tab, yuzu_on_head) == "rgb(255 190 46)"
 }

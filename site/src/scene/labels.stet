@@ -1,15 +1,15 @@
 // The figures that are written on the picture.
 import browser
-import ../rules/basin { Stream }
 import ../rules/flow { Spring }
-import ../rules/seating { Bath }
+import ../rules/outcome { Outcome }
 import ../words { degrees }
 import ./brush { Pen, line }
-import ./layout { Point, center, place }
+import ./layout { Camera, Point, center, place }
 
-// `size` is above 1 on a small screen, so that the figures can still be read.
-pub fn paint_labels(pen: Pen, springs: [Spring], baths: [Bath], streams: [Stream], size: F64) {
-  for stream in streams {
+pub fn paint_labels(pen: Pen, camera: Camera, springs: [Spring], outcome: Outcome) {
+  // The figures shrink less than the picture does, so that they can still be read on a phone.
+  size = max(0.68 / camera.scale(), 1.0)
+  for stream in outcome.flow.running_streams() {
     outlet = stream.outlet
     if outlet.course == :trickle { continue }
     midway = center(outlet.from).toward(place(outlet.from.level + 1, outlet.to), 0.62)
@@ -18,11 +18,11 @@ pub fn paint_labels(pen: Pen, springs: [Spring], baths: [Bath], streams: [Stream
 
   for spring in springs {
     words = "{spring.water.units} × {degrees(spring.water.temperature)}"
-    paint_tag(pen, center(spring.spot).moved(0, -42), words, 14.0 * size)
+    paint_tag(pen, center(spring.spot).moved(0, -52), words, 14.0 * size)
   }
 
-  for bath in baths {
-    corner = place(bath.span.level, bath.span.first).moved(-34, 30)
+  for bath in outcome.baths {
+    corner = place(bath.span.level, bath.span.first).moved(-36, 27)
     paint_tag(pen, corner, degrees(bath.temperature), 14.0 * size)
   }
 }

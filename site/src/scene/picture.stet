@@ -7,8 +7,8 @@ import ../rules/slope { Slope }
 import ./brush { Pen }
 import ./landmarks { paint_crag, paint_spring, paint_stone }
 import ./monkeys { paint_monkey, paint_thought }
-import ./streams { paint_channel, paint_gully, paint_spray, paint_stream }
-import ./terraces { paint_bath_water, paint_bowl }
+import ./streams { paint_channels, paint_gully, paint_mouth, paint_spray, paint_stream }
+import ./terraces { paint_bath_water, paint_bowl, paint_warmth }
 import ./walker { Walker }
 
 // Streams run between the middles of spots. The water in the baths goes on top and hides their
@@ -22,16 +22,15 @@ pub fn paint_waterworks(
 ) {
   streams = outcome.flow.running_streams()
   bowls = outcome.flow.basins.filter(basin => basin.is_bath)
+  for bath in outcome.baths { paint_warmth(pen, bath) }
   for stream in streams {
     if stream.outlet.course == :trickle { paint_gully(pen, stream) }
   }
 
-  for carving in carvings {
-    if carving.cut != :pool { paint_channel(pen, carving) }
-  }
-
+  paint_channels(pen, carvings)
   for bowl in bowls { paint_bowl(pen, bowl.span, crusts) }
   for stream in streams { paint_stream(pen, stream, time) }
+  for stream in outcome.flow.runoff { paint_mouth(pen, stream, time) }
   for bowl in bowls { paint_bath_water(pen, bowl, time) }
   for stream in streams {
     if stream.outlet.course == :fall { paint_spray(pen, stream, time) }

@@ -22,22 +22,34 @@ fn track(from: Point, to: Point, course: Course) -> List<Point> {
   })
 }
 
-pub fn paint_channel(pen: Pen, carving: Carving) {
-  from = center(carving.spot)
-  to = place(carving.spot.level + 1, carving.spot.column + carving.cut.across)
-  if carving.cut == :fall {
-    placed(pen, from, 1, () => {
-      shape(pen, "M-17 8h34l9 24l-3 20l6 24h-58l6-22l-3-22z", "#3a3c60")
-      shape(pen, "M-31 34q0-20 17-22v24zM31 34q0-20-17-22v24z", travertine)
-    })
-
-    oval(pen, to.moved(0, -10), 32, 13, wet_rock)
-  } else {
-    bed = track(from, to, :spillway)
-    line(pen, bed.map(point => point.moved(0, 5)), 27, "#8d7a7c")
-    line(pen, bed, 27, travertine)
-    line(pen, bed, 17, "#a8937f")
+// Spillways are painted a layer at a time, so that they run into each other without a seam.
+pub fn paint_channels(pen: Pen, carvings: [Carving]) {
+  var beds = List<List<Point>>()
+  for carving in carvings {
+    from = center(carving.spot)
+    to = place(carving.spot.level + 1, carving.spot.column + carving.cut.across)
+    match carving.cut {
+      :fall => paint_chute(pen, from, to)
+      :left_spillway | :right_spillway => beds.push(track(from, to, :spillway))
+      :pool => {}
+    }
   }
+
+  for bed in beds {
+    line(pen, bed.map(point => point.moved(0, 5)), 27, "#8d7a7c")
+  }
+
+  for bed in beds { line(pen, bed, 27, travertine) }
+  for bed in beds { line(pen, bed, 17, "#a8937f") }
+}
+
+fn paint_chute(pen: Pen, top: Point, foot: Point) {
+  placed(pen, top, 1, () => {
+    shape(pen, "M-17 8h34l9 24l-3 20l6 24h-58l6-22l-3-22z", "#3a3c60")
+    shape(pen, "M-31 34q0-20 17-22v24zM31 34q0-20-17-22v24z", travertine)
+  })
+
+  oval(pen, foot.moved(0, -10), 32, 13, wet_rock)
 }
 
 fn width_of(stream: Stream) -> F64 { min(2.0 + 3.1 * F64(stream.water.units).sqrt(), 19.0) }
@@ -76,4 +88,28 @@ pub fn paint_spray(pen: Pen, stream: Stream, time: F64) {
     aside = (F64(drop) / 11.0 - 0.5) * (width_of(stream) * 1.8 + 34.0 * age)
     disc(pen, foot.moved(aside, -56.0 * age * (1.0 - age)), 5.5 * (1.0 - age), "#ffffffc8")
   }
+}
+
+// The rings where a stream meets the river.
+pub fn paint_mouth(pen: Pen, stream: Stream, time: F64) {
+  if stream.water.units == 0 { return }
+  for ring in 0..3 {
+    age = (time * 0.4 + F64(ring) / 3.0).floor_mod(1.0)
+    radius = width_of(stream) + 30.0 * age
+    oval(
+      pen,
+      foot_of(stream).moved(0, 5),
+      radius,
+      radius * 0.3,
+      "rgb(225 240 255 / {(0.5 - 0.5 * age).to_fixed(2)})",
+    )
+  }
+
+  oval(
+    pen,
+    foot_of(stream).moved(0, 4),
+    width_of(stream) + 3.0,
+    3.0 + width_of(stream) * 0.35,
+    "#dcecfa",
+  )
 }

@@ -3,13 +3,20 @@ import browser
 import ../rules/basin { Basin }
 import ../rules/grid { Span }
 import ../rules/minerals { Band, Crust, bands_at }
-import ./brush { Pen, line, outline, oval, polygon }
+import ../rules/seating { Bath }
+import ./brush { Pen, glow, line, outline, oval, polygon }
 import ./colors { travertine, water_color }
 import ./layout { Point, center, scatter }
 
 const rim_x = 57.0
 const rim_y = 25.0
 const wall_height = 34.0
+
+// A warm bath lights the snow around it.
+pub fn paint_warmth(pen: Pen, bath: Bath) {
+  if bath.temperature < 250 { return }
+  for spot in bath.span.spots() { glow(pen, center(spot), 115, "255 205 160", 0.5) }
+}
 
 pub fn paint_bowl(pen: Pen, span: Span, crusts: [Crust]) {
   for spot in span.spots() {

@@ -1,0 +1,27 @@
+// What changes from one frame to the next. None of it affects the rules.
+import ./game
+import ./scene/walker { Walker }
+
+// There's a walker for each monkey of the slope that was last drawn.
+pub var walkers = List<Walker>()
+var drawn_slope: Int? = none
+
+pub var time = 0.0
+pub var seconds_since_win = 0.0
+
+// For someone who has asked for less motion, time stands still and the monkeys just appear.
+pub fn advance(seconds: F64) {
+  is_still = Window.matches_media("(prefers-reduced-motion: reduce)")
+  if is_still or @drawn_slope != game.slope_number {
+    @drawn_slope = game.slope_number
+    @walkers = game.outcome.guests.map(Walker.resting)
+    @seconds_since_win = 0.0
+    return
+  }
+
+  @time += seconds
+  @seconds_since_win = if game.is_won { @seconds_since_win + seconds } else { 0.0 }
+  for at, guest in game.outcome.guests {
+    @walkers[at].advance(guest, game.outcome.walkable, seconds)
+  }
+}
