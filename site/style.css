@@ -26,7 +26,8 @@ main {
 
 .intro { grid-area: intro; display: grid; gap: 0.7rem; padding: 1.1rem 1.25rem 0.8rem }
 main :is(h1, h2, p) { margin-bottom: 0 }
-h1 { font-size: 1.7rem; font-weight: 500; line-height: 1.1 }
+.masthead { display: flex; align-items: center }
+h1 { flex: 1; font-size: 1.55rem; font-weight: 500; line-height: 1.1 }
 
 .stage { grid-area: stage; position: relative }
 .picture { position: relative; height: 100% }

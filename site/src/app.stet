@@ -1,14 +1,19 @@
 import widgets/tooltips
 import ./deposits { MineralKey }
 import ./game
+import ./help { Help }
+import ./keyboard
 import ./stage { Readout, Stage }
 import ./toolbar { Toolbar }
 import ./trail { Trail, Triumph }
 import ./troop { Troop, WaterLedger }
 
 view Page() {
-  <main class="dark">
-    <header class="intro"><h1>"Hot Spring Terraces"</h1><Trail/></header>
+  <main class="dark" on.keydown={keyboard.press_anywhere(event)}>
+    <header class="intro">
+      <div class="masthead"><h1>"Hot Spring Terraces"</h1><Help/></div>
+      <Trail/>
+    </header>
     <section class="stage" aria-label="The mountainside">
       <Toolbar/>
       <Stage/>

@@ -83,6 +83,7 @@ fn carve(next: [Carving]) {
 }
 
 pub fn step_back() {
+  if @is_dragging { return cancel_stroke() }
   var earlier = copy @carvings
   if @history.undo(edit earlier) { keep(earlier) }
 }

@@ -2,6 +2,7 @@
 import browser
 import ./deposits
 import ./game
+import ./keyboard
 import ./motion
 import ./pointer
 import ./scene/backdrop { paint_backdrop }
@@ -66,9 +67,11 @@ pub view Stage() {
     ></canvas>
     <canvas
       id="slope"
-      role="img"
-      aria-label="The slope"
+      role="application"
+      tabindex="0"
+      aria-label="The slope. The arrow keys aim, and Enter carves."
       on.mount={await animate_slope(element)}
+      on.keydown={keyboard.press_on_slope(event)}
       on.pointerdown={pointer.press(event)}
       on.pointermove={pointer.move(event)}
       on.pointerup={pointer.release(event)}

@@ -1,0 +1,80 @@
+import icons { Icon }
+import widgets/dialog
+import widgets/shortcuts
+import ./keyboard
+
+pub view Help() {
+  var is_open = false
+
+  <button
+    class="icon ghost small"
+    aria-label="How it works"
+    data-tip="How it works"
+    on.click={@is_open = true}
+  >
+    <Icon name={icons.circle_question_mark}/>
+  </button>
+  if @is_open {
+    <dialog.Dialog class="help" aria-label="The rules" on.close={@is_open = false}>
+      <header>
+        <h2>"How it works"</h2>
+        <button class="primary" on.click={@is_open = false}>"Back to the slope"</button>
+      </header>
+      <p>"Carve until every monkey is content. Do it within par to earn a yuzu."</p>
+      <div class="topics">
+        <AboutWater/>
+        <AboutMonkeys/>
+        <AboutCarving/>
+        <section><h3>"Keys"</h3><shortcuts.Sheet commands={keyboard.commands}/></section>
+      </div>
+    </dialog.Dialog>
+  }
+}
+
+view AboutWater() {
+  <section>
+    <h3>"Water"</h3>
+    <ul>
+      <li>"A spring marked 8 × 52° gives 8 units of water at 52 °C."</li>
+      <li>"Streams mix in proportion to their flow."</li>
+      <li>
+        "Pools side by side are one bath. The broader it is, and the thinner its stream, the "
+        "more heat it loses."
+      </li>
+      <li>
+        "Water is shared evenly among spillways and falls, and odd units go to the leftmost. A "
+        "bath with neither brims over its whole lip."
+      </li>
+      <li>"On each step down, a spillway loses no heat, a trickle loses 2% and a fall 12%."</li>
+    </ul>
+  </section>
+}
+
+view AboutMonkeys() {
+  <section>
+    <h3>"Monkeys"</h3>
+    <ul>
+      <li>
+        "In the order listed, each picks the reachable bath nearest its favorite temperature "
+        "that still has a seat. A pool seats two."
+      </li>
+      <li>"It gets in if that's within 2° of its favorite, and otherwise waits on the rim."</li>
+      <li>
+        "Elders want no youngsters in their bath, and youngsters want another. A mother wants "
+        "her child in her bath, or in one directly above or below."
+      </li>
+      <li>"Crags block the way, and so do streams of 50° or more. A pool's rim is a bridge."</li>
+    </ul>
+  </section>
+}
+
+view AboutCarving() {
+  <section>
+    <h3>"Carving"</h3>
+    <ul>
+      <li>"Click for one carving, or drag for several. Going over one again fills it in."</li>
+      <li>"Point at any water to read its flow and its temperature."</li>
+      <li>"With the slope in focus, the arrow keys aim, and Enter or Space carves."</li>
+    </ul>
+  </section>
+}

@@ -1,0 +1,41 @@
+import test_tabs { role }
+import ./helpers { click_at, open_game, point_at, readout, slope_canvas }
+
+with test_tabs
+
+test "the first slope can be solved with the keys alone" {
+  tab = open_game()
+  for key in ["down", "down", "enter", "right", "space"] { tab.press_in(slope_canvas(), key) }
+  expect readout(tab) == "Bath: 8 units at 42.4°, 3 of 4 seats taken."
+  expect tab.is_visible("Next slope")
+  tab.press("ctrl+z")
+  expect tab.is_visible("1 carving, par 2")
+  tab.press("ctrl+shift+z")
+  expect tab.is_visible("2 carvings, par 2")
+}
+
+test "an arrow turns a spillway before it moves it" {
+  tab = open_game()
+  for key in ["2", "down", "left", "enter", "left", "down"] { tab.press_in(slope_canvas(), key) }
+  expect readout(tab) == "Stream: 8 units at 48.8°."
+}
+
+test "Escape, another tool or Undo gives up a drag, and nothing else" {
+  tab = open_game()
+  click_at(tab, 6, 0)
+  point_at(tab, 5, 3)
+  tab.pointer_down()
+  point_at(tab, 5, 4)
+  expect tab.is_visible("3 carvings, par 2")
+  tab.press(each("escape", "3", "ctrl+z"))
+  tab.pointer_up()
+  expect tab.is_visible("1 carving, par 2")
+}
+
+test "the help opens and closes" {
+  tab = open_game()
+  tab.click("How it works")
+  expect tab.is_visible(role(:dialog, "The rules"))
+  tab.press("escape")
+  expect not tab.is_visible(role(:dialog, "The rules"))
+}
