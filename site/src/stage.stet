@@ -8,10 +8,12 @@ import ./pointer
 import ./scene/backdrop { paint_backdrop }
 import ./scene/brush { Pen }
 import ./scene/canvas { camera_for, fit, wipe }
-import ./scene/labels { paint_labels }
+import ./scene/labels { paint_labels, paint_name }
+import ./scene/layout { aim_nearest }
 import ./scene/picture { paint_landmarks, paint_troop, paint_waterworks }
 import ./scene/plan { paint_plan }
 import ./scene/weather { paint_lanterns, paint_snowfall, paint_steam }
+import ./troop
 import ./words { describe_spot, tool_hint }
 
 fn keep_backdrop_painted(element: HTMLCanvasElement) {
@@ -54,6 +56,18 @@ fn animate_air(element: HTMLCanvasElement) {
     paint_snowfall(pen, camera, motion.time)
     paint_lanterns(pen, camera, motion.seconds_since_win)
     paint_labels(pen, camera, game.slope.springs, game.outcome)
+    paint_names(pen)
+  }
+}
+
+// Names the monkeys that are being pointed at, on the slope or in the list.
+fn paint_names(pen: Pen) {
+  for at, guest in game.outcome.guests {
+    // Just after a change of slope, the new troop may not have its walkers yet.
+    feet = motion.walkers.get(at)?.position else return
+    if troop.singled_out == guest.monkey.name or game.aim?.spot == aim_nearest(feet).spot {
+      paint_name(pen, guest.monkey.name, feet)
+    }
   }
 }
 

@@ -4,11 +4,18 @@ import ./rules/monkey { tolerance }
 import ./rules/outcome { Guest }
 import ./words { degrees, describe_mood, kind_label }
 
+// The monkey whose row the pointer is on, which the picture points out.
+pub var singled_out: Text? = none
+
 pub view Troop() {
   <h2 aria-live="polite">"{game.outcome.content_count()} of {game.outcome.guests.size} content"</h2>
   <ul>
     for guest in game.outcome.guests key guest.monkey.name {
-      <li class.content={guest.mood == :content}>
+      <li
+        class.content={guest.mood == :content}
+        on.pointerenter={@singled_out = guest.monkey.name}
+        on.pointerleave={@singled_out = none}
+      >
         <span class="who">
           <b>{guest.monkey.name}</b>
           " {kind_label(guest.monkey.kind)}, likes {degrees(guest.monkey.favorite)}"

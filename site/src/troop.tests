@@ -1,5 +1,6 @@
-import test_tabs { css }
-import ./helpers { click_at, drag, moods, open_game }
+import test_tabs { css, wait }
+import ./helpers { click_at, drag, moods, open_game, pixel_of }
+import ./scene/layout { place }
 
 with test_tabs
 
@@ -24,4 +25,12 @@ test "all the water reaches the river, even from a bath that can't share it even
   tab = open_game()
   drag(tab, (4, 0), (4, 8))
   expect tab.is_visible("11 units of water rise here, and 11 reach the river.")
+}
+
+test "pointing at a row tags that monkey on the slope" {
+  tab = open_game()
+  tab.hover(css("b", text: "Ume"))
+  wait(200ms)
+  tags = [place(2, 2), place(3, 6)].map(home => pixel_of(tab, home.moved(0, 17)))
+  expect tags.map(tag => tab.color_at(css("#air"), tag.x, tag.y).a > 200) == [false, true]
 }

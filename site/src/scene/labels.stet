@@ -27,6 +27,8 @@ pub fn paint_labels(pen: Pen, camera: Camera, springs: [Spring], outcome: Outcom
   }
 }
 
+pub fn paint_name(pen: Pen, name: Str, feet: Point) { paint_tag(pen, feet.moved(0, 8), name, 12) }
+
 fn paint_tag(pen: Pen, at: Point, words: Str, height: F64) {
   pen.font = "600 {height.to_fixed(0)}px system-ui, sans-serif"
   pen.text_align = :center
