@@ -53,3 +53,11 @@ h1 { flex: 1; font-size: 1.55rem; font-weight: 500; line-height: 1.1 }
   border-top: 1px solid var(--line);
   overflow-y: auto;
 }
+
+@media (max-width: 56rem) {
+  main { grid-template: "intro" "stage" "troop" / minmax(0, 1fr); height: auto }
+
+  /* The gutters of a phone on its side leave somewhere to scroll from. */
+  .picture { width: min(100%, 100svh); height: auto; aspect-ratio: 10 / 9; margin-inline: auto }
+  .readout { position: static; min-height: 3.6rem; padding: 0.5rem 1rem; font-size: 0.85rem }
+}

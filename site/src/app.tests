@@ -46,3 +46,11 @@ test "with reduced motion, a monkey is in its seat at once" {
   yuzu_on_head = place(6, 4).moved(-21, -34)
   expect color_at(tab, yuzu_on_head) == "rgb(255 190 46)"
 }
+
+test "the page fits a phone, and can be played on one" {
+  tab = open_game()
+  tab.resize(360, 740)
+  click_at(tab, 5, 4)
+  click_at(tab, 5, 5)
+  expect tab.is_visible("Next slope") and not tab.overflows_horizontally(css("html"))
+}

@@ -26,3 +26,9 @@ button { border-radius: 2rem; color: var(--snow); white-space: nowrap }
   stroke-linecap: round;
   stroke-linejoin: round;
 }
+
+@media (max-width: 56rem) {
+  .toolbar { position: static; translate: none; justify-content: center; gap: 0; border: 0 }
+  .tool { flex-direction: column; gap: 0; height: auto; padding: 0.3rem 0.6rem; font-size: 0.72rem }
+  button { border-radius: 0.7rem }
+}

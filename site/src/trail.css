@@ -58,3 +58,7 @@ nav button[data-standing="at_par"]::after {
 }
 
 @keyframes arrive { from { opacity: 0; scale: 0.9 } }
+
+@media (max-width: 56rem) {
+  .triumph { position: static; translate: none; margin: 0 auto 0.8rem; font-size: 0.85rem }
+}
