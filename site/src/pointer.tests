@@ -71,4 +71,6 @@ test "an interrupted touch carves nothing, and a second finger doesn't end it" {
   expect readout(tab) == "Bath: 8 units at 45.9°, 2 of 2 seats taken."
   tab.cancel_touch()
   expect readout(tab) == "Stream: 8 units at 48.8°." and tab.is_disabled("Undo")
+  tab.tap("Fill in")
+  expect readout(tab) == "Click a carving to fill it in, or drag across several."
 }

@@ -10,10 +10,16 @@ table tool_drawing(tool: Tool) -> Literal {
   :fill     => "M2 20c4 0 5-8 10-8s6 8 10 8zM7 7v1M12 3v1M17 7v1"
 }
 
+// A finger leaves its aim behind, which would keep the new tool's hint from showing.
+fn pick_up(tool: Tool) {
+  game.choose_tool(tool)
+  game.point_at(none)
+}
+
 pub view Toolbar() {
   <div class="toolbar" role="group" aria-label="Tools">
     for tool in Tool.all {
-      <button class="tool ghost" aria-pressed={game.tool == tool} on.click={game.choose_tool(tool)}>
+      <button class="tool ghost" aria-pressed={game.tool == tool} on.click={pick_up(tool)}>
         <svg viewBox="0 0 24 24" aria-hidden="true"><path d={tool_drawing(tool)}/></svg>
         {tool_label(tool)}
       </button>

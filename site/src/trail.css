@@ -48,9 +48,10 @@ nav button[data-standing="at_par"]::after {
   background: #fff3e2;
   color: var(--night);
   box-shadow: 0 0 2.5rem #ffc08f80;
+  pointer-events: none;
 }
 
-.triumph button { flex: none; border-radius: 2rem }
+.triumph button { flex: none; border-radius: 2rem; pointer-events: auto }
 .last { padding: 0.45rem 0.7rem 0.45rem 0; font-weight: 600 }
 
 @media (prefers-reduced-motion: no-preference) {

@@ -34,3 +34,12 @@ test "pointing at a row tags that monkey on the slope" {
   tags = [place(2, 2), place(3, 6)].map(home => pixel_of(tab, home.moved(0, 17)))
   expect tags.map(tag => tab.color_at(css("#air"), tag.x, tag.y).a > 200) == [false, true]
 }
+
+test "a monkey that's cut off says why, and crosses once there's a pool to walk round" {
+  tab = open_game()
+  tab.click("The Far Bank")
+  click_at(tab, 1, 7)
+  expect moods(tab)[0] == "Cut off by crags or scalding streams."
+  click_at(tab, 4, 3)
+  expect moods(tab)[0] == "Blissful at 42.4°."
+}

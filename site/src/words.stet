@@ -60,7 +60,7 @@ pub fn describe_mood(guest: Guest) -> Text {
   warmth = guest.seat.map(seat => degrees(seat.bath.temperature)) else ""
   match guest.mood {
     :no_bath => "Shivering. Wants a bath, and {company_wanted(guest.monkey.kind)}."
-    :cut_off => "Can't get to any bath."
+    :cut_off => "Cut off by crags or scalding streams."
     :no_seat => "Every bath in reach is full."
     :too_hot => "Waiting on the rim. {warmth} is too hot."
     :too_cold => "Waiting on the rim. {warmth} is too cold."

@@ -9,10 +9,11 @@ import ./layout { Camera, Point, center, place }
 pub fn paint_labels(pen: Pen, camera: Camera, springs: [Spring], outcome: Outcome) {
   // The figures shrink less than the picture does, so that they can still be read on a phone.
   size = max(0.68 / camera.scale(), 1.0)
-  for stream in outcome.flow.running_streams() {
+  forks = outcome.flow.basins.filter(basin => basin.streams.size > 1)
+  for stream in forks.flat_map(basin => basin.streams) {
     outlet = stream.outlet
     if outlet.course == :trickle { continue }
-    midway = center(outlet.from).toward(place(outlet.from.level + 1, outlet.to), 0.62)
+    midway = center(outlet.from).toward(place(outlet.from.level + 1, outlet.to), 0.44)
     paint_tag(pen, midway, "{stream.water.units}", 11.0 * size)
   }
 
