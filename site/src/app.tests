@@ -54,3 +54,10 @@ test "the page fits a phone, and can be played on one" {
   click_at(tab, 5, 5)
   expect tab.is_visible("Next slope") and not tab.overflows_horizontally(css("html"))
 }
+
+test "random clicks and keys never break the page" {
+  set_time_limit(120s)
+  tab = open_game()
+  tab.set_frame_rate(2)
+  tab.run_random_steps(40)
+}
