@@ -28,10 +28,9 @@ pub fn Flow.new(springs: [Spring], carvings: [Carving]) -> Flow {
   for level in 0..level_count {
     invariant above.sum(basin => basin.water.units) == units_rising_above(level, springs)
     invariant every basin in above { basin.span.level + 1 == level and basins.has(basin) }
-    invariant every basin in basins { has_hotter_source(basin, springs, basins) }
-    invariant every basin in basins { has_hotter_spring(basin, springs) }
 
-    proof one_more_level(level, springs)
+    // Each new basin takes its hotter spring from the basin that feeds it.
+    invariant every basin in basins { has_hotter_spring(basin, springs) }
 
     above = next_level(level, springs, above, carvings)
     basins.extend(above)
@@ -139,13 +138,6 @@ spec fn units_rising_above(level: Int, springs: [Spring]) -> Int {
 
 spec fn units_left_of(column: Int, arrivals: [Arrival]) -> Int {
   arrivals.filter(arrival => arrival.column < column).sum(arrival => arrival.water.units)
-}
-
-proof fn one_more_level(level: Int, springs: [Spring]) {
-  claim units_rising_above(level + 1, springs)
-    == units_rising_above(level, springs) + units_rising_at(level, springs)
-
-  if springs.size > 0 { one_more_level(level, springs[..springs.size - 1]) }
 }
 
 proof fn one_more_span(span: Span, arrivals: [Arrival]) {

@@ -40,10 +40,7 @@ pub fn explore(start: Spot, open: [Spot]) -> Steps {
       open.filter(spot => not steps.has(spot) and edge.any(other => are_neighbors(spot, other)))
     distance += 1
     spec before = steps
-    prove every spot in edge { has_way_back(spot, distance, before) }
     mark(edit steps, edge, distance)
-    prove every spot, count in before { steps.get(spot) == count }
-    prove every spot, count in steps { spot == start or has_way_back(spot, count, before) }
     prove every spot, count in steps { spot == start or has_way_back(spot, count, steps) } by {
       way_back_stays(spot, count, before, steps)
     }

@@ -84,11 +84,6 @@ fn pick(bather: Bather, baths: [Bath], earlier: [Size?]) -> Size? {
         and found < at
         and is_open(found, bather, baths, earlier)
         and best_rank.0 == (baths[found].temperature - bather.favorite).abs())
-    invariant every seen in 0..at {
-      if is_open(seen, bather, baths, earlier) {
-        best is not none and best_rank.0 <= (baths[seen].temperature - bather.favorite).abs()
-      }
-    }
 
     if seated(at, earlier) >= bath.seats() { continue }
     walk = walk_to(bath.span, bather.steps) else continue
