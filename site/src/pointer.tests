@@ -27,6 +27,12 @@ test "a spillway turns the stream aside, and a fall beside it takes half" {
   tab.click("Fall")
   click_at(tab, 0, 4)
   expect readout_at(tab, 1, 4) == "Stream: 4 units at 45.7°."
+
+  // This fall is clear of the spring's glow. It takes the water from 43.8° to 38.5°.
+  click_at(tab, 3, 4)
+  point_at(tab, 6, 0)
+  between_the_foam = place(3, 4).moved(1.5, 40)
+  expect color_at(tab, between_the_foam) == water_color(385)
 }
 
 test "a refused carving says why, and leaves nothing to undo" {

@@ -61,3 +61,10 @@ test "crags cut a monkey off" {
   slope = Slope { ..slope_for([Monkey("A", :elder, 390, home)]), crags: [Spot(5, 0), Spot(6, 1)] }
   expect moods(slope, [1]) == [:cut_off]
 }
+
+test "baths that meet only at a corner don't touch" {
+  upper = Span { level: 1, first: 3, last: 4 }
+  touching =
+    [2, 3, 4, 5].map(column => touches(upper, Span { level: 2, first: column, last: column }))
+  expect touching == [false, true, true, false]
+}

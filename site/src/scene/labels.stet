@@ -6,25 +6,37 @@ import ../words { degrees }
 import ./brush { Pen, line }
 import ./layout { Camera, Point, center, place }
 
-pub fn paint_labels(pen: Pen, camera: Camera, springs: [Spring], outcome: Outcome) {
-  // The figures shrink less than the picture does, so that they can still be read on a phone.
-  size = max(0.68 / camera.scale(), 1.0)
+data Label { at: Point, words: Text, height: F64 = 14.0 }
+
+fn labels_for(springs: [Spring], outcome: Outcome) -> List<Label> {
+  var labels = List<Label>()
+  for spring in springs {
+    words = "{spring.water.units} × {degrees(spring.water.temperature)}"
+    labels.push(Label { at: center(spring.spot).moved(0, -52), words })
+  }
+
+  // Where channels divide the water, each one shows its share.
   forks = outcome.flow.basins.filter(basin => basin.streams.size > 1)
   for stream in forks.flat_map(basin => basin.streams) {
     outlet = stream.outlet
     if outlet.course == :trickle { continue }
-    midway = center(outlet.from).toward(place(outlet.from.level + 1, outlet.to), 0.44)
-    paint_tag(pen, midway, "{stream.water.units}", 11.0 * size)
-  }
-
-  for spring in springs {
-    words = "{spring.water.units} × {degrees(spring.water.temperature)}"
-    paint_tag(pen, center(spring.spot).moved(0, -52), words, 14.0 * size)
+    at = center(outlet.from).toward(place(outlet.from.level + 1, outlet.to), 0.44)
+    labels.push(Label { at, words: "{stream.water.units}", height: 11 })
   }
 
   for bath in outcome.baths {
-    corner = place(bath.span.level, bath.span.first).moved(-36, 27)
-    paint_tag(pen, corner, degrees(bath.temperature), 14.0 * size)
+    at = place(bath.span.level, bath.span.first).moved(-36, 27)
+    labels.push(Label { at, words: degrees(bath.temperature) })
+  }
+
+  labels
+}
+
+pub fn paint_labels(pen: Pen, camera: Camera, springs: [Spring], outcome: Outcome) {
+  // The figures shrink less than the picture does, so that they can still be read on a phone.
+  size = max(0.68 / camera.scale(), 1.0)
+  for label in labels_for(springs, outcome) {
+    paint_tag(pen, label.at, label.words, label.height * size)
   }
 }
 
