@@ -35,7 +35,7 @@ nav button[data-standing="at_par"]::after {
 
 .triumph {
   position: absolute;
-  top: 4.4rem;
+  top: 4.1rem;
   left: 50%;
   translate: -50%;
   display: flex;
@@ -43,7 +43,7 @@ nav button[data-standing="at_par"]::after {
   gap: 0.9rem;
   width: max-content;
   max-width: 96%;
-  padding: 0.35rem 0.4rem 0.35rem 1.1rem;
+  padding: 0.25rem 0.25rem 0.25rem 1.1rem;
   border-radius: 2rem;
   background: #fff3e2;
   color: var(--night);
