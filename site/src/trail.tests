@@ -76,6 +76,16 @@ test "a save that names no slope, or carves a crag, is put right" {
   expect tab.texts(css(".title > *")) == ["First Soak", "1 carving, par 2"]
 }
 
+test "a pool that a save lists twice is one carving, and doesn't cost the par" {
+  tab = open_game()
+  pool = `{"spot":{"level":5,"column":4},"cut":"pool"}`
+  tab.store(:local, "progress", `{"works":{"First Soak":{"carvings":[` + "{pool},{pool}" + "]}}}")
+  tab.reload()
+  expect tab.texts(css(".title > *")) == ["First Soak", "1 carving, par 2"]
+  click_at(tab, 5, 3)
+  expect tab.is_visible("First Soak, solved in par")
+}
+
 test "solving the last unsolved slope finishes the mountain" {
   tab = open_game()
   others = slopes[1..].map(slope => "\"{slope.name}\":\{\"best\":20}").join(",")

@@ -18,3 +18,9 @@ pub Carving is Json
 pub fn Carving.new(spot: Spot, cut: Cut) -> Carving { Carving { spot, cut } }
 
 pub fn has_pool(carvings: [Carving], spot: Spot) -> Bool { carvings.has(Carving(spot, :pool)) }
+
+pub spec fn has_no_repeats(carvings: [Carving]) -> Bool {
+  every later in 0..carvings.size {
+    every earlier in 0..later { carvings[earlier] != carvings[later] }
+  }
+}

@@ -1,6 +1,6 @@
 // What's saved between visits.
 import json { Json }
-import ./carving { Carving }
+import ./carving { Carving, has_no_repeats }
 import ./outcome { Outcome }
 import ./slope { Slope }
 
@@ -14,12 +14,27 @@ pub Progress is Json
 
 pub type Standing = unsolved | solved | at_par
 
-// Saved text can be edited by hand, so this leaves out whatever couldn't have been carved.
+// Saved text can be edited by hand, so this leaves out whatever couldn't have been carved: what
+// the slope refuses, and a second copy of anything.
 pub fn Progress.carvings_on(self, slope: Slope) -> List<Carving> {
   claim every carving in result { slope.allows(carving) }
+  claim has_no_repeats(result)
+
+  // Nothing else is lost, and nothing is made up.
+  claim every carving: Carving {
+    result.has(carving)
+      == (slope.allows(carving)
+        and @works.get(slope.name) is some(saved)
+        and saved.carvings.has(carving))
+  }
 
   work = @works.get(slope.name) else return []
-  work.carvings.filter(carving => slope.allows(carving))
+  var kept = List<Carving>()
+  for carving in work.carvings {
+    if slope.allows(carving) and not kept.has(carving) { kept.push(carving) }
+  }
+
+  kept
 }
 
 pub fn Progress.record(edit self, slope: Slope, carvings: [Carving]) {
