@@ -3,10 +3,14 @@ import ./deposits { MineralKey }
 import ./game
 import ./help { Help }
 import ./keyboard
+import ./rules/minerals
 import ./stage { Readout, Stage }
 import ./toolbar { Toolbar }
 import ./trail { Trail, Triumph }
 import ./troop { Troop, WaterLedger }
+
+// No handler or task lays down minerals without asking whether the page is visible.
+claim never uses minerals.deposit except [deposits.deposit_if_visible]
 
 view Page() {
   <main class="dark" on.keydown={keyboard.press_anywhere(event)}>

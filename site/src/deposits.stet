@@ -3,6 +3,7 @@ import json { Json }
 import storage
 import ./game
 import ./rules/minerals { Crust, Mineral, deposit }
+import ./rules/seating { Bath }
 import ./words { degrees }
 
 const time_per_layer = 1500ms
@@ -19,16 +20,25 @@ pub live crusts: List<Crust> = @saved.value.by_slope.get(game.slope.name) else [
 task gather {
   run while not game.is_dragging
 
+  // Another window's layer starts the wait again, or each window would add layers of its own.
+  restart on @crusts
+
   loop {
     await sleep(time_per_layer)
-    if Window.is_visible() { add_layer(game.slope.name) }
+    add_layer(game.slope.name)
   }
 }
 
 fn add_layer(slope_name: Str) {
   var grown = copy @crusts
-  deposit(edit grown, game.outcome.baths)
+  deposit_if_visible(edit grown, game.outcome.baths)
   if grown != @crusts { @saved.change(it => it.by_slope[slope_name] = copy grown) }
+}
+
+fn deposit_if_visible(edit grown: List<Crust>, baths: [Bath]) {
+  claim before deposit(_, _) { last Window.is_visible() returned true }
+
+  if Window.is_visible() { deposit(edit grown, baths) }
 }
 
 pub view MineralKey() {

@@ -1,11 +1,19 @@
-import test_tabs { wait }
+import test_tabs { BrowserTab, wait }
 import ./helpers { click_at, color_at, open_game, point_at }
+import ./rules/grid { Spot }
+import ./rules/minerals { bands_at }
 import ./scene/layout { place }
 
 with test_tabs
 
 const rust = "rgb(196 83 63)"
 const coral = "rgb(238 141 90)"
+
+fn saved_layers(tab: BrowserTab, spot: Spot, slope_name: Str = "First Soak") -> Int {
+  text = tab.stored(:local, "minerals") else return 0
+  on_slope = json.decode<Deposits>(text).by_slope.get(slope_name) else return 0
+  bands_at(on_slope, spot).sum(band => band.thickness)
+}
 
 test "a pool's wall shows its old temperature below its new one, even after a reload" {
   tab = open_game()
@@ -32,4 +40,54 @@ test "a drag that hasn't been let go leaves no minerals" {
   tab.pointer_up()
   wait(2s)
   expect tab.stored(:local, "minerals") is not none
+}
+
+test "a wet pool gains a layer every second and a half, and a dry one gains none" {
+  tab = open_game()
+  tab.set_frame_rate(2)
+  click_at(tab, 6, 0)
+  click_at(tab, 2, 4)
+  wait(4400ms)
+  expect saved_layers(tab, Spot(2, 4)) == 2
+  wait(200ms)
+  expect saved_layers(tab, Spot(2, 4)) == 3
+  expect saved_layers(tab, Spot(6, 0)) == 0
+}
+
+test "no minerals are laid down while the page is hidden, or made up for afterward" {
+  tab = open_game()
+  click_at(tab, 2, 4)
+  wait(2s)
+  tab.hide()
+  wait(6s)
+  expect saved_layers(tab, Spot(2, 4)) == 1
+  tab.show()
+  wait(1500ms)
+  expect saved_layers(tab, Spot(2, 4)) == 2
+}
+
+test "only the slope that's showing gathers minerals" {
+  tab = open_game()
+  tab.set_frame_rate(2)
+  click_at(tab, 2, 4)
+  wait(2s)
+  tab.click("Scald and Snowmelt")
+  click_at(tab, 3, 2)
+  wait(3500ms)
+  expect saved_layers(tab, Spot(2, 4)) == 1 and saved_layers(tab, Spot(3, 2)) == 0
+  expect saved_layers(tab, Spot(3, 2), slope_name: "Scald and Snowmelt") == 2
+  expect saved_layers(tab, Spot(2, 4), slope_name: "Scald and Snowmelt") == 0
+}
+
+test "minerals gather no faster when several windows show the slope" {
+  first = open_game()
+  first.set_frame_rate(2)
+  click_at(first, 2, 4)
+  for _ in 0..2 {
+    wait(500ms)
+    open_game().set_frame_rate(2)
+  }
+
+  wait(4s)
+  expect saved_layers(first, Spot(2, 4)) == 3
 }
