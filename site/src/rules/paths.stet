@@ -5,10 +5,15 @@ import ./grid { Spot }
 pub type Steps = Map<Spot, Int>
 
 pub fn are_neighbors(a: Spot, b: Spot) -> Bool {
+  claim result
+    == ((a.level == b.level and (a.column == b.column + 1 or b.column == a.column + 1))
+      or (a.column == b.column and (a.level == b.level + 1 or b.level == a.level + 1)))
+
   (a.level - b.level).abs() + (a.column - b.column).abs() == 1
 }
 
-// Finds exactly the spots that can be reached from `start` by walking only on `open` ones.
+// Finds exactly the spots that can be reached from `start` by walking only on `open` ones, and the
+// length of the shortest walk to each.
 pub fn explore(start: Spot, open: [Spot]) -> Steps {
   claim result.get(start) == 0
 
@@ -22,31 +27,64 @@ pub fn explore(start: Spot, open: [Spot]) -> Steps {
     result.has(spot) or every other, _ in result { not are_neighbors(spot, other) }
   }
 
+  // No walk is shorter than the count. The ways back make one that's just that long.
+  claim every walk: List<Spot> {
+    if is_walk(walk, start, open) { is_within(walk.size - 1, walk[walk.size - 1], result) }
+  } by {
+    no_walk_is_shorter(walk, walk.size - 1, start, open, result)
+  }
+
   var steps = Steps(), edge: List<Spot> = [start], distance = 0
   steps[start] = 0
   while not edge.is_empty() {
     invariant steps.get(start) == 0 and distance >= 0
     invariant every spot in edge { steps.get(spot) == distance }
+    invariant every _, count in steps { count <= distance }
     invariant every spot, count in steps {
       count >= 0 and (spot == start or (open.has(spot) and has_way_back(spot, count, steps)))
     }
 
-    invariant every spot in open {
-      steps.has(spot)
-        or every other, _ in steps { edge.has(other) or not are_neighbors(spot, other) }
-    }
+    invariant every spot, count in steps { edge.has(spot) or is_explored(spot, count, open, steps) }
 
+    spec (before, old_edge) = (steps, edge)
     edge =
       open.filter(spot => not steps.has(spot) and edge.any(other => are_neighbors(spot, other)))
     distance += 1
-    spec before = steps
     mark(edit steps, edge, distance)
     prove every spot, count in steps { spot == start or has_way_back(spot, count, steps) } by {
       way_back_stays(spot, count, before, steps)
     }
+
+    prove every spot in old_edge { is_explored(spot, distance - 1, open, steps) }
+    prove every spot, count in before { is_explored(spot, count, open, steps) }
   }
 
   steps
+}
+
+// A walk lists both of its ends. It may start from a spot that isn't open.
+spec fn is_walk(walk: [Spot], start: Spot, open: [Spot]) -> Bool {
+  walk.size > 0
+    and walk[0] == start
+    and every at in 1..walk.size { open.has(walk[at]) and are_neighbors(walk[at], walk[at - 1]) }
+}
+
+spec fn is_within(limit: Int, spot: Spot, steps: Steps) -> Bool {
+  steps.get(spot) is some(count) and count <= limit
+}
+
+spec fn is_explored(spot: Spot, count: Int, open: [Spot], steps: Steps) -> Bool {
+  every next in open {
+    if are_neighbors(next, spot) { is_within(count + 1, next, steps) }
+  }
+}
+
+proof fn no_walk_is_shorter(walk: [Spot], at: Int, start: Spot, open: [Spot], steps: Steps) {
+  require is_walk(walk, start, open) and 0 <= at < walk.size and steps.get(start) == 0
+  require every spot, count in steps { is_explored(spot, count, open, steps) }
+  claim is_within(at, walk[at], steps)
+
+  if at > 0 { no_walk_is_shorter(walk, at - 1, start, open, steps) }
 }
 
 spec fn has_way_back(spot: Spot, count: Int, steps: Steps) -> Bool {
