@@ -8,7 +8,11 @@ pub const seats_per_pool = 2
 // Pools with water in them. A dry pool is just a hole, and has no seats.
 pub data Bath { span: Span, temperature: Temperature }
 
-pub fn Bath.seats(self) -> Int { @span.width() * seats_per_pool }
+pub fn Bath.seats(self) -> Int {
+  claim result == 2 * (@span.last - @span.first + 1)
+
+  @span.width() * seats_per_pool
+}
 
 // All that matters about a monkey when it's choosing.
 pub data Bather { favorite: Temperature, steps: Steps }
@@ -60,9 +64,20 @@ spec fn is_right_pick(picked: Size?, bather: Bather, baths: [Bath], earlier: [Si
       and every at in 0..baths.size {
         if is_open(at, bather, baths, earlier) {
           (baths[best].temperature - bather.favorite).abs()
-            <= (baths[at].temperature - bather.favorite).abs()
+              <= (baths[at].temperature - bather.favorite).abs()
+            and wins_any_tie(best, at, bather, baths)
         }
       }
+  }
+}
+
+// A tie goes to the shorter walk, and then to the bath that's earlier in the list.
+spec fn wins_any_tie(best: Int, at: Int, bather: Bather, baths: [Bath]) -> Bool {
+  if (baths[best].temperature - bather.favorite).abs()
+      == (baths[at].temperature - bather.favorite).abs() {
+    walk_to(baths[best].span, bather.steps) is some(walk)
+      and walk_to(baths[at].span, bather.steps) is some(other_walk)
+      and (walk < other_walk or (walk == other_walk and best <= at))
   }
 }
 
@@ -83,7 +98,8 @@ fn pick(bather: Bather, baths: [Bath], earlier: [Size?]) -> Size? {
       or (best is some(found)
         and found < at
         and is_open(found, bather, baths, earlier)
-        and best_rank.0 == (baths[found].temperature - bather.favorite).abs())
+        and best_rank.0 == (baths[found].temperature - bather.favorite).abs()
+        and walk_to(baths[found].span, bather.steps) == best_rank.1)
 
     if seated(at, earlier) >= bath.seats() { continue }
     walk = walk_to(bath.span, bather.steps) else continue
@@ -97,6 +113,17 @@ fn pick(bather: Bather, baths: [Bath], earlier: [Size?]) -> Size? {
 // The steps to the nearest part of the span, or none if it's out of reach.
 pub fn walk_to(span: Span, steps: Steps) -> Int? {
   claim (result is not none) == any spot, _ in steps { span.has(spot) }
+  claim if result is some(walk) {
+    any spot, count in steps { span.has(spot) and count == walk }
+  }
+
+  claim if result is some(walk) {
+    every spot, count in steps {
+      if span.has(spot) { walk <= count }
+    }
+  }
+
+  claim never panics
 
   var shortest: Int? = none
   for spot, count in steps {

@@ -28,3 +28,14 @@ test "a tie goes to the shorter walk, and then to the higher bath" {
   baths = [bath(1, 410), bath(5, 390)]
   expect seat_all([bather(400), bather(400, home: Spot(3, 0))], baths) == [1, 0]
 }
+
+test "the walk to a broad bath is measured to its nearest pool" {
+  // The broad bath's pools are from 1 to 6 steps away, and the other bath is 3.
+  broad = Bath { span: Span { level: 5, first: 0, last: 5 }, temperature: 390 }
+  expect seat_all([bather(400)], [bath(3, 410), broad]) == [1]
+}
+
+test "a tie goes by the way round a wall, and not by how close a bath looks" {
+  steps = explore(Spot(2, 0), all_spots().filter(spot => spot.level != 1 or spot.column > 1))
+  expect seat_all([Bather { favorite: 400, steps }], [bath(0, 400), bath(6, 400)]) == [1]
+}
