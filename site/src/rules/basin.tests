@@ -28,3 +28,8 @@ test "a spillway that leads off the side takes no water" {
   edge = Span { level: 0, first: 0, last: 0 }
   expect outflow(Basin(edge, [source], [Carving(Spot(0, 0), :left_spillway)])) == [(0, 9, 490)]
 }
+
+test "where two spillways cross, the odd unit takes the one that leaves further left" {
+  crossing = [Carving(Spot(2, 4), :left_spillway), Carving(Spot(2, 3), :right_spillway)]
+  expect outflow(Basin(span, [source], pools + crossing)) == [(4, 5, 450), (3, 4, 450)]
+}

@@ -49,6 +49,7 @@ pub fn divide(units: Size, ways: Size) -> List<Size> {
   require ways > 0
   claim result.size == ways and result.sum() == units
   claim every share in result { units / ways <= share <= units / ways + 1 }
+  claim every way, share in result { (share > units / ways) == (way < units % ways) }
 
   var shares = List<Size>()
   for way in 0..ways {
