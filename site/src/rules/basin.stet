@@ -1,6 +1,6 @@
 // A basin is a place where water gathers before it goes on down: a whole bath, or one bare spot.
 import ./carving { Carving, Cut, has_pool }
-import ./grid { Column, Span, Spot, column_count }
+import ./grid { Column, Level, Span, Spot, column_count }
 import ./water { Water, divide, mix }
 
 // How water gets down to the next level, and how much of its warmth it keeps on the way.
@@ -68,6 +68,21 @@ spec fn percent_lost(course: Course) -> Int {
     :trickle => 2
     :fall => 12
   }
+}
+
+// It's a whole row of pools, with no pool beyond either end, or else a single spot with no pool.
+pub spec fn has_right_span(basin: Basin, carvings: [Carving]) -> Bool {
+  Span { level, first, last } = basin.span
+  (every column in first..last + 1 { is_pool(level, column, carvings) == basin.is_bath })
+    and if basin.is_bath {
+      not is_pool(level, first - 1, carvings) and not is_pool(level, last + 1, carvings)
+    } else {
+      first == last
+    }
+}
+
+pub spec fn is_pool(level: Level, column: Int, carvings: [Carving]) -> Bool {
+  0 <= column < column_count and carvings.has(Carving(Spot(level, column), :pool))
 }
 
 // It has one stream for each way out, from left to right.

@@ -1,8 +1,8 @@
 // Follows the water from the springs to the river, a level at a time. Water only ever goes down, so
 // one pass finds where all of it goes.
-import ./basin { Basin, Stream, span_from }
+import ./basin { Basin, Stream, has_right_outlets, has_right_span, is_pool, span_from }
 import ./carving { Carving }
-import ./grid { Column, Level, Span, Spot, column_count, level_count }
+import ./grid { Column, Level, Span, Spot, column_count, comes_before, level_count }
 import ./water { Water }
 
 // A hot spring, or a source of meltwater.
@@ -24,6 +24,8 @@ pub fn Flow.new(springs: [Spring], carvings: [Carving]) -> Flow {
   claim every basin in result.basins { has_hotter_source(basin, springs, result.basins) }
   claim every basin in result.basins { has_hotter_spring(basin, springs) }
 
+  claim is_laid_out(result.basins, carvings)
+
   var basins = List<Basin>(), above = List<Basin>()
   for level in 0..level_count {
     invariant above.sum(basin => basin.water.units) == units_rising_above(level, springs)
@@ -32,12 +34,40 @@ pub fn Flow.new(springs: [Spring], carvings: [Carving]) -> Flow {
     // Each new basin takes its hotter spring from the basin that feeds it.
     invariant every basin in basins { has_hotter_spring(basin, springs) }
 
+    invariant every basin in basins { basin.span.level < level and is_as_carved(basin, carvings) }
+    invariant are_in_order(basins)
+    invariant every spot: Spot {
+      if spot.level < level { covers(basins, spot) }
+    }
+
     above = next_level(level, springs, above, carvings)
     basins.extend(above)
   }
 
   proof streams_carry_everything(above)
   Flow { basins, runoff: above.flat_map(basin => basin.streams) }
+}
+
+// Each spot is in just one basin, which has the shape and the outlets that were carved.
+pub spec fn is_laid_out(basins: [Basin], carvings: [Carving]) -> Bool {
+  are_in_order(basins)
+    and (every spot: Spot { covers(basins, spot) })
+    and every basin in basins { is_as_carved(basin, carvings) }
+}
+
+spec fn are_in_order(basins: [Basin]) -> Bool {
+  every later in 0..basins.size {
+    every earlier in 0..later { comes_before(basins[earlier].span, basins[later].span) }
+  }
+}
+
+spec fn covers(basins: [Basin], spot: Spot) -> Bool {
+  any basin in basins { basin.span.has(spot) }
+}
+
+spec fn is_as_carved(basin: Basin, carvings: [Carving]) -> Bool {
+  opaque
+  has_right_span(basin, carvings) and has_right_outlets(basin, carvings)
 }
 
 spec fn has_hotter_source(basin: Basin, springs: [Spring], basins: [Basin]) -> Bool {
@@ -68,6 +98,11 @@ fn next_level(level: Level, springs: [Spring], above: [Basin], carvings: [Carvin
     == above.sum(basin => basin.water.units) + units_rising_at(level, springs)
   claim every basin in result { basin.span.level == level }
   claim every basin in result { has_hotter_source(basin, springs, above) }
+  claim every basin in result { is_as_carved(basin, carvings) }
+  claim are_in_order(result)
+  claim every spot: Spot {
+    if spot.level == level { covers(result, spot) }
+  }
 
   fill_level(level, arrivals_at(level, springs, above), carvings)
 }
@@ -104,9 +139,25 @@ fn fill_level(level: Level, arrivals: [Arrival], carvings: [Carving]) -> List<Ba
       })
   }
 
+  claim every basin in result { is_as_carved(basin, carvings) }
+  claim are_in_order(result)
+  claim every spot: Spot {
+    if spot.level == level { covers(result, spot) }
+  }
+
   var basins = List<Basin>(), column = 0
   while column < column_count {
     invariant basins.sum(basin => basin.water.units) == units_left_of(column, arrivals)
+    invariant every basin in basins {
+      basin.span.level == level and basin.span.last < column and is_as_carved(basin, carvings)
+    }
+
+    invariant are_in_order(basins)
+    invariant every spot: Spot {
+      if spot.level == level and spot.column < column { covers(basins, spot) }
+    }
+
+    invariant not (is_pool(level, column - 1, carvings) and is_pool(level, column, carvings))
 
     span = span_from(Spot(level, column), carvings)
     caught = arrivals.filter(arrival => span.first <= arrival.column <= span.last)

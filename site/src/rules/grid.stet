@@ -26,6 +26,11 @@ pub fn Span.has(self, spot: Spot) -> Bool {
   spot.level == @level and @first <= spot.column <= @last
 }
 
+// Reading order goes from the highest level down, and along each one from the left.
+pub spec fn comes_before(a: Span, b: Span) -> Bool {
+  a.level < b.level or (a.level == b.level and a.last < b.first)
+}
+
 pub fn Span.spots(self) -> List<Spot> {
   List.filled_by(@width(), offset => Spot(@level, @first + offset))
 }
