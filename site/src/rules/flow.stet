@@ -24,7 +24,10 @@ pub fn Flow.new(springs: [Spring], carvings: [Carving]) -> Flow {
   claim every basin in result.basins { has_hotter_source(basin, springs, result.basins) }
   claim every basin in result.basins { has_hotter_spring(basin, springs) }
 
+  // With Basin's own claims, these leave just one answer for the water at each spot.
   claim is_laid_out(result.basins, carvings)
+  claim is_fed_rightly(result.basins, springs)
+  claim result.runoff == just_above(level_count, result.basins).flat_map(basin => basin.streams)
 
   var basins = List<Basin>(), above = List<Basin>()
   for level in 0..level_count {
@@ -40,7 +43,11 @@ pub fn Flow.new(springs: [Spring], carvings: [Carving]) -> Flow {
       if spot.level < level { covers(basins, spot) }
     }
 
+    invariant above == just_above(level, basins)
+    invariant is_fed_rightly(basins, springs)
+
     above = next_level(level, springs, above, carvings)
+    proof one_more_level(level, springs, basins, above)
     basins.extend(above)
   }
 
@@ -68,6 +75,26 @@ spec fn covers(basins: [Basin], spot: Spot) -> Bool {
 spec fn is_as_carved(basin: Basin, carvings: [Carving]) -> Bool {
   opaque
   has_right_span(basin, carvings) and has_right_outlets(basin, carvings)
+}
+
+// Each basin takes the springs that rise in it and the streams that land in it, and nothing else.
+pub spec fn is_fed_rightly(basins: [Basin], springs: [Spring]) -> Bool {
+  every basin in basins {
+    basin.sources == inflow(basin.span, springs, just_above(basin.span.level, basins))
+  }
+}
+
+spec fn inflow(span: Span, springs: [Spring], above: [Basin]) -> [Water] {
+  opaque
+  rising = springs.filter(spring => span.has(spring.spot))
+  landing = above
+    .flat_map(basin => basin.streams)
+    .filter(stream => span.first <= stream.outlet.to <= span.last)
+  rising.map(spring => spring.water) + landing.map(stream => stream.water)
+}
+
+spec fn just_above(level: Int, basins: [Basin]) -> [Basin] {
+  basins.filter(basin => basin.span.level + 1 == level)
 }
 
 spec fn has_hotter_source(basin: Basin, springs: [Spring], basins: [Basin]) -> Bool {
@@ -104,6 +131,8 @@ fn next_level(level: Level, springs: [Spring], above: [Basin], carvings: [Carvin
     if spot.level == level { covers(result, spot) }
   }
 
+  claim every basin in result { basin.sources == inflow(basin.span, springs, above) }
+
   fill_level(level, arrivals_at(level, springs, above), carvings)
 }
 
@@ -119,6 +148,12 @@ fn arrivals_at(level: Level, springs: [Spring], above: [Basin]) -> List<Arrival>
           stream.outlet.to == arrival.column and stream.water == arrival.water
         }
       }
+  }
+
+  claim every span: Span {
+    if span.level == level { caught_by(span, result) == inflow(span, springs, above) }
+  } by {
+    catches_its_inflow(span, springs, above)
   }
 
   rising = springs.filter(spring => spring.spot.level == level)
@@ -144,6 +179,8 @@ fn fill_level(level: Level, arrivals: [Arrival], carvings: [Carving]) -> List<Ba
   claim every spot: Spot {
     if spot.level == level { covers(result, spot) }
   }
+
+  claim every basin in result { basin.sources == caught_by(basin.span, arrivals) }
 
   var basins = List<Basin>(), column = 0
   while column < column_count {
@@ -189,6 +226,63 @@ spec fn units_rising_above(level: Int, springs: [Spring]) -> Int {
 
 spec fn units_left_of(column: Int, arrivals: [Arrival]) -> Int {
   arrivals.filter(arrival => arrival.column < column).sum(arrival => arrival.water.units)
+}
+
+spec fn caught_by(span: Span, arrivals: [Arrival]) -> [Water] {
+  arrivals
+    .filter(arrival => span.first <= arrival.column <= span.last)
+    .map(arrival => arrival.water)
+}
+
+spec fn from_springs(level: Level, springs: [Spring]) -> [Arrival] {
+  springs
+    .filter(spring => spring.spot.level == level)
+    .map(spring => Arrival { column: spring.spot.column, water: spring.water })
+}
+
+spec fn from_streams(streams: [Stream]) -> [Arrival] {
+  streams.map(stream => Arrival { column: stream.outlet.to, water: stream.water })
+}
+
+proof fn catches_its_inflow(span: Span, springs: [Spring], above: [Basin]) {
+  spec falling = above.flat_map(basin => basin.streams)
+  claim caught_by(span, from_springs(span.level, springs) + from_streams(falling))
+    == inflow(span, springs, above)
+
+  catches_its_springs(span, springs)
+  catches_its_streams(span, falling)
+}
+
+proof fn catches_its_springs(span: Span, springs: [Spring]) {
+  claim caught_by(span, from_springs(span.level, springs))
+    == springs.filter(spring => span.has(spring.spot)).map(spring => spring.water)
+
+  if springs.size > 0 { catches_its_springs(span, springs[..springs.size - 1]) }
+}
+
+proof fn catches_its_streams(span: Span, streams: [Stream]) {
+  claim caught_by(span, from_streams(streams))
+    == streams
+      .filter(stream => span.first <= stream.outlet.to <= span.last)
+      .map(stream => stream.water)
+
+  if streams.size > 0 { catches_its_streams(span, streams[..streams.size - 1]) }
+}
+
+// A new level changes nothing about what feeds the levels above it.
+proof fn one_more_level(level: Level, springs: [Spring], basins: [Basin], added: [Basin]) {
+  require is_fed_rightly(basins, springs) and every basin in basins { basin.span.level < level }
+  require every basin in added {
+    basin.span.level == level
+      and basin.sources == inflow(basin.span, springs, just_above(level, basins))
+  }
+
+  claim is_fed_rightly(basins + added, springs)
+  claim just_above(level + 1, basins + added) == added
+
+  prove every higher in 0..=level {
+    just_above(higher, basins + added) == just_above(higher, basins)
+  }
 }
 
 proof fn one_more_span(span: Span, arrivals: [Arrival]) {
