@@ -11,7 +11,10 @@ pub data Spring { spot: Spot, water: Water }
 pub fn Spring.is_hot(self) -> Bool { @water.temperature >= 200 }
 
 // `basins` are in reading order, and `runoff` is what leaves the lowest level.
-pub data Flow { basins: List<Basin>, runoff: List<Stream> }
+pub type Flow { pub readonly basins: List<Basin>, pub readonly runoff: List<Stream> }
+  // Each spot is in just one basin.
+  claim are_in_order(@basins)
+  claim every spot: Spot { covers(@basins, spot) }
 
 // Water that's reaching a level, from a spring or from above.
 data Arrival { column: Column, water: Water }
@@ -25,7 +28,7 @@ pub fn Flow.new(springs: [Spring], carvings: [Carving]) -> Flow {
   claim every basin in result.basins { has_hotter_spring(basin, springs) }
 
   // With Basin's own claims, these leave just one answer for the water at each spot.
-  claim is_laid_out(result.basins, carvings)
+  claim every basin in result.basins { is_as_carved(basin, carvings) }
   claim is_fed_rightly(result.basins, springs)
   claim result.runoff == just_above(level_count, result.basins).flat_map(basin => basin.streams)
 
@@ -55,13 +58,6 @@ pub fn Flow.new(springs: [Spring], carvings: [Carving]) -> Flow {
   Flow { basins, runoff: above.flat_map(basin => basin.streams) }
 }
 
-// Each spot is in just one basin, which has the shape and the outlets that were carved.
-pub spec fn is_laid_out(basins: [Basin], carvings: [Carving]) -> Bool {
-  are_in_order(basins)
-    and (every spot: Spot { covers(basins, spot) })
-    and every basin in basins { is_as_carved(basin, carvings) }
-}
-
 spec fn are_in_order(basins: [Basin]) -> Bool {
   every later in 0..basins.size {
     every earlier in 0..later { comes_before(basins[earlier].span, basins[later].span) }
@@ -78,7 +74,7 @@ spec fn is_as_carved(basin: Basin, carvings: [Carving]) -> Bool {
 }
 
 // Each basin takes the springs that rise in it and the streams that land in it, and nothing else.
-pub spec fn is_fed_rightly(basins: [Basin], springs: [Spring]) -> Bool {
+spec fn is_fed_rightly(basins: [Basin], springs: [Spring]) -> Bool {
   every basin in basins {
     basin.sources == inflow(basin.span, springs, just_above(basin.span.level, basins))
   }
@@ -207,6 +203,13 @@ fn fill_level(level: Level, arrivals: [Arrival], carvings: [Carving]) -> List<Ba
 }
 
 pub fn Flow.basin_at(self, spot: Spot) -> read Basin {
+  claim result.span.has(spot) and @basins.has(result)
+  claim every basin in @basins {
+    if basin.span.has(spot) { basin == result }
+  }
+
+  claim never panics
+
   @basins.first_where(basin => basin.span.has(spot)) else panic("the basins cover the slope")
 }
 

@@ -3,7 +3,7 @@
 import ./basin { Basin }
 import ./carving { Carving }
 import ./flow { Flow }
-import ./grid { Span, Spot, all_spots }
+import ./grid { Span, Spot, all_spots, comes_before }
 import ./monkey { Monkey, tolerance }
 import ./paths { Steps, explore }
 import ./seating { Bath, Bather, Picks, seat_all, seated, walk_to }
@@ -23,13 +23,50 @@ pub data Guest { monkey: Monkey, seat: Seat?, mood: Mood }
 pub data Outcome { flow: Flow, baths: List<Bath>, walkable: List<Spot>, guests: List<Guest> }
 
 pub fn Outcome.new(slope: Slope, carvings: [Carving]) -> Outcome {
+  claim result.flow == Flow(slope.springs, carvings)
+
+  // The baths are the pools that have water in them, each listed once.
+  claim every bath: Bath {
+    result.baths.has(bath) == any basin in result.flow.basins { fills(basin, bath) }
+  }
+
+  claim are_in_order(result.baths)
+
+  claim is_right_ground(result.walkable, slope.crags, result.flow.basins)
+
   flow = Flow(slope.springs, carvings)
-  filled = flow.basins.filter(basin => basin.is_bath and basin.water.units > 0)
-  baths = filled.map(basin => Bath { span: basin.span, temperature: basin.water.temperature })
-  walkable =
-    all_spots().filter(spot => not slope.crags.has(spot) and not is_scalding(flow.basin_at(spot)))
+  baths = baths_in(flow)
+  walkable = walkable_spots(slope.crags, flow)
   guests = welcome(slope.troop, baths, walkable)
   Outcome { flow, baths, walkable, guests }
+}
+
+spec fn fills(basin: Basin, bath: Bath) -> Bool {
+  basin.is_bath
+    and basin.water.units > 0
+    and bath.span == basin.span
+    and bath.temperature == basin.water.temperature
+}
+
+spec fn are_in_order(baths: [Bath]) -> Bool {
+  every later in 0..baths.size {
+    every earlier in 0..later { comes_before(baths[earlier].span, baths[later].span) }
+  }
+}
+
+// Crags and streams of 50° or more block the way, and nothing else does.
+spec fn is_right_ground(walkable: [Spot], crags: [Spot], basins: [Basin]) -> Bool {
+  every basin in basins {
+    every spot: Spot {
+      if basin.span.has(spot) {
+        walkable.has(spot) == (not crags.has(spot) and can_be_crossed(basin))
+      }
+    }
+  }
+}
+
+spec fn can_be_crossed(basin: Basin) -> Bool {
+  basin.is_bath or basin.water.units == 0 or basin.water.temperature < 500
 }
 
 pub fn Outcome.content_count(self) -> Int { @guests.count(guest => guest.mood == :content) }
@@ -43,6 +80,23 @@ pub fn Outcome.guests_in(self, bath: Bath) -> Int {
 // A bath never bars the way however hot it is, since it has a rim to walk along.
 pub fn is_scalding(basin: Basin) -> Bool {
   not basin.is_bath and basin.water.units > 0 and basin.water.temperature >= scalding
+}
+
+fn baths_in(flow: Flow) -> List<Bath> {
+  claim every bath: Bath {
+    result.has(bath) == any basin in flow.basins { fills(basin, bath) }
+  }
+
+  claim are_in_order(result)
+
+  filled = flow.basins.filter(basin => basin.is_bath and basin.water.units > 0)
+  filled.map(basin => Bath { span: basin.span, temperature: basin.water.temperature })
+}
+
+fn walkable_spots(crags: [Spot], flow: Flow) -> List<Spot> {
+  claim is_right_ground(result, crags, flow.basins)
+
+  all_spots().filter(spot => not crags.has(spot) and not is_scalding(flow.basin_at(spot)))
 }
 
 fn welcome(troop: [Monkey], baths: [Bath], walkable: [Spot]) -> List<Guest> {

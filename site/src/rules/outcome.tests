@@ -57,6 +57,14 @@ test "a scalding stream cuts a monkey off, until a pool's rim bridges it" {
   expect Outcome(slope, [beyond, Carving(Spot(3, 4), :pool)]).is_solved()
 }
 
+test "a monkey wades a stream of 49.9°, but not one of exactly 50°" {
+  (temperature, mood) = each((499, Mood.content), (500, Mood.cut_off))
+  slope = slope_for([Monkey("A", :elder, 390, home)])
+  only_way_out = Spring { spot: Spot(6, 1), water: Water { units: 1, temperature } }
+  penned = Slope { ..slope, springs: slope.springs + [only_way_out], crags: [Spot(5, 0)] }
+  expect moods(penned, [1]) == [mood]
+}
+
 test "crags cut a monkey off" {
   slope = Slope { ..slope_for([Monkey("A", :elder, 390, home)]), crags: [Spot(5, 0), Spot(6, 1)] }
   expect moods(slope, [1]) == [:cut_off]
