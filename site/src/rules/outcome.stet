@@ -6,7 +6,7 @@ import ./flow { Flow }
 import ./grid { Span, Spot, all_spots, comes_before }
 import ./monkey { Monkey, tolerance }
 import ./paths { Steps, explore }
-import ./seating { Bath, Bather, Picks, seat_all, seated, walk_to }
+import ./seating { Bath, Bather, is_right_pick, seat_all, seated, walk_to }
 import ./slope { Slope }
 
 // No monkey will wade a stream of 50° or more.
@@ -33,6 +33,15 @@ pub fn Outcome.new(slope: Slope, carvings: [Carving]) -> Outcome {
   claim are_in_order(result.baths)
 
   claim is_right_ground(result.walkable, slope.crags, result.flow.basins)
+
+  // The whole troop comes, in its order of rank, and each takes the best seat that's left.
+  claim result.guests.map(guest => guest.monkey) == slope.troop
+  claim are_right_seats(
+    result.guests.map(guest => guest.seat),
+    slope.troop,
+    result.baths,
+    result.walkable,
+  )
 
   flow = Flow(slope.springs, carvings)
   baths = baths_in(flow)
@@ -69,6 +78,60 @@ spec fn can_be_crossed(basin: Basin) -> Bool {
   basin.is_bath or basin.water.units == 0 or basin.water.temperature < 500
 }
 
+spec fn are_right_seats(seats: [Seat?], troop: [Monkey], baths: [Bath], walkable: [Spot]) -> Bool {
+  opaque
+  seats.size == troop.size and every turn, monkey in troop {
+    is_right_seat(
+      seats[turn],
+      monkey.favorite,
+      explore(monkey.home, walkable),
+      baths,
+      seats[..turn],
+    )
+  }
+}
+
+// A monkey picks the reachable bath nearest its favorite temperature that still has a seat.
+spec fn is_right_seat(
+  picked: Seat?,
+  favorite: Int,
+  reach: Steps,
+  baths: [Bath],
+  earlier: [Seat?],
+) -> Bool {
+  opaque
+  match picked {
+    none => every bath in baths { not is_on_offer(bath, reach, earlier) }
+    some(seat) => baths.has(seat.bath)
+      and is_on_offer(seat.bath, reach, earlier)
+      and seat.number == taken_in(seat.bath, earlier)
+      and every other in baths {
+        if other != seat.bath and is_on_offer(other, reach, earlier) {
+          is_better(seat.bath, other, favorite, reach)
+        }
+      }
+  }
+}
+
+spec fn is_on_offer(bath: Bath, reach: Steps, earlier: [Seat?]) -> Bool {
+  is_in_reach(bath, reach) and taken_in(bath, earlier) < bath.seats()
+}
+
+spec fn is_in_reach(bath: Bath, reach: Steps) -> Bool {
+  any spot, _ in reach { bath.span.has(spot) }
+}
+
+spec fn taken_in(bath: Bath, seats: [Seat?]) -> Int { seats.count(seat => seat?.bath == bath) }
+
+// A tie goes to the shorter walk, and then to the bath that's higher or further left.
+spec fn is_better(bath: Bath, other: Bath, favorite: Int, reach: Steps) -> Bool {
+  (miss, other_miss) = ((bath.temperature - favorite).abs(), (other.temperature - favorite).abs())
+  if miss != other_miss { return miss < other_miss }
+  walk_to(bath.span, reach) is some(walk)
+    and walk_to(other.span, reach) is some(other_walk)
+    and (walk < other_walk or (walk == other_walk and comes_before(bath.span, other.span)))
+}
+
 pub fn Outcome.content_count(self) -> Int { @guests.count(guest => guest.mood == :content) }
 
 pub fn Outcome.is_solved(self) -> Bool { @content_count() == @guests.size }
@@ -100,20 +163,21 @@ fn walkable_spots(crags: [Spot], flow: Flow) -> List<Spot> {
 }
 
 fn welcome(troop: [Monkey], baths: [Bath], walkable: [Spot]) -> List<Guest> {
+  proved require are_in_order(baths)
+  claim result.map(guest => guest.monkey) == troop
+  claim are_right_seats(result.map(guest => guest.seat), troop, baths, walkable)
+
   bathers =
     troop.map(monkey => Bather { favorite: monkey.favorite, steps: explore(monkey.home, walkable) })
-  picks = seat_all(bathers, baths)
-  seats = List.filled_by(troop.size, turn => picks[turn].map(at => Seat {
-    bath: baths[at],
-    number: seated(at, picks[..turn]),
-  }))
+  seats = hand_out_seats(bathers, baths)
+  prove are_right_seats(seats, troop, baths, walkable)
 
   var company = List<(Monkey, Span)>()
   for turn, seat in seats {
     if seat is some(taken) { company.push((troop[turn], taken.bath.span)) }
   }
 
-  List.filled_by(troop.size, turn => {
+  guests = List.filled_by(troop.size, turn => {
     mood = match seats[turn] {
       some(seat) => mood_in(seat.bath, troop[turn], company)
       none => mood_in_snow(bathers[turn].steps, baths)
@@ -121,6 +185,69 @@ fn welcome(troop: [Monkey], baths: [Bath], walkable: [Spot]) -> List<Guest> {
 
     Guest { monkey: troop[turn], seat: seats[turn], mood }
   })
+
+  prove guests.map(guest => guest.seat) == seats
+  guests
+}
+
+fn hand_out_seats(bathers: [Bather], baths: [Bath]) -> List<Seat?> {
+  proved require are_in_order(baths)
+  claim result.size == bathers.size
+  claim every turn, bather in bathers {
+    is_right_seat(result[turn], bather.favorite, bather.steps, baths, result[..turn])
+  }
+
+  picks = seat_all(bathers, baths)
+  seats = List.filled_by(bathers.size, turn => picks[turn].map(at => Seat {
+    bath: baths[at],
+    number: seated(at, picks[..turn]),
+  }))
+
+  prove follow_picks(seats, picks, baths)
+  prove every turn, bather in bathers {
+    is_right_seat(seats[turn], bather.favorite, bather.steps, baths, seats[..turn])
+  } by {
+    right_pick_is_right_seat(turn, bather, seats, picks, baths)
+  }
+
+  seats
+}
+
+spec fn follow_picks(seats: [Seat?], picks: [Size?], baths: [Bath]) -> Bool {
+  seats.size == picks.size and every turn, picked in picks {
+    match picked {
+      none => seats[turn] is none
+      some(at) => at < baths.size
+        and seats[turn] is some(seat)
+        and seat.bath == baths[at]
+        and seat.number == seated(at, picks[..turn])
+    }
+  }
+}
+
+proof fn right_pick_is_right_seat(
+  turn: Size,
+  bather: Bather,
+  seats: [Seat?],
+  picks: [Size?],
+  baths: [Bath],
+) {
+  require are_in_order(baths) and follow_picks(seats, picks, baths) and turn < picks.size
+  require is_right_pick(picks[turn], bather, baths, picks[..turn])
+  claim is_right_seat(seats[turn], bather.favorite, bather.steps, baths, seats[..turn])
+
+  prove every at, bath in baths { taken_in(bath, seats[..turn]) == seated(at, picks[..turn]) } by {
+    counts_agree(turn, at, seats, picks, baths)
+  }
+}
+
+// No bath is listed twice, so counting by its position is the same as counting by the bath.
+proof fn counts_agree(turn: Size, at: Size, seats: [Seat?], picks: [Size?], baths: [Bath]) {
+  require are_in_order(baths) and follow_picks(seats, picks, baths)
+  require turn <= picks.size and at < baths.size
+  claim taken_in(baths[at], seats[..turn]) == seated(at, picks[..turn])
+
+  if turn > 0 { counts_agree(turn - 1, at, seats, picks, baths) }
 }
 
 fn mood_in_snow(steps: Steps, baths: [Bath]) -> Mood {

@@ -56,7 +56,7 @@ pub fn seat_all(bathers: [Bather], baths: [Bath]) -> Picks {
 }
 
 // A monkey picks the reachable bath nearest its favorite temperature that still has a seat.
-spec fn is_right_pick(picked: Size?, bather: Bather, baths: [Bath], earlier: [Size?]) -> Bool {
+pub spec fn is_right_pick(picked: Size?, bather: Bather, baths: [Bath], earlier: [Size?]) -> Bool {
   match picked {
     none => every at in 0..baths.size { not is_open(at, bather, baths, earlier) }
     some(best) => best < baths.size
