@@ -43,6 +43,14 @@ pub fn Outcome.new(slope: Slope, carvings: [Carving]) -> Outcome {
     result.walkable,
   )
 
+  // Nobody sits on a seat that isn't there, or on another monkey.
+  claim are_real_and_unshared(result.guests.map(guest => guest.seat))
+
+  claim every guest in result.guests {
+    guest.mood
+      == right_mood(guest, result.guests, result.baths, explore(guest.monkey.home, result.walkable))
+  }
+
   flow = Flow(slope.springs, carvings)
   baths = baths_in(flow)
   walkable = walkable_spots(slope.crags, flow)
@@ -132,9 +140,56 @@ spec fn is_better(bath: Bath, other: Bath, favorite: Int, reach: Steps) -> Bool 
     and (walk < other_walk or (walk == other_walk and comes_before(bath.span, other.span)))
 }
 
+spec fn are_real_and_unshared(seats: [Seat?]) -> Bool {
+  opaque
+  every turn, picked in seats {
+    if picked is some(seat) {
+      0 <= seat.number < seat.bath.seats() and every earlier in 0..turn { seats[earlier] != picked }
+    }
+  }
+}
+
+spec fn right_mood(guest: Guest, guests: [Guest], baths: [Bath], reach: Steps) -> Mood {
+  opaque
+  seat = guest.seat else {
+    if baths.size == 0 { return :no_bath }
+    return if any bath in baths { is_in_reach(bath, reach) } { :no_seat } else { :cut_off }
+  }
+
+  excess = seat.bath.temperature - guest.monkey.favorite
+  if excess.abs() > 20 {
+    return if excess > 0 { :too_hot } else { :too_cold }
+  }
+
+  if has_right_company(guest.monkey, seat.bath.span, guests) { :content } else { :wrong_company }
+}
+
+// Every guest with a seat is company, even one that's waiting on the rim.
+spec fn has_right_company(monkey: Monkey, here: Span, guests: [Guest]) -> Bool {
+  match monkey.kind {
+    :elder => youngsters_in(here, guests) == 0
+    :youngster => youngsters_in(here, guests) > 1
+    :mother(child) => any other in guests { other.monkey.name == child and is_close(other, here) }
+  }
+}
+
+spec fn youngsters_in(here: Span, guests: [Guest]) -> Int {
+  guests.count(guest => guest.monkey.kind == :youngster and guest.seat?.bath.span == here)
+}
+
+spec fn is_close(guest: Guest, here: Span) -> Bool {
+  there = guest.seat?.bath.span else return false
+  here.level - 1 <= there.level <= here.level + 1
+    and max(here.first, there.first) <= min(here.last, there.last)
+}
+
 pub fn Outcome.content_count(self) -> Int { @guests.count(guest => guest.mood == :content) }
 
-pub fn Outcome.is_solved(self) -> Bool { @content_count() == @guests.size }
+pub fn Outcome.is_solved(self) -> Bool {
+  claim result == every guest in @guests { guest.mood == :content }
+
+  @content_count() == @guests.size
+}
 
 pub fn Outcome.guests_in(self, bath: Bath) -> Int {
   @guests.count(guest => guest.seat?.bath == bath)
@@ -166,17 +221,17 @@ fn welcome(troop: [Monkey], baths: [Bath], walkable: [Spot]) -> List<Guest> {
   proved require are_in_order(baths)
   claim result.map(guest => guest.monkey) == troop
   claim are_right_seats(result.map(guest => guest.seat), troop, baths, walkable)
+  claim are_real_and_unshared(result.map(guest => guest.seat))
+  claim every guest in result {
+    guest.mood == right_mood(guest, result, baths, explore(guest.monkey.home, walkable))
+  }
 
   bathers =
     troop.map(monkey => Bather { favorite: monkey.favorite, steps: explore(monkey.home, walkable) })
   seats = hand_out_seats(bathers, baths)
   prove are_right_seats(seats, troop, baths, walkable)
 
-  var company = List<(Monkey, Span)>()
-  for turn, seat in seats {
-    if seat is some(taken) { company.push((troop[turn], taken.bath.span)) }
-  }
-
+  company = company_of(troop, seats)
   guests = List.filled_by(troop.size, turn => {
     mood = match seats[turn] {
       some(seat) => mood_in(seat.bath, troop[turn], company)
@@ -187,7 +242,76 @@ fn welcome(troop: [Monkey], baths: [Bath], walkable: [Spot]) -> List<Guest> {
   })
 
   prove guests.map(guest => guest.seat) == seats
+  proof company_is_the_seated(guests.size, troop, seats, guests)
+  prove every turn, guest in guests {
+    guest.mood == right_mood(guest, guests, baths, bathers[turn].steps)
+  } by {
+    mood_is_right(guest, guests, baths, bathers[turn].steps, company)
+  }
+
   guests
+}
+
+fn company_of(troop: [Monkey], seats: [Seat?]) -> List<(Monkey, Span)> {
+  require troop.size == seats.size
+  claim result == seated_before(seats.size, troop, seats)
+
+  var company = List<(Monkey, Span)>()
+  for turn, seat in seats {
+    invariant company == seated_before(turn, troop, seats)
+
+    if seat is some(taken) { company.push((troop[turn], taken.bath.span)) }
+  }
+
+  company
+}
+
+spec fn seated_before(turn: Int, troop: [Monkey], seats: [Seat?]) -> [(Monkey, Span)] {
+  if not 0 < turn <= min(troop.size, seats.size) { return [] }
+  seated_before(turn - 1, troop, seats) + as_company(troop[turn - 1], seats[turn - 1])
+}
+
+spec fn as_company(monkey: Monkey, seat: Seat?) -> [(Monkey, Span)] {
+  taken = seat else return []
+  [(monkey, taken.bath.span)]
+}
+
+spec fn all_company(guests: [Guest]) -> [(Monkey, Span)] {
+  guests.flat_map(guest => as_company(guest.monkey, guest.seat))
+}
+
+proof fn company_is_the_seated(turn: Size, troop: [Monkey], seats: [Seat?], guests: [Guest]) {
+  require turn <= guests.size
+  require guests.map(guest => guest.monkey) == troop and guests.map(guest => guest.seat) == seats
+  claim seated_before(turn, troop, seats) == all_company(guests[..turn])
+
+  if turn > 0 { company_is_the_seated(turn - 1, troop, seats, guests) }
+}
+
+proof fn youngsters_agree(here: Span, guests: [Guest]) {
+  claim all_company(guests).count(((other, span)) => other.kind == :youngster and span == here)
+    == youngsters_in(here, guests)
+
+  if guests.size > 0 { youngsters_agree(here, guests[..guests.size - 1]) }
+}
+
+proof fn mood_is_right(
+  guest: Guest,
+  guests: [Guest],
+  baths: [Bath],
+  reach: Steps,
+  company: List<(Monkey, Span)>,
+) {
+  require company == all_company(guests)
+  claim if guest.seat is some(seat) {
+    mood_in(seat.bath, guest.monkey, company) == right_mood(guest, guests, baths, reach)
+  }
+
+  if guest.seat is some(seat) {
+    youngsters_agree(seat.bath.span, guests)
+    prove likes_company(guest.monkey, seat.bath.span, company)
+      == has_right_company(guest.monkey, seat.bath.span, guests)
+  }
 }
 
 fn hand_out_seats(bathers: [Bather], baths: [Bath]) -> List<Seat?> {
@@ -196,6 +320,8 @@ fn hand_out_seats(bathers: [Bather], baths: [Bath]) -> List<Seat?> {
   claim every turn, bather in bathers {
     is_right_seat(result[turn], bather.favorite, bather.steps, baths, result[..turn])
   }
+
+  claim are_real_and_unshared(result)
 
   picks = seat_all(bathers, baths)
   seats = List.filled_by(bathers.size, turn => picks[turn].map(at => Seat {
@@ -210,7 +336,32 @@ fn hand_out_seats(bathers: [Bather], baths: [Bath]) -> List<Seat?> {
     right_pick_is_right_seat(turn, bather, seats, picks, baths)
   }
 
+  prove every turn in 0..seats.size {
+    if seats[turn] is some(seat) {
+      0 <= seat.number < seat.bath.seats() and seat.number == taken_in(seat.bath, seats[..turn])
+    }
+  }
+
+  prove every turn in 0..seats.size {
+    every earlier in 0..turn {
+      if seats[earlier] is some(seat) {
+        taken_in(seat.bath, seats[..earlier]) < taken_in(seat.bath, seats[..turn])
+      }
+    }
+  } by {
+    numbers_rise(earlier, turn, seats)
+  }
+
   seats
+}
+
+proof fn numbers_rise(earlier: Size, later: Size, seats: [Seat?]) {
+  require earlier < later <= seats.size
+  claim if seats[earlier] is some(seat) {
+    taken_in(seat.bath, seats[..earlier]) < taken_in(seat.bath, seats[..later])
+  }
+
+  if earlier + 1 < later { numbers_rise(earlier, later - 1, seats) }
 }
 
 spec fn follow_picks(seats: [Seat?], picks: [Size?], baths: [Bath]) -> Bool {
