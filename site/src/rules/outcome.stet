@@ -9,6 +9,8 @@ import ./paths { Steps, explore }
 import ./seating { Bath, Bather, is_right_pick, seat_all, seated, walk_to }
 import ./slope { Slope }
 
+part proofs/outcome
+
 // No monkey will wade a stream of 50° or more.
 pub const scalding = 500
 
@@ -57,6 +59,161 @@ pub fn Outcome.new(slope: Slope, carvings: [Carving]) -> Outcome {
   guests = welcome(slope.troop, baths, walkable)
   Outcome { flow, baths, walkable, guests }
 }
+
+pub fn Outcome.content_count(self) -> Int { @guests.count(guest => guest.mood == :content) }
+
+pub fn Outcome.is_solved(self) -> Bool {
+  claim result == every guest in @guests { guest.mood == :content }
+
+  @content_count() == @guests.size
+}
+
+pub fn Outcome.guests_in(self, bath: Bath) -> Int {
+  @guests.count(guest => guest.seat?.bath == bath)
+}
+
+// A bath never bars the way however hot it is, since it has a rim to walk along.
+pub fn is_scalding(basin: Basin) -> Bool {
+  not basin.is_bath and basin.water.units > 0 and basin.water.temperature >= scalding
+}
+
+fn baths_in(flow: Flow) -> List<Bath> {
+  claim every bath: Bath {
+    result.has(bath) == any basin in flow.basins { fills(basin, bath) }
+  }
+
+  claim are_in_order(result)
+
+  filled = flow.basins.filter(basin => basin.is_bath and basin.water.units > 0)
+  filled.map(basin => Bath { span: basin.span, temperature: basin.water.temperature })
+}
+
+fn walkable_spots(crags: [Spot], flow: Flow) -> List<Spot> {
+  claim is_right_ground(result, crags, flow.basins)
+
+  all_spots().filter(spot => not crags.has(spot) and not is_scalding(flow.basin_at(spot)))
+}
+
+fn welcome(troop: [Monkey], baths: [Bath], walkable: [Spot]) -> List<Guest> {
+  proved require are_in_order(baths)
+  claim result.map(guest => guest.monkey) == troop
+  claim are_right_seats(result.map(guest => guest.seat), troop, baths, walkable)
+  claim are_real_and_unshared(result.map(guest => guest.seat))
+  claim every guest in result {
+    guest.mood == right_mood(guest, result, baths, explore(guest.monkey.home, walkable))
+  }
+
+  bathers =
+    troop.map(monkey => Bather { favorite: monkey.favorite, steps: explore(monkey.home, walkable) })
+  seats = hand_out_seats(bathers, baths)
+  prove are_right_seats(seats, troop, baths, walkable)
+
+  company = company_of(troop, seats)
+  guests = List.filled_by(troop.size, turn => {
+    mood = match seats[turn] {
+      some(seat) => mood_in(seat.bath, troop[turn], company)
+      none => mood_in_snow(bathers[turn].steps, baths)
+    }
+
+    Guest { monkey: troop[turn], seat: seats[turn], mood }
+  })
+
+  prove guests.map(guest => guest.seat) == seats
+  proof company_is_the_seated(guests.size, troop, seats, guests)
+  prove every turn, guest in guests {
+    guest.mood == right_mood(guest, guests, baths, bathers[turn].steps)
+  } by {
+    mood_is_right(guest, guests, baths, bathers[turn].steps, company)
+  }
+
+  guests
+}
+
+fn company_of(troop: [Monkey], seats: [Seat?]) -> List<(Monkey, Span)> {
+  require troop.size == seats.size
+  claim result == seated_before(seats.size, troop, seats)
+
+  var company = List<(Monkey, Span)>()
+  for turn, seat in seats {
+    invariant company == seated_before(turn, troop, seats)
+
+    if seat is some(taken) { company.push((troop[turn], taken.bath.span)) }
+  }
+
+  company
+}
+
+fn hand_out_seats(bathers: [Bather], baths: [Bath]) -> List<Seat?> {
+  proved require are_in_order(baths)
+  claim result.size == bathers.size
+  claim every turn, bather in bathers {
+    is_right_seat(result[turn], bather.favorite, bather.steps, baths, result[..turn])
+  }
+
+  claim are_real_and_unshared(result)
+
+  picks = seat_all(bathers, baths)
+  seats = List.filled_by(bathers.size, turn => picks[turn].map(at => Seat {
+    bath: baths[at],
+    number: seated(at, picks[..turn]),
+  }))
+
+  prove follow_picks(seats, picks, baths)
+  prove every turn, bather in bathers {
+    is_right_seat(seats[turn], bather.favorite, bather.steps, baths, seats[..turn])
+  } by {
+    right_pick_is_right_seat(turn, bather, seats, picks, baths)
+  }
+
+  prove every turn in 0..seats.size {
+    if seats[turn] is some(seat) {
+      0 <= seat.number < seat.bath.seats() and seat.number == taken_in(seat.bath, seats[..turn])
+    }
+  }
+
+  prove every turn in 0..seats.size {
+    every earlier in 0..turn {
+      if seats[earlier] is some(seat) {
+        taken_in(seat.bath, seats[..earlier]) < taken_in(seat.bath, seats[..turn])
+      }
+    }
+  } by {
+    numbers_rise(earlier, turn, seats)
+  }
+
+  seats
+}
+
+fn mood_in_snow(steps: Steps, baths: [Bath]) -> Mood {
+  if baths.is_empty() { return :no_bath }
+  if baths.all(bath => walk_to(bath.span, steps) is none) { :cut_off } else { :no_seat }
+}
+
+// `company` has each monkey that's seated, and its bath.
+fn mood_in(bath: Bath, monkey: Monkey, company: [(Monkey, Span)]) -> Mood {
+  if bath.temperature > monkey.favorite + tolerance { return :too_hot }
+  if bath.temperature < monkey.favorite - tolerance { return :too_cold }
+  if likes_company(monkey, bath.span, company) { :content } else { :wrong_company }
+}
+
+// Elders want no youngsters in their bath, youngsters want another, and a mother wants her own
+// child within arm's reach.
+fn likes_company(monkey: Monkey, here: Span, company: [(Monkey, Span)]) -> Bool {
+  youngsters = company.count(((other, span)) => other.kind == :youngster and span == here)
+  match monkey.kind {
+    :elder => youngsters == 0
+    :youngster => youngsters >= 2
+    :mother(child) => company.any(((other, span)) => other.name == child and touches(span, here))
+  }
+}
+
+// True of one bath and itself, and of two if one is directly above any part of the other.
+fn touches(a: Span, b: Span) -> Bool {
+  (a.level - b.level).abs() <= 1 and a.first <= b.last and b.first <= a.last
+}
+
+// The rest is what Outcome.new's claims mean. Its numbers are written out, so that a slip in one of
+// the code's constants can't change them too.
 
 spec fn fills(basin: Basin, bath: Bath) -> Bool {
   basin.is_bath
@@ -181,250 +338,4 @@ spec fn is_close(guest: Guest, here: Span) -> Bool {
   there = guest.seat?.bath.span else return false
   here.level - 1 <= there.level <= here.level + 1
     and max(here.first, there.first) <= min(here.last, there.last)
-}
-
-pub fn Outcome.content_count(self) -> Int { @guests.count(guest => guest.mood == :content) }
-
-pub fn Outcome.is_solved(self) -> Bool {
-  claim result == every guest in @guests { guest.mood == :content }
-
-  @content_count() == @guests.size
-}
-
-pub fn Outcome.guests_in(self, bath: Bath) -> Int {
-  @guests.count(guest => guest.seat?.bath == bath)
-}
-
-// A bath never bars the way however hot it is, since it has a rim to walk along.
-pub fn is_scalding(basin: Basin) -> Bool {
-  not basin.is_bath and basin.water.units > 0 and basin.water.temperature >= scalding
-}
-
-fn baths_in(flow: Flow) -> List<Bath> {
-  claim every bath: Bath {
-    result.has(bath) == any basin in flow.basins { fills(basin, bath) }
-  }
-
-  claim are_in_order(result)
-
-  filled = flow.basins.filter(basin => basin.is_bath and basin.water.units > 0)
-  filled.map(basin => Bath { span: basin.span, temperature: basin.water.temperature })
-}
-
-fn walkable_spots(crags: [Spot], flow: Flow) -> List<Spot> {
-  claim is_right_ground(result, crags, flow.basins)
-
-  all_spots().filter(spot => not crags.has(spot) and not is_scalding(flow.basin_at(spot)))
-}
-
-fn welcome(troop: [Monkey], baths: [Bath], walkable: [Spot]) -> List<Guest> {
-  proved require are_in_order(baths)
-  claim result.map(guest => guest.monkey) == troop
-  claim are_right_seats(result.map(guest => guest.seat), troop, baths, walkable)
-  claim are_real_and_unshared(result.map(guest => guest.seat))
-  claim every guest in result {
-    guest.mood == right_mood(guest, result, baths, explore(guest.monkey.home, walkable))
-  }
-
-  bathers =
-    troop.map(monkey => Bather { favorite: monkey.favorite, steps: explore(monkey.home, walkable) })
-  seats = hand_out_seats(bathers, baths)
-  prove are_right_seats(seats, troop, baths, walkable)
-
-  company = company_of(troop, seats)
-  guests = List.filled_by(troop.size, turn => {
-    mood = match seats[turn] {
-      some(seat) => mood_in(seat.bath, troop[turn], company)
-      none => mood_in_snow(bathers[turn].steps, baths)
-    }
-
-    Guest { monkey: troop[turn], seat: seats[turn], mood }
-  })
-
-  prove guests.map(guest => guest.seat) == seats
-  proof company_is_the_seated(guests.size, troop, seats, guests)
-  prove every turn, guest in guests {
-    guest.mood == right_mood(guest, guests, baths, bathers[turn].steps)
-  } by {
-    mood_is_right(guest, guests, baths, bathers[turn].steps, company)
-  }
-
-  guests
-}
-
-fn company_of(troop: [Monkey], seats: [Seat?]) -> List<(Monkey, Span)> {
-  require troop.size == seats.size
-  claim result == seated_before(seats.size, troop, seats)
-
-  var company = List<(Monkey, Span)>()
-  for turn, seat in seats {
-    invariant company == seated_before(turn, troop, seats)
-
-    if seat is some(taken) { company.push((troop[turn], taken.bath.span)) }
-  }
-
-  company
-}
-
-spec fn seated_before(turn: Int, troop: [Monkey], seats: [Seat?]) -> [(Monkey, Span)] {
-  if not 0 < turn <= min(troop.size, seats.size) { return [] }
-  seated_before(turn - 1, troop, seats) + as_company(troop[turn - 1], seats[turn - 1])
-}
-
-spec fn as_company(monkey: Monkey, seat: Seat?) -> [(Monkey, Span)] {
-  taken = seat else return []
-  [(monkey, taken.bath.span)]
-}
-
-spec fn all_company(guests: [Guest]) -> [(Monkey, Span)] {
-  guests.flat_map(guest => as_company(guest.monkey, guest.seat))
-}
-
-proof fn company_is_the_seated(turn: Size, troop: [Monkey], seats: [Seat?], guests: [Guest]) {
-  require turn <= guests.size
-  require guests.map(guest => guest.monkey) == troop and guests.map(guest => guest.seat) == seats
-  claim seated_before(turn, troop, seats) == all_company(guests[..turn])
-
-  if turn > 0 { company_is_the_seated(turn - 1, troop, seats, guests) }
-}
-
-proof fn youngsters_agree(here: Span, guests: [Guest]) {
-  claim all_company(guests).count(((other, span)) => other.kind == :youngster and span == here)
-    == youngsters_in(here, guests)
-
-  if guests.size > 0 { youngsters_agree(here, guests[..guests.size - 1]) }
-}
-
-proof fn mood_is_right(
-  guest: Guest,
-  guests: [Guest],
-  baths: [Bath],
-  reach: Steps,
-  company: List<(Monkey, Span)>,
-) {
-  require company == all_company(guests)
-  claim if guest.seat is some(seat) {
-    mood_in(seat.bath, guest.monkey, company) == right_mood(guest, guests, baths, reach)
-  }
-
-  if guest.seat is some(seat) {
-    youngsters_agree(seat.bath.span, guests)
-    prove likes_company(guest.monkey, seat.bath.span, company)
-      == has_right_company(guest.monkey, seat.bath.span, guests)
-  }
-}
-
-fn hand_out_seats(bathers: [Bather], baths: [Bath]) -> List<Seat?> {
-  proved require are_in_order(baths)
-  claim result.size == bathers.size
-  claim every turn, bather in bathers {
-    is_right_seat(result[turn], bather.favorite, bather.steps, baths, result[..turn])
-  }
-
-  claim are_real_and_unshared(result)
-
-  picks = seat_all(bathers, baths)
-  seats = List.filled_by(bathers.size, turn => picks[turn].map(at => Seat {
-    bath: baths[at],
-    number: seated(at, picks[..turn]),
-  }))
-
-  prove follow_picks(seats, picks, baths)
-  prove every turn, bather in bathers {
-    is_right_seat(seats[turn], bather.favorite, bather.steps, baths, seats[..turn])
-  } by {
-    right_pick_is_right_seat(turn, bather, seats, picks, baths)
-  }
-
-  prove every turn in 0..seats.size {
-    if seats[turn] is some(seat) {
-      0 <= seat.number < seat.bath.seats() and seat.number == taken_in(seat.bath, seats[..turn])
-    }
-  }
-
-  prove every turn in 0..seats.size {
-    every earlier in 0..turn {
-      if seats[earlier] is some(seat) {
-        taken_in(seat.bath, seats[..earlier]) < taken_in(seat.bath, seats[..turn])
-      }
-    }
-  } by {
-    numbers_rise(earlier, turn, seats)
-  }
-
-  seats
-}
-
-proof fn numbers_rise(earlier: Size, later: Size, seats: [Seat?]) {
-  require earlier < later <= seats.size
-  claim if seats[earlier] is some(seat) {
-    taken_in(seat.bath, seats[..earlier]) < taken_in(seat.bath, seats[..later])
-  }
-
-  if earlier + 1 < later { numbers_rise(earlier, later - 1, seats) }
-}
-
-spec fn follow_picks(seats: [Seat?], picks: [Size?], baths: [Bath]) -> Bool {
-  seats.size == picks.size and every turn, picked in picks {
-    match picked {
-      none => seats[turn] is none
-      some(at) => at < baths.size
-        and seats[turn] is some(seat)
-        and seat.bath == baths[at]
-        and seat.number == seated(at, picks[..turn])
-    }
-  }
-}
-
-proof fn right_pick_is_right_seat(
-  turn: Size,
-  bather: Bather,
-  seats: [Seat?],
-  picks: [Size?],
-  baths: [Bath],
-) {
-  require are_in_order(baths) and follow_picks(seats, picks, baths) and turn < picks.size
-  require is_right_pick(picks[turn], bather, baths, picks[..turn])
-  claim is_right_seat(seats[turn], bather.favorite, bather.steps, baths, seats[..turn])
-
-  prove every at, bath in baths { taken_in(bath, seats[..turn]) == seated(at, picks[..turn]) } by {
-    counts_agree(turn, at, seats, picks, baths)
-  }
-}
-
-// No bath is listed twice, so counting by its position is the same as counting by the bath.
-proof fn counts_agree(turn: Size, at: Size, seats: [Seat?], picks: [Size?], baths: [Bath]) {
-  require are_in_order(baths) and follow_picks(seats, picks, baths)
-  require turn <= picks.size and at < baths.size
-  claim taken_in(baths[at], seats[..turn]) == seated(at, picks[..turn])
-
-  if turn > 0 { counts_agree(turn - 1, at, seats, picks, baths) }
-}
-
-fn mood_in_snow(steps: Steps, baths: [Bath]) -> Mood {
-  if baths.is_empty() { return :no_bath }
-  if baths.all(bath => walk_to(bath.span, steps) is none) { :cut_off } else { :no_seat }
-}
-
-// `company` has each monkey that's seated, and its bath.
-fn mood_in(bath: Bath, monkey: Monkey, company: [(Monkey, Span)]) -> Mood {
-  if bath.temperature > monkey.favorite + tolerance { return :too_hot }
-  if bath.temperature < monkey.favorite - tolerance { return :too_cold }
-  if likes_company(monkey, bath.span, company) { :content } else { :wrong_company }
-}
-
-// Elders want no youngsters in their bath, youngsters want another, and a mother wants her own
-// child within arm's reach.
-fn likes_company(monkey: Monkey, here: Span, company: [(Monkey, Span)]) -> Bool {
-  youngsters = company.count(((other, span)) => other.kind == :youngster and span == here)
-  match monkey.kind {
-    :elder => youngsters == 0
-    :youngster => youngsters >= 2
-    :mother(child) => company.any(((other, span)) => other.name == child and touches(span, here))
-  }
-}
-
-// True of one bath and itself, and of two if one is directly above any part of the other.
-fn touches(a: Span, b: Span) -> Bool {
-  (a.level - b.level).abs() <= 1 and a.first <= b.last and b.first <= a.last
 }
