@@ -1,10 +1,14 @@
-// Compares the whole Outcome with a slow, plain version. It checks the joins between the proved
-// parts, and shares no code with them.
+// Compares the whole Outcome with a slow, plain version. It shares no code with the rules or their
+// claims, so it would notice a mistake that's in both.
+import random
 import ./carving { Carving, Cut }
+import ./flow { Spring }
 import ./grid { Spot }
+import ./monkey { Monkey }
 import ./mountain { slopes }
-import ./outcome { Outcome }
+import ./outcome { Mood, Outcome }
 import ./slope { Slope }
+import ./water { Water }
 
 // One unit of water, which remembers the temperature of the spring that it came from.
 data Drop { spot: Spot, temperature: Int, spring: Int }
@@ -33,8 +37,8 @@ fn ways_out(body: [Spot], carvings: [Carving]) -> List<(Int, Int)> {
   if ways.is_empty() { body.map(spot => (Int(spot.column), 98)) } else { ways }
 }
 
-// Deals the water out a drop at a time, and returns the temperature of each spot that gets wet.
-fn temperatures(hill: Slope, carvings: [Carving]) -> Map<Spot, Int> {
+// Deals the water out a drop at a time, and returns what's at each spot that gets wet.
+fn wet_spots(hill: Slope, carvings: [Carving]) -> Map<Spot, Water> {
   var drops = hill.springs.flat_map(it => {
     List.filled(it.water.units, Drop {
       spot: it.spot,
@@ -43,7 +47,7 @@ fn temperatures(hill: Slope, carvings: [Carving]) -> Map<Spot, Int> {
     })
   })
 
-  var wet = Map<Spot, Int>()
+  var wet = Map<Spot, Water>()
   for at in 0..63 {
     body = body_of(Spot(at / 9, at % 9), carvings)
     here = drops.filter(drop => body.has(drop.spot))
@@ -51,7 +55,7 @@ fn temperatures(hill: Slope, carvings: [Carving]) -> Map<Spot, Int> {
     pools = body.count(spot => carvings.has(Carving(spot, :pool)))
     temperature =
       here.sum(drop => drop.temperature) / here.size * 2 * here.size / (2 * here.size + pools)
-    for spot in body { wet[spot] = temperature }
+    for spot in body { wet[spot] = Water { units: here.size, temperature } }
 
     hottest = here.map(drop => drop.spring).max() else panic("there are drops here")
     expect temperature <= hottest
@@ -71,40 +75,132 @@ fn temperatures(hill: Slope, carvings: [Carving]) -> Map<Spot, Int> {
   wet
 }
 
-fn wander(from: Spot, blocked: [Spot], edit seen: Set<Spot>) {
-  seen.add(from)
-  for step in [(0, 1), (0, -1), (1, 0), (-1, 0)] {
-    next = from.moved(step.0, step.1) else continue
-    if not seen.has(next) and not blocked.has(next) { wander(next, blocked, edit seen) }
+// The fewest steps from `home` to each spot that can be reached.
+fn distances(home: Spot, blocked: [Spot]) -> Map<Spot, Int> {
+  var found = Map<Spot, Int>(), waiting = Deque<(Spot, Int)>()
+  waiting.push_back((home, 0))
+  while waiting.pop_front() is some((spot, count)) {
+    if found.has(spot) { continue }
+    found[spot] = count
+    for step in [(0, 1), (0, -1), (1, 0), (-1, 0)] {
+      next = spot.moved(step.0, step.1) else continue
+      if not blocked.has(next) { waiting.push_back((next, count + 1)) }
+    }
   }
+
+  found
 }
 
-test "the water and the seats match a plain model" (
+// `pools` is the monkey's whole bath, and is empty if it has no seat.
+data Sitter { monkey: Monkey, pools: List<Spot>, can_reach_a_bath: Bool }
+
+fn mood_of(sitter: Sitter, everyone: [Sitter], filled: [Spot], wet: Map<Spot, Water>) -> Mood {
+  if filled.is_empty() { return :no_bath }
+  if not sitter.can_reach_a_bath { return :cut_off }
+  pool = sitter.pools.first() else return :no_seat
+  if wet[pool].temperature - sitter.monkey.favorite > 20 { return :too_hot }
+  if sitter.monkey.favorite - wet[pool].temperature > 20 { return :too_cold }
+
+  others = everyone.filter(it => it.monkey.name != sitter.monkey.name)
+  has_youngster = others.any(it => it.monkey.kind == :youngster and it.pools.has(pool))
+  nearby = sitter.pools.flat_map(it => [-1, 0, 1].filter_map(down => it.moved(down, 0)))
+  is_pleased = match sitter.monkey.kind {
+    :elder => not has_youngster
+    :youngster => has_youngster
+    :mother(child) =>
+      others.any(it => it.monkey.name == child and it.pools.any(spot => nearby.has(spot)))
+  }
+
+  if is_pleased { :content } else { :wrong_company }
+}
+
+// What the comparisons met, so that a test can tell that it tried the hard cases.
+data Tally { moods: Set<Mood> = Set(), ties_by_walk: Int = 0, ties_by_place: Int = 0 }
+
+fn compare(hill: Slope, carvings: [Carving], edit tally: Tally) {
+  actual = Outcome(hill, carvings)
+  wet = wet_spots(hill, carvings)
+  filled = wet.keys().filter(spot => carvings.has(Carving(spot, :pool)))
+  blocked =
+    hill.crags + wet.keys().filter(spot => wet[spot].temperature >= 500 and not filled.has(spot))
+  for at in 0..63 {
+    spot = Spot(at / 9, at % 9)
+    water = actual.flow.basin_at(spot).water
+    expect wet.get(spot) == if water.units == 0 { none } else { some(water) }
+    expect actual.walkable.has(spot) == not blocked.has(spot)
+  }
+
+  expect actual.baths.flat_map(bath => bath.span.spots()) == filled
+  expect actual.guests.map(guest => guest.monkey) == hill.troop
+  var with_room = copy filled, sitters = List<Sitter>()
+  for guest in actual.guests {
+    walks = distances(guest.monkey.home, blocked)
+    choices = with_room.filter(spot => walks.has(spot)).map(spot => {
+      ((wet[spot].temperature - guest.monkey.favorite).abs(), walks[spot], spot.level, spot.column)
+    })
+
+    (miss, walk, level, column) = choices.min() else {
+      expect guest.seat is none
+      sitters.push(Sitter {
+        monkey: guest.monkey,
+        pools: [],
+        can_reach_a_bath: filled.any(spot => walks.has(spot)),
+      })
+
+      continue
+    }
+
+    pools = body_of(Spot(level, column), carvings)
+    seat = guest.seat else panic("{guest.monkey.name} has no seat")
+    expect seat.bath.span.spots() == pools and seat.bath.temperature == wet[pools[0]].temperature
+    expect seat.number == sitters.count(it => it.pools == pools)
+    sitters.push(Sitter { monkey: guest.monkey, pools, can_reach_a_bath: true })
+
+    rivals = choices.filter(it => it.0 == miss and not pools.has(Spot(it.2, it.3)))
+    if rivals.any(it => it.1 > walk) { tally.ties_by_walk += 1 }
+    if rivals.any(it => it.1 == walk) { tally.ties_by_place += 1 }
+    if seat.number + 1 == 2 * pools.size { with_room.retain(spot => not pools.has(spot)) }
+  }
+
+  moods = sitters.map(sitter => mood_of(sitter, sitters, filled, wet))
+  expect actual.guests.map(guest => guest.mood) == moods
+  for mood in moods { tally.moods.add(mood) }
+}
+
+test "the water, the seats and the moods match a plain model" (
   pools: List<Spot>,
   others: List<Carving>,
   which: u8,
 ) {
   hill = slopes[Int(which) % slopes.size]
   carvings = (pools.map(spot => Carving(spot, Cut.pool)) + others).filter(it => hill.allows(it))
-  actual = Outcome(hill, carvings)
-  wet = temperatures(hill, carvings)
-  for spot, temperature in wet {
-    expect actual.flow.basin_at(spot).water.temperature == temperature
+  var tally = Tally {}
+  compare(hill, carvings, edit tally)
+}
+
+test "they match on slopes where baths often tie" {
+  var dice = random.new(7), tally = Tally {}
+  for round in 0..120 {
+    // Springs that are all alike fill baths that are alike.
+    water = Water { units: 6, temperature: [420, 500, 560][round % 3] }
+    hill = Slope {
+      name: "Ties",
+      springs: List.filled_by(9, column => Spring { spot: Spot(0, column), water }),
+      troop: slopes[7].troop.map(monkey => Monkey {
+        ..monkey,
+        home: Spot(dice.below(7), dice.below(9)),
+      }),
+      crags: List.filled_by(8, _ => Spot(dice.below(7), dice.below(9))),
+    }
+
+    carvings = List.filled_by(round % 40, _ => {
+      Carving(Spot(dice.below(7), dice.below(9)), Cut.all.get(dice.below(16)) else :pool)
+    })
+
+    compare(hill, carvings.filter(it => hill.allows(it)), edit tally)
   }
 
-  filled = wet.keys().filter(spot => carvings.has(Carving(spot, :pool)))
-  expect actual.baths.flat_map(bath => bath.span.spots()) == filled
-  blocked = hill.crags + wet.keys().filter(spot => wet[spot] >= 500 and not filled.has(spot))
-  var free_seats = filled + filled
-  for guest in actual.guests {
-    var seen = Set<Spot>()
-    wander(guest.monkey.home, blocked, edit seen)
-    choices = free_seats.filter(spot => seen.has(spot))
-    nearest = choices.map(spot => (wet[spot] - guest.monkey.favorite).abs()).min()
-    expect guest.seat.map(seat => (seat.bath.temperature - guest.monkey.favorite).abs()) == nearest
-    seat = guest.seat else continue
-    taken = seat.bath.span.spots()[seat.number / 2]
-    expect choices.has(taken)
-    _ = free_seats.remove(free_seats.find(taken) else panic("it's among the choices"))
-  }
+  expect tally.moods == Set.of(Mood.all)
+  expect tally.ties_by_walk >= 100
+  expect tally.ties_by_place >= 10
 }
