@@ -38,6 +38,25 @@ pub fn Progress.carvings_on(self, slope: Slope) -> List<Carving> {
 }
 
 pub fn Progress.record(edit self, slope: Slope, carvings: [Carving]) {
+  spec old_best = (old @works).get(slope.name)?.best
+  claim @works.get(slope.name) is some(saved) and saved.carvings == carvings
+
+  // Only a solved slope sets a score, and a score never gets worse.
+  claim @works.get(slope.name)?.best
+    == if Outcome(slope, carvings).is_solved()
+        and not (old_best is some(fewest) and fewest <= carvings.size) {
+          some(carvings.size)
+        } else {
+          old_best
+        }
+
+  // The work on the other slopes is safe.
+  claim every name: Text {
+    name == slope.name or @works.get(name) == (old @works).get(name)
+  }
+
+  claim @current == old @current
+
   edit work = @works.get_or_insert(slope.name, Work {})
   work.carvings = carvings
   if Outcome(slope, carvings).is_solved() {

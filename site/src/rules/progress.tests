@@ -12,3 +12,14 @@ test "a carving that's saved twice counts once, and a different cut at its spot 
   expect progress.carvings_on(first_soak) == [pool(1, 1), fall, pool(2, 1)]
   expect progress.carvings_on(slopes[1]).is_empty()
 }
+
+test "a slope's standing follows its best solution, and outlasts starting over" {
+  var progress = Progress {}
+  progress.record(first_soak, [pool(5, 4)])
+  expect progress.standing(first_soak) == :unsolved
+  progress.record(first_soak, [pool(5, 4), pool(5, 3), pool(6, 0)])
+  expect progress.standing(first_soak) == :solved
+  progress.record(first_soak, [pool(5, 4), pool(5, 3)])
+  progress.record(first_soak, [])
+  expect progress.standing(first_soak) == :at_par and progress.standing(slopes[1]) == :unsolved
+}

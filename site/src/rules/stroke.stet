@@ -1,6 +1,6 @@
 // What a click or a drag does to the carvings. It depends only on where the drag began and ended,
 // so a quick hand skips nothing, and a shaky one carves nothing extra.
-import ./carving { Carving, Cut }
+import ./carving { Carving, Cut, has_no_repeats }
 import ./grid { Spot }
 import ./slope { Refusal, Slope }
 
@@ -21,6 +21,8 @@ pub fn Stroke.change(self, slope: Slope, carvings: [Carving]) -> Change {
     every carving in added { slope.allows(carving) and not carvings.has(carving) }
   }
 
+  claim if result is :carve(added) { has_no_repeats(added) }
+
   wanted = match @tool {
     :pool => @row_of_pools()
     :fall => @chain(:fall)
@@ -35,6 +37,14 @@ pub fn Stroke.change(self, slope: Slope, carvings: [Carving]) -> Change {
 }
 
 pub fn Change.applied_to(self, carvings: [Carving]) -> List<Carving> {
+  claim every carving: Carving {
+    result.has(carving) == match self {
+      :carve(added) => carvings.has(carving) or added.has(carving)
+      :fill_in(removed) => carvings.has(carving) and not removed.has(carving)
+      :refuse(_) => carvings.has(carving)
+    }
+  }
+
   match self {
     :carve(added) => carvings + added
     :fill_in(removed) => carvings.filter(carving => not removed.has(carving))
@@ -67,9 +77,13 @@ fn Stroke.spillway_cut(self) -> Cut {
 
 // One channel for each level that the stroke goes down, and at least one.
 fn Stroke.chain(self, cut: Cut) -> List<Carving> {
+  claim has_no_repeats(result)
+
   (top, bottom) = @top_and_bottom()
   var links = List<Carving>()
   for down in 0..max(bottom.level - top.level, 1) {
+    invariant every link in links { link.spot.level < top.level + down }
+
     links.push(Carving(top.moved(down, down * cut.across) else break, cut))
   }
 
