@@ -40,6 +40,14 @@ pub Crust is Json
 fn Crust.add(edit self, mineral: Mineral) {
   claim @bands.last()?.mineral == mineral and @spot == old @spot
 
+  // The newest band thickens, up to eight layers. Or a new one starts, and the last five are kept.
+  spec before = old @bands
+  claim if before.last() is some(top) and top.mineral == mineral {
+    @bands == before[..before.size - 1] + [Band { mineral, thickness: min(top.thickness + 1, 8) }]
+  } else {
+    @bands == before[max(before.size - 4, 0)..] + [Band { mineral, thickness: 1 }]
+  }
+
   if edit @bands.last() is some(newest) and newest.mineral == mineral {
     newest.thickness = min(newest.thickness + 1, thickest_band)
     return

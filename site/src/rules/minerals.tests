@@ -25,3 +25,19 @@ test "a sixth band wears away the oldest" {
   minerals = record_of([0, 200, 300, 360, 400, 450]).map(band => band.0)
   expect minerals == [:jade, :moss, :ochre, :coral, :rust]
 }
+
+test "each mineral takes over at just its own temperature" {
+  for at, from in [200, 300, 360, 400, 450, 600] {
+    expect mineral_at(from - 1) == Mineral.all[at] and mineral_at(from) == Mineral.all[at + 1]
+  }
+}
+
+test "each bath leaves its own mineral, and a pool that has run dry keeps what it had" {
+  upper = Bath { span: Span { level: 1, first: 2, last: 2 }, temperature: 460 }
+  lower = Bath { span: Span { level: 2, first: 2, last: 2 }, temperature: 310 }
+  var crusts = List<Crust>()
+  deposit(edit crusts, [upper, lower])
+  deposit(edit crusts, [lower])
+  expect bands_at(crusts, Spot(1, 2)) == [Band { mineral: :rust, thickness: 1 }]
+  expect bands_at(crusts, Spot(2, 2)) == [Band { mineral: :moss, thickness: 2 }]
+}
