@@ -1,7 +1,7 @@
 // A mountainside as the player finds it.
 import ./carving { Carving }
 import ./flow { Spring }
-import ./grid { Column, Spot }
+import ./grid { Column, Spot, column_count }
 import ./monkey { Monkey, rank }
 
 // `par` is a number of carvings that's enough to please everyone.
@@ -13,6 +13,15 @@ pub data Slope {
   troop: List<Monkey>,
   crags: List<Spot> = [],
 } where every at in 1..troop.size { rank(troop[at - 1].kind) <= rank(troop[at].kind) }
+
+// The troop's order is the order of choosing: elders, then mothers, then youngsters.
+pub proof fn elders_choose_first(slope: Slope, earlier: Size, later: Size) {
+  require earlier < later < slope.troop.size
+  claim if slope.troop[later].kind == :elder { slope.troop[earlier].kind == :elder }
+  claim if slope.troop[earlier].kind == :youngster { slope.troop[later].kind == :youngster }
+
+  if earlier + 1 < later { elders_choose_first(slope, earlier, later - 1) }
+}
 
 pub table Refusal | reason: Str {
   crag            | "That crag is too hard to carve."
@@ -36,4 +45,18 @@ pub fn Slope.refusal(self, carving: Carving) -> Refusal? {
   none
 }
 
-pub fn Slope.allows(self, carving: Carving) -> Bool { @refusal(carving) is none }
+pub fn Slope.allows(self, carving: Carving) -> Bool {
+  spec spot = carving.spot
+  spec foot = spot.column + carving.cut.across
+  claim result
+    == (not @crags.has(spot)
+      and if carving.cut == :pool {
+        (every spring in @springs { spring.spot != spot })
+          and every monkey in @troop { monkey.home != spot }
+      } else {
+        0 <= foot < column_count
+          and every crag in @crags { crag.level != spot.level + 1 or crag.column != foot }
+      })
+
+  @refusal(carving) is none
+}

@@ -15,6 +15,7 @@ test "a pool can't replace a spring or a stone, but a channel can start at one" 
 
 test "nothing is carved in a crag, or into one" {
   expect slope.refusal(Carving(Spot(3, 3), :pool)) == :crag
+  expect slope.refusal(Carving(Spot(3, 3), :fall)) == :crag
   expect slope.refusal(Carving(Spot(2, 3), :fall)) == :into_crag
   expect slope.refusal(Carving(Spot(2, 4), :left_spillway)) == :into_crag
   expect slope.allows(Carving(Spot(2, 3), :pool))
