@@ -14,6 +14,12 @@ test "the first slope can be solved with the keys alone" {
   expect tab.is_visible("2 carvings, par 2")
 }
 
+test "the up arrow climbs the slope, and stops at the top" {
+  tab = open_game()
+  for _ in 0..6 { tab.press_in(slope_canvas(), "up") }
+  expect readout(tab) == "Stream: 8 units at 52°, too hot to wade. A pool would choke the spring."
+}
+
 test "an arrow turns a spillway before it moves it" {
   tab = open_game()
   for key in ["2", "down", "left", "enter", "left", "down"] { tab.press_in(slope_canvas(), key) }

@@ -80,3 +80,11 @@ test "an interrupted touch carves nothing, and a second finger doesn't end it" {
   tab.tap("Fill in")
   expect readout(tab) == "Click a carving to fill it in, or drag across several."
 }
+
+test "a right click carves nothing" {
+  tab = open_game()
+  click_at(tab, 6, 0)
+  point_at(tab, 6, 2)
+  tab.right_click(slope_canvas())
+  expect tab.is_visible("1 carving, par 2")
+}

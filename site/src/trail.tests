@@ -93,3 +93,11 @@ test "solving the last unsolved slope finishes the mountain" {
   drag(tab, (5, 3), (5, 4))
   expect tab.is_visible("That's the whole mountain!") and not tab.is_visible("Next slope")
 }
+
+test "the next slope is the one after, even if earlier ones were skipped" {
+  tab = open_game()
+  tab.click("The Far Bank")
+  for (level, column) in [(1, 7), (2, 7), (3, 6), (3, 7), (4, 3)] { click_at(tab, level, column) }
+  tab.click("Next slope")
+  expect tab.texts(css(".title > h2")) == ["A Fair Share"]
+}

@@ -54,3 +54,28 @@ test "no run of strokes carves anything twice" (strokes: List<Stroke>) {
 
   expect Set.of(carvings).size == carvings.size
 }
+
+test "a drag fills in its whole box and nothing beyond, from whichever corner it starts" {
+  corners = [Spot(1, 1), Spot(1, 2), Spot(2, 1), Spot(2, 2)]
+  inside: List<Carving> = corners.map(spot => Carving(spot, :pool))
+  beyond: List<Carving> = [pool(0, 1), pool(3, 2), pool(1, 0), pool(2, 3)]
+  at = each(0..4)
+  expect change(:fill, corners[at], corners[3 - at], inside + beyond) == :fill_in(inside)
+}
+
+test "a spillway can be filled in from the spot that it passes" {
+  inlet = Carving(Spot(0, 0), :right_spillway)
+  expect change(:fill, Spot(0, 1), Spot(0, 1), [inlet]) == :fill_in([inlet])
+  expect change(:fill, Spot(0, 2), Spot(0, 2), [inlet]) == :fill_in([])
+}
+
+test "a spillway dragged within one spot heads for the side where the drag ended" {
+  spot = Spot(1, 4)
+  stroke = Stroke {
+    tool: :spillway,
+    from: Aim { spot, side: :left },
+    to: Aim { spot, side: :right },
+  }
+
+  expect stroke.change(craggy, []) == :carve([Carving(spot, :right_spillway)])
+}
