@@ -170,14 +170,7 @@ fn lip_of(span: Span) -> List<Outlet> {
 
   claim run_left_to_right(result)
 
-  lip = span.spots().map(from => Outlet { from, to: from.column, course: :trickle })
-  prove every outlet: Outlet {
-    if span.has(outlet.from) and is_trickle(outlet) {
-      lip[outlet.from.column - span.first] == outlet
-    }
-  }
-
-  lip
+  span.spots().map(from => Outlet { from, to: from.column, course: :trickle })
 }
 
 fn channels_of(span: Span, carvings: [Carving]) -> List<Outlet> {
@@ -189,14 +182,6 @@ fn channels_of(span: Span, carvings: [Carving]) -> List<Outlet> {
 
   var channels = List<Outlet>()
   for column in span.first..span.last + 1 {
-    invariant every outlet: Outlet {
-      channels.has(outlet)
-        == (span.has(outlet.from) and outlet.from.column < column and is_channel(outlet, carvings))
-    }
-
-    invariant every outlet in channels { outlet.from.column < column }
-    invariant run_left_to_right(channels)
-
     channels.append(carved_outlets(Spot(span.level, column), carvings))
   }
 

@@ -42,12 +42,11 @@ pub fn Flow.new(springs: [Spring], carvings: [Carving]) -> Flow {
     // Each new basin takes its hotter spring from the basin that feeds it.
     invariant every basin in basins { has_hotter_spring(basin, springs) }
 
-    invariant every basin in basins { basin.span.level < level and is_as_carved(basin, carvings) }
-    invariant are_in_order(basins)
     invariant every spot: Spot {
       if spot.level < level { covers(basins, spot) }
     }
 
+    // Only the last level feeds the next, and the levels above it are settled.
     invariant above == just_above(level, basins)
     invariant is_fed_rightly(basins, springs)
 

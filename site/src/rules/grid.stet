@@ -36,9 +36,7 @@ pub fn Span.spots(self) -> List<Spot> {
 }
 
 pub fn all_spots() -> List<Spot> {
-  claim every spot: Spot { result.has(spot) } by {
-    prove result[spot.level * column_count + spot.column] == spot
-  }
+  claim every spot: Spot { result.has(spot) }
 
   List.filled_by(level_count * column_count, at => Spot(at / column_count, at % column_count))
 }

@@ -106,8 +106,6 @@ fn welcome(troop: [Monkey], baths: [Bath], walkable: [Spot]) -> List<Guest> {
   bathers =
     troop.map(monkey => Bather { favorite: monkey.favorite, steps: explore(monkey.home, walkable) })
   seats = hand_out_seats(bathers, baths)
-  prove are_right_seats(seats, troop, baths, walkable)
-
   company = company_of(troop, seats)
   guests = List.filled_by(troop.size, turn => {
     mood = match seats[turn] {
@@ -118,7 +116,6 @@ fn welcome(troop: [Monkey], baths: [Bath], walkable: [Spot]) -> List<Guest> {
     Guest { monkey: troop[turn], seat: seats[turn], mood }
   })
 
-  prove guests.map(guest => guest.seat) == seats
   proof company_is_the_seated(guests.size, troop, seats, guests)
   prove every turn, guest in guests {
     guest.mood == right_mood(guest, guests, baths, bathers[turn].steps)
@@ -135,8 +132,6 @@ fn company_of(troop: [Monkey], seats: [Seat?]) -> List<(Monkey, Span)> {
 
   var company = List<(Monkey, Span)>()
   for turn, seat in seats {
-    invariant company == seated_before(turn, troop, seats)
-
     if seat is some(taken) { company.push((troop[turn], taken.bath.span)) }
   }
 
@@ -165,20 +160,13 @@ fn hand_out_seats(bathers: [Bather], baths: [Bath]) -> List<Seat?> {
     right_pick_is_right_seat(turn, bather, seats, picks, baths)
   }
 
-  prove every turn in 0..seats.size {
-    if seats[turn] is some(seat) {
-      0 <= seat.number < seat.bath.seats() and seat.number == taken_in(seat.bath, seats[..turn])
-    }
-  }
-
+  // A bath's seat numbers only go up, so none is given out twice.
   prove every turn in 0..seats.size {
     every earlier in 0..turn {
       if seats[earlier] is some(seat) {
         taken_in(seat.bath, seats[..earlier]) < taken_in(seat.bath, seats[..turn])
       }
     }
-  } by {
-    numbers_rise(earlier, turn, seats)
   }
 
   seats

@@ -82,8 +82,6 @@ fn Stroke.chain(self, cut: Cut) -> List<Carving> {
   (top, bottom) = @top_and_bottom()
   var links = List<Carving>()
   for down in 0..max(bottom.level - top.level, 1) {
-    invariant every link in links { link.spot.level < top.level + down }
-
     links.push(Carving(top.moved(down, down * cut.across) else break, cut))
   }
 

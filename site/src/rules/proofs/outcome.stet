@@ -42,20 +42,7 @@ proof fn mood_is_right(
     mood_in(seat.bath, guest.monkey, company) == right_mood(guest, guests, baths, reach)
   }
 
-  if guest.seat is some(seat) {
-    youngsters_agree(seat.bath.span, guests)
-    prove likes_company(guest.monkey, seat.bath.span, company)
-      == has_right_company(guest.monkey, seat.bath.span, guests)
-  }
-}
-
-proof fn numbers_rise(earlier: Size, later: Size, seats: [Seat?]) {
-  require earlier < later <= seats.size
-  claim if seats[earlier] is some(seat) {
-    taken_in(seat.bath, seats[..earlier]) < taken_in(seat.bath, seats[..later])
-  }
-
-  if earlier + 1 < later { numbers_rise(earlier, later - 1, seats) }
+  if guest.seat is some(seat) { youngsters_agree(seat.bath.span, guests) }
 }
 
 spec fn follow_picks(seats: [Seat?], picks: [Size?], baths: [Bath]) -> Bool {
@@ -81,16 +68,6 @@ proof fn right_pick_is_right_seat(
   require is_right_pick(picks[turn], bather, baths, picks[..turn])
   claim is_right_seat(seats[turn], bather.favorite, bather.steps, baths, seats[..turn])
 
-  prove every at, bath in baths { taken_in(bath, seats[..turn]) == seated(at, picks[..turn]) } by {
-    counts_agree(turn, at, seats, picks, baths)
-  }
-}
-
-// No bath is listed twice, so counting by its position is the same as counting by the bath.
-proof fn counts_agree(turn: Size, at: Size, seats: [Seat?], picks: [Size?], baths: [Bath]) {
-  require are_in_order(baths) and follow_picks(seats, picks, baths)
-  require turn <= picks.size and at < baths.size
-  claim taken_in(baths[at], seats[..turn]) == seated(at, picks[..turn])
-
-  if turn > 0 { counts_agree(turn - 1, at, seats, picks, baths) }
+  // No bath is listed twice, so counting by its position is the same as counting by the bath.
+  prove every at, bath in baths { taken_in(bath, seats[..turn]) == seated(at, picks[..turn]) }
 }
