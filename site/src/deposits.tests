@@ -1,7 +1,7 @@
 import test_tabs { BrowserTab, wait }
 import ./helpers { click_at, color_at, open_game, point_at }
 import ./rules/grid { Spot }
-import ./rules/minerals { bands_at }
+import ./rules/minerals { Band, bands_at }
 import ./scene/layout { place }
 
 with test_tabs
@@ -90,4 +90,20 @@ test "minerals gather no faster when several windows show the slope" {
 
   wait(4s)
   expect saved_layers(first, Spot(2, 4)) == 3
+}
+
+test "a tab that missed another's layers adds to them, and doesn't wear them away" {
+  tab = open_game()
+  tab.set_frame_rate(2)
+  click_at(tab, 2, 4)
+  wait(2s)
+  var newer = Deposits {}
+  bands: List<Band> = [Band { mineral: :jade, thickness: 6 }]
+  newer.by_slope["First Soak"] = [
+    Crust { spot: Spot(2, 4), bands },
+    Crust { spot: Spot(6, 0), bands },
+  ]
+  tab.store(:local, "minerals", json.encode(newer), is_heard: false)
+  wait(3s)
+  expect saved_layers(tab, Spot(6, 0)) == 6 and saved_layers(tab, Spot(2, 4)) == 7
 }

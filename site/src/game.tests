@@ -1,0 +1,36 @@
+import json
+import test_tabs { BrowserTab }
+import ./helpers { click_at, open_game }
+import ./rules/grid { Spot }
+import ./rules/progress { Work }
+
+with test_tabs
+
+fn pools(columns: [Int]) -> List<Carving> { columns.map(column => Carving(Spot(6, column), :pool)) }
+
+fn save_with(carvings: [Carving]) -> Text {
+  var written = Progress {}
+  written.works["First Soak"] = Work { carvings }
+  json.encode(written)
+}
+
+fn saved_carvings(tab: BrowserTab) -> Set<Carving> {
+  text = tab.stored(:local, "progress") else return Set()
+  Set.of(json.decode<Progress>(text).carvings_on(slopes[0]))
+}
+
+test "a tab that missed another's save keeps what was carved and filled in there" {
+  tab = open_game()
+  for column in [0, 1, 2] { click_at(tab, 6, column) }
+
+  // The other tab fills in the first pool, and carves two more.
+  tab.store(:local, "progress", save_with(pools([1, 2, 4, 5])), is_heard: false)
+  (step, left) = each(
+    ("Carve", pools([1, 2, 4, 5, 8])),
+    ("Undo", pools([1, 4, 5])),
+    ("Start over", pools([4, 5])),
+  )
+  if step == "Carve" { click_at(tab, 6, 8) } else { tab.click(step) }
+  expect saved_carvings(tab) == Set.of(left)
+  expect tab.is_visible("{left.size} carvings, par 2")
+}
