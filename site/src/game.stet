@@ -95,6 +95,6 @@ pub fn step_forward() {
 
 fn keep(next: [Carving]) {
   cancel_stroke()
-  carved = @slope
-  @saved.change(it => it.record(carved, next))
+  (carved, seen) = (@slope, @carvings)
+  @saved.change(it => it.record(carved, seen, next))
 }

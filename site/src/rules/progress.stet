@@ -37,18 +37,35 @@ pub fn Progress.carvings_on(self, slope: Slope) -> List<Carving> {
   kept
 }
 
-pub fn Progress.record(edit self, slope: Slope, carvings: [Carving]) {
+// Saves the player's change from `seen` to `wanted`. Another tab may have saved since `seen` was
+// read.
+pub fn Progress.record(edit self, slope: Slope, seen: [Carving], wanted: [Carving]) {
+  spec before = (old self).carvings_on(slope)
   spec old_best = (old @works).get(slope.name)?.best
-  claim @works.get(slope.name) is some(saved) and saved.carvings == carvings
+
+  // What the player changed is saved, and whatever they left alone stays as it was in the save.
+  claim @works.get(slope.name) is some(saved) and every carving: Carving {
+    saved.carvings.has(carving)
+      == if seen.has(carving) == wanted.has(carving) {
+        before.has(carving)
+      } else {
+        wanted.has(carving)
+      }
+  }
+
+  claim if has_no_repeats(wanted) {
+    @works.get(slope.name) is some(saved) and has_no_repeats(saved.carvings)
+  }
 
   // Only a solved slope sets a score, and a score never gets worse.
-  claim @works.get(slope.name)?.best
-    == if Outcome(slope, carvings).is_solved()
-        and not (old_best is some(fewest) and fewest <= carvings.size) {
-          some(carvings.size)
-        } else {
-          old_best
-        }
+  claim @works.get(slope.name) is some(saved)
+    and saved.best
+      == if Outcome(slope, saved.carvings).is_solved()
+          and not (old_best is some(fewest) and fewest <= saved.carvings.size) {
+            some(saved.carvings.size)
+          } else {
+            old_best
+          }
 
   // The work on the other slopes is safe.
   claim every name: Text {
@@ -57,6 +74,7 @@ pub fn Progress.record(edit self, slope: Slope, carvings: [Carving]) {
 
   claim @current == old @current
 
+  carvings = wanted
   edit work = @works.get_or_insert(slope.name, Work {})
   work.carvings = carvings
   if Outcome(slope, carvings).is_solved() {

@@ -5,6 +5,10 @@ const first_soak = slopes[0]
 
 fn pool(level: Int, column: Int) -> Carving { Carving(Spot(level, column), :pool) }
 
+fn play(edit progress: Progress, wanted: [Carving]) {
+  progress.record(first_soak, progress.carvings_on(first_soak), wanted)
+}
+
 test "a carving that's saved twice counts once, and a different cut at its spot still counts" {
   fall = Carving(Spot(1, 1), :fall)
   var progress = Progress {}
@@ -15,11 +19,11 @@ test "a carving that's saved twice counts once, and a different cut at its spot 
 
 test "a slope's standing follows its best solution, and outlasts starting over" {
   var progress = Progress {}
-  progress.record(first_soak, [pool(5, 4)])
+  play(edit progress, [pool(5, 4)])
   expect progress.standing(first_soak) == :unsolved
-  progress.record(first_soak, [pool(5, 4), pool(5, 3), pool(6, 0)])
+  play(edit progress, [pool(5, 4), pool(5, 3), pool(6, 0)])
   expect progress.standing(first_soak) == :solved
-  progress.record(first_soak, [pool(5, 4), pool(5, 3)])
-  progress.record(first_soak, [])
+  play(edit progress, [pool(5, 4), pool(5, 3)])
+  play(edit progress, [])
   expect progress.standing(first_soak) == :at_par and progress.standing(slopes[1]) == :unsolved
 }
