@@ -11,11 +11,13 @@ const time_per_layer = 1500ms
 data Deposits { by_slope: Map<Text, List<Crust>> = Map() }
 Deposits is Json
 
+fn Deposits.crusts_on(self, slope_name: Str) -> List<Crust> { @by_slope.get(slope_name) else [] }
+
 // They're saved apart from the carvings, so that a new layer doesn't clear another tab's Undo.
 live saved = storage.slot("minerals", Deposits {})
 
 // A pool that's filled in keeps its crust under the snow, so Undo brings back its colors too.
-pub live crusts: List<Crust> = @saved.value.by_slope.get(game.slope.name) else []
+pub live crusts = @saved.value.crusts_on(game.slope.name)
 
 task gather {
   run while not game.is_dragging
@@ -30,9 +32,13 @@ task gather {
 }
 
 fn add_layer(slope_name: Str) {
-  var grown = copy @crusts
+  seen = @crusts
+  var grown = copy seen
   deposit_if_visible(edit grown, game.outcome.baths)
-  if grown != @crusts { @saved.change(it => it.by_slope[slope_name] = copy grown) }
+  if grown == seen { return }
+
+  // If another window has saved layers that this one hasn't heard of, those stand instead.
+  @saved.change(it => if it.crusts_on(slope_name) == seen { it.by_slope[slope_name] = copy grown })
 }
 
 fn deposit_if_visible(edit grown: List<Crust>, baths: [Bath]) {

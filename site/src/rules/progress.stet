@@ -74,7 +74,9 @@ pub fn Progress.record(edit self, slope: Slope, seen: [Carving], wanted: [Carvin
 
   claim @current == old @current
 
-  carvings = wanted
+  newest = @carvings_on(slope)
+  carvings = wanted.filter(carving => newest.has(carving) or not seen.has(carving))
+    + newest.filter(carving => not wanted.has(carving) and not seen.has(carving))
   edit work = @works.get_or_insert(slope.name, Work {})
   work.carvings = carvings
   if Outcome(slope, carvings).is_solved() {
