@@ -34,3 +34,12 @@ test "a tab that missed another's save keeps what was carved and filled in there
   expect saved_carvings(tab) == Set.of(left)
   expect tab.is_visible("{left.size} carvings, par 2")
 }
+
+// A test can't kill the browser, so this checks for the one area that Stet restores after that.
+test "carvings and scores are saved where they outlast a crash" {
+  tab = open_game()
+  click_at(tab, 5, 3)
+  click_at(tab, 5, 4)
+  work = json.decode<Progress>(tab.stored(:unsent, "progress") else "\{}").works.get("First Soak")
+  expect work?.carvings.size == 2 and work?.best == 2
+}
