@@ -7,7 +7,12 @@ import ./rules/outcome { Outcome }
 import ./rules/progress { Progress }
 import ./rules/stroke { Aim, Stroke, Tool }
 
-live saved = storage.slot("progress", Progress {}, on.outside_change: forget_steps())
+// Only :unsent outlasts a crash. Until something is saved there, a save in :local stands in.
+live older_save = storage.slot("progress", Progress {})
+
+live saved =
+  storage.slot("progress", @older_save.value, area: :unsent, on.outside_change: forget_steps())
+
 var history = undo.History<List<Carving>>.new()
 
 pub var tool = Tool.pool

@@ -1,5 +1,5 @@
 import json
-import test_tabs { BrowserTab }
+import test_tabs { BrowserTab, open_blank_tab }
 import ./helpers { click_at, open_game }
 import ./rules/grid { Spot }
 import ./rules/progress { Work }
@@ -15,7 +15,7 @@ fn save_with(carvings: [Carving]) -> Text {
 }
 
 fn saved_carvings(tab: BrowserTab) -> Set<Carving> {
-  text = tab.stored(:local, "progress") else return Set()
+  text = tab.stored(:unsent, "progress") else return Set()
   Set.of(json.decode<Progress>(text).carvings_on(slopes[0]))
 }
 
@@ -24,7 +24,7 @@ test "a tab that missed another's save keeps what was carved and filled in there
   for column in [0, 1, 2] { click_at(tab, 6, column) }
 
   // The other tab fills in the first pool, and carves two more.
-  tab.store(:local, "progress", save_with(pools([1, 2, 4, 5])), is_heard: false)
+  tab.store(:unsent, "progress", save_with(pools([1, 2, 4, 5])), is_heard: false)
   (step, left) = each(
     ("Carve", pools([1, 2, 4, 5, 8])),
     ("Undo", pools([1, 4, 5])),
@@ -42,4 +42,17 @@ test "carvings and scores are saved where they outlast a crash" {
   click_at(tab, 5, 4)
   work = json.decode<Progress>(tab.stored(:unsent, "progress") else "\{}").works.get("First Soak")
   expect work?.carvings.size == 2 and work?.best == 2
+}
+
+test "a save in the ordinary area is carried over, and doesn't come back after starting over" {
+  tab = open_blank_tab()
+  tab.store(:local, "progress", save_with(pools([0, 1])))
+  tab.visit("/")
+  expect tab.is_visible("2 carvings, par 2")
+  tab.click("Thin Water")
+  expect saved_carvings(tab) == Set.of(pools([0, 1]))
+  tab.click("First Soak")
+  tab.click("Start over")
+  tab.reload()
+  expect tab.is_visible("0 carvings, par 2")
 }

@@ -68,7 +68,7 @@ test "a save that names no slope, or carves a crag, is put right" {
   crag = `{"spot":{"level":1,"column":0},"cut":"pool"}`
   snow = `{"spot":{"level":1,"column":1},"cut":"pool"}`
   tab.store(
-    :local,
+    :unsent,
     "progress",
     `{"current":"?","works":{"First Soak":{"carvings":[` + "{crag},{snow}" + "]}}}",
   )
@@ -79,7 +79,7 @@ test "a save that names no slope, or carves a crag, is put right" {
 test "a pool that a save lists twice is one carving, and doesn't cost the par" {
   tab = open_game()
   pool = `{"spot":{"level":5,"column":4},"cut":"pool"}`
-  tab.store(:local, "progress", `{"works":{"First Soak":{"carvings":[` + "{pool},{pool}" + "]}}}")
+  tab.store(:unsent, "progress", `{"works":{"First Soak":{"carvings":[` + "{pool},{pool}" + "]}}}")
   tab.reload()
   expect tab.texts(css(".title > *")) == ["First Soak", "1 carving, par 2"]
   click_at(tab, 5, 3)
@@ -89,7 +89,7 @@ test "a pool that a save lists twice is one carving, and doesn't cost the par" {
 test "solving the last unsolved slope finishes the mountain" {
   tab = open_game()
   others = slopes[1..].map(slope => "\"{slope.name}\":\{\"best\":20}").join(",")
-  tab.store(:local, "progress", "\{\"works\":\{{others}}}")
+  tab.store(:unsent, "progress", "\{\"works\":\{{others}}}")
   drag(tab, (5, 3), (5, 4))
   expect tab.is_visible("That's the whole mountain!") and not tab.is_visible("Next slope")
 }
