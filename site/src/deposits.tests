@@ -107,3 +107,15 @@ test "a tab that missed another's layers adds to them, and doesn't wear them awa
   wait(3s)
   expect saved_layers(tab, Spot(6, 0)) == 6 and saved_layers(tab, Spot(2, 4)) == 7
 }
+
+test "minerals keep their pace while the player is busy elsewhere on the slope" {
+  tab = open_game()
+  tab.set_frame_rate(1)
+  click_at(tab, 2, 4)
+  for _ in 0..5 {
+    wait(1s)
+    click_at(tab, 6, 0)
+  }
+
+  expect saved_layers(tab, Spot(2, 4)) == 3
+}
