@@ -1,5 +1,5 @@
 import test_tabs { BrowserTab, wait }
-import ./helpers { click_at, color_at, open_game, point_at }
+import ./helpers { click_at, color_at, open_game, point_at, slope_canvas }
 import ./rules/grid { Spot }
 import ./rules/minerals { Band, bands_at }
 import ./scene/layout { place }
@@ -108,14 +108,33 @@ test "a tab that missed another's layers adds to them, and doesn't wear them awa
   expect saved_layers(tab, Spot(6, 0)) == 6 and saved_layers(tab, Spot(2, 4)) == 7
 }
 
-test "minerals keep their pace while the player is busy elsewhere on the slope" {
+type Activity = clicking | refused_clicks | canceled_drags | keys | undoing | changing_tools
+
+fn carry_on(tab: BrowserTab, activity: Activity) {
+  match activity {
+    :clicking => click_at(tab, 6, 0)
+    :refused_clicks => click_at(tab, 1, 0)
+    :canceled_drags => {
+      point_at(tab, 6, 0)
+      tab.pointer_down()
+      tab.press("escape")
+      tab.pointer_up()
+    }
+    :keys => for key in ["down", "enter"] { tab.press_in(slope_canvas(), key) }
+    :undoing => for key in ["ctrl+z", "ctrl+shift+z"] { tab.press(key) }
+    :changing_tools => for key in ["2", "1"] { tab.press(key) }
+  }
+}
+
+test "minerals keep their pace whatever else the player does on the slope" {
+  set_time_limit(120s)
+  (activity, pause) = (each(Activity.all), each(700ms, 1400ms))
   tab = open_game()
   tab.set_frame_rate(1)
   click_at(tab, 2, 4)
-  for _ in 0..5 {
-    wait(1s)
-    click_at(tab, 6, 0)
+  for turn in 1..=4 {
+    wait(pause)
+    carry_on(tab, activity)
+    expect saved_layers(tab, Spot(2, 4)) == turn * pause.ms() / 1500
   }
-
-  expect saved_layers(tab, Spot(2, 4)) == 3
 }
