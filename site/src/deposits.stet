@@ -20,13 +20,12 @@ live saved = storage.slot("minerals", Deposits {})
 pub live crusts = @saved.value.crusts_on(game.slope.name)
 
 task gather {
-  run while not game.is_dragging
-
   // Another window's layer starts the wait again, or each window would add layers of its own.
   restart on @crusts
 
   loop {
     await sleep(time_per_layer)
+    await until not game.is_dragging
     add_layer(game.slope.name)
   }
 }

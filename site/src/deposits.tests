@@ -42,6 +42,19 @@ test "a drag that hasn't been let go leaves no minerals" {
   expect tab.stored(:local, "minerals") is not none
 }
 
+test "a long drag holds back one layer until it's let go, and the rest aren't made up" {
+  tab = open_game()
+  tab.set_frame_rate(1)
+  click_at(tab, 2, 4)
+  point_at(tab, 6, 0)
+  tab.pointer_down()
+  wait(5s)
+  expect saved_layers(tab, Spot(2, 4)) == 0
+  tab.pointer_up()
+  wait(1400ms)
+  expect saved_layers(tab, Spot(2, 4)) == 1
+}
+
 test "a wet pool gains a layer every second and a half, and a dry one gains none" {
   tab = open_game()
   tab.set_frame_rate(2)
@@ -128,13 +141,15 @@ fn carry_on(tab: BrowserTab, activity: Activity) {
 
 test "minerals keep their pace whatever else the player does on the slope" {
   set_time_limit(120s)
-  (activity, pause) = (each(Activity.all), each(700ms, 1400ms))
+  activity = each(Activity.all)
   tab = open_game()
   tab.set_frame_rate(1)
   click_at(tab, 2, 4)
-  for turn in 1..=4 {
+  var elapsed = 0ms
+  for pause in [700ms, 700ms, 1400ms, 700ms, 1400ms] {
     wait(pause)
+    elapsed += pause
     carry_on(tab, activity)
-    expect saved_layers(tab, Spot(2, 4)) == turn * pause.ms() / 1500
+    expect saved_layers(tab, Spot(2, 4)) == elapsed.ms() / 1500
   }
 }
