@@ -1,4 +1,4 @@
-import test_tabs { BrowserTab, wait }
+import test_tabs { BrowserTab, css, wait }
 import ./helpers { click_at, color_at, open_game, point_at, slope_canvas }
 import ./rules/grid { Spot }
 import ./rules/minerals { Band, bands_at }
@@ -152,4 +152,15 @@ test "minerals keep their pace whatever else the player does on the slope" {
     carry_on(tab, activity)
     expect saved_layers(tab, Spot(2, 4)) == elapsed.ms() / 1500
   }
+}
+
+test "the key shows each mineral's name and temperature, with no need to point at it" {
+  tab = open_game()
+  tab.resize(each(1280, 320), 800)
+  names = tab.bounding_boxes(css("figure li > :first-child"))
+  expect names.size == 7 and names.all(name => name.width > 10.0)
+  expect tab.texts(css("figure li > :first-child"))
+    == ["Silica", "Jade", "Moss", "Ochre", "Coral", "Rust", "Cinnabar"]
+  expect tab.texts(css("figure li"))[3] == "Ochre from 36°"
+  expect not tab.overflows_horizontally(css("figure li, html"))
 }
