@@ -1,4 +1,4 @@
-import test_tabs { role }
+import test_tabs { css, role }
 import ./helpers { click_at, open_game, point_at, readout, slope_canvas }
 
 with test_tabs
@@ -44,4 +44,13 @@ test "the help opens and closes" {
   expect tab.is_visible(role(:dialog, "The rules"))
   tab.press("escape")
   expect not tab.is_visible(role(:dialog, "The rules"))
+}
+
+test "whatever has a tooltip can take the focus, so the keys can show it too" {
+  tab = open_game()
+  click_at(tab, 5, 3)
+  click_at(tab, 5, 4)
+  tab.click("How it works")
+  expect tab.count(css("button[data-tip]")) > 0
+  expect tab.count(css(`:is([data-tip], [title]):not(button, [tabindex="0"])`)) == 0
 }
