@@ -51,8 +51,9 @@ pub view MineralKey() {
     <figcaption>"Minerals record each pool's warmth, newest on top."</figcaption>
     <ol>
       for mineral in Mineral.all {
-        <li style.border-color={mineral.color} data-tip={mineral.label}>
-          <span class="sr-only">"{mineral.label} from "</span>
+        <li style.border-color={mineral.color}>
+          <div>{mineral.label}</div>
+          <span class="sr-only">" from "</span>
           {degrees(mineral.from)}
         </li>
       }
