@@ -88,3 +88,16 @@ test "a right click carves nothing" {
   tab.right_click(slope_canvas())
   expect tab.is_visible("1 carving, par 2")
 }
+
+// The browser only says that the pointer has gone, as when a menu opened over the page.
+test "a drag whose release never comes is given up, and the next click carves just its own spot" {
+  tab = open_game()
+  point_at(tab, 6, 0)
+  tab.pointer_down()
+  point_at(tab, 6, 2)
+  tab.fire_event(slope_canvas(), "lostpointercapture")
+  expect tab.is_visible("0 carvings, par 2")
+  tab.pointer_up()
+  click_at(tab, 4, 4)
+  expect tab.is_visible("1 carving, par 2")
+}
