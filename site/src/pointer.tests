@@ -89,15 +89,33 @@ test "a right click carves nothing" {
   expect tab.is_visible("1 carving, par 2")
 }
 
-// The browser only says that the pointer has gone, as when a menu opened over the page.
-test "a drag whose release never comes is given up, and the next click carves just its own spot" {
+type Interruption = pointer_lost | pointer_canceled | another_slope | another_tab
+
+test "however a drag is interrupted, it carves nothing, and the next click carves its own spot" {
   tab = open_game()
-  point_at(tab, 6, 0)
+  point_at(tab, 6, 1)
   tab.pointer_down()
-  point_at(tab, 6, 2)
-  tab.fire_event(slope_canvas(), "lostpointercapture")
+  point_at(tab, 6, 3)
+  match each(Interruption.all) {
+    :pointer_lost => tab.fire_event(slope_canvas(), "lostpointercapture")
+    :pointer_canceled => tab.fire_event(slope_canvas(), "pointercancel")
+    :another_slope => for name in ["Thin Water", "First Soak"] { tab.press_in(name, "enter") }
+    :another_tab => tab.store(:unsent, "progress", `{"current":"First Soak"}`)
+  }
+
   expect tab.is_visible("0 carvings, par 2")
   tab.pointer_up()
   click_at(tab, 4, 4)
   expect tab.is_visible("1 carving, par 2")
+}
+
+test "a finger's drag carves when it's lifted" {
+  tab = open_blank_tab()
+  tab.add_touch_screen()
+  tab.visit("/")
+  (from, to) = (pixel_of(tab, place(6, 0)), pixel_of(tab, place(6, 2)))
+  tab.finger_down(slope_canvas(), from.x, from.y)
+  tab.finger_move(slope_canvas(), to.x, to.y)
+  tab.finger_up()
+  expect tab.is_visible("3 carvings, par 2") and tab.is_enabled("Undo")
 }
