@@ -90,6 +90,7 @@ pub view Stage() {
       on.pointermove={pointer.move(event)}
       on.pointerup={pointer.release(event)}
       on.pointercancel={pointer.cancel(event)}
+      on.lostpointercapture={pointer.cancel(event)}
       on.pointerleave={pointer.leave(event)}
     ></canvas>
     <canvas id="air" aria-hidden="true" on.mount={await animate_air(element)}></canvas>
