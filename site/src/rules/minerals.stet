@@ -1,6 +1,6 @@
 // The crust that water leaves on a pool's rim, which is a record of how warm it has been.
 import json { Json }
-import ./grid { Spot }
+import ./grid { Span, Spot }
 import ./seating { Bath }
 import ./water { Temperature }
 
@@ -39,14 +39,7 @@ pub Crust is Json
 
 fn Crust.add(edit self, mineral: Mineral) {
   claim @bands.last()?.mineral == mineral and @spot == old @spot
-
-  // The newest band thickens, up to eight layers. Or a new one starts, and the last five are kept.
-  spec before = old @bands
-  claim if before.last() is some(top) and top.mineral == mineral {
-    @bands == before[..before.size - 1] + [Band { mineral, thickness: min(top.thickness + 1, 8) }]
-  } else {
-    @bands == before[max(before.size - 4, 0)..] + [Band { mineral, thickness: 1 }]
-  }
+  claim @bands == with_layer(old @bands, mineral)
 
   if edit @bands.last() is some(newest) and newest.mineral == mineral {
     newest.thickness = min(newest.thickness + 1, thickest_band)
@@ -57,15 +50,68 @@ fn Crust.add(edit self, mineral: Mineral) {
   @bands.push(Band { mineral, thickness: 1 })
 }
 
+// The newest band thickens, up to eight layers. Or a new one starts, and the last five are kept.
+spec fn with_layer(bands: [Band], mineral: Mineral) -> [Band] {
+  opaque
+  if bands.last() is some(top) and top.mineral == mineral {
+    bands[..bands.size - 1] + [Band { mineral, thickness: min(top.thickness + 1, 8) }]
+  } else {
+    bands[max(bands.size - 4, 0)..] + [Band { mineral, thickness: 1 }]
+  }
+}
+
 // Adds one layer to each pool that has water in it.
 pub fn deposit(edit crusts: List<Crust>, baths: [Bath]) {
-  for bath in baths {
-    for spot in bath.span.spots() {
-      at = crusts.find_where(crust => crust.spot == spot) else crusts.size
-      if at == crusts.size { crusts.push(Crust { spot }) }
-      crusts[at].add(mineral_at(bath.temperature))
-    }
+  claim every spot: Spot {
+    bands_at(crusts, spot) == after_soaking(bands_at(old crusts, spot), spot, baths)
   }
+
+  for done, bath in baths {
+    invariant every spot: Spot {
+      bands_at(crusts, spot) == after_soaking(bands_at(old crusts, spot), spot, baths[..done])
+    }
+
+    coat_span(edit crusts, bath.span, mineral_at(bath.temperature))
+  }
+}
+
+// A spot gets a layer from each bath that it's in, which is one at most in an Outcome.
+spec fn after_soaking(bands: [Band], spot: Spot, baths: [Bath]) -> [Band] {
+  bath = baths.last() else return bands
+  earlier = after_soaking(bands, spot, baths[..baths.size - 1])
+  if bath.span.has(spot) { with_layer(earlier, mineral_at(bath.temperature)) } else { earlier }
+}
+
+fn coat_span(edit crusts: List<Crust>, span: Span, mineral: Mineral) {
+  claim every spot: Spot {
+    before = bands_at(old crusts, spot)
+    bands_at(crusts, spot) == if span.has(spot) { with_layer(before, mineral) } else { before }
+  }
+
+  for column in span.first..span.last + 1 {
+    invariant every spot: Spot {
+      before = bands_at(old crusts, spot)
+      bands_at(crusts, spot)
+        == if span.has(spot) and spot.column < column {
+          with_layer(before, mineral)
+        } else {
+          before
+        }
+    }
+
+    coat(edit crusts, Spot(span.level, column), mineral)
+  }
+}
+
+fn coat(edit crusts: List<Crust>, spot: Spot, mineral: Mineral) {
+  claim bands_at(crusts, spot) == with_layer(bands_at(old crusts, spot), mineral)
+  claim every other: Spot {
+    other == spot or bands_at(crusts, other) == bands_at(old crusts, other)
+  }
+
+  at = crusts.find_where(crust => crust.spot == spot) else crusts.size
+  if at == crusts.size { crusts.push(Crust { spot }) }
+  crusts[at].add(mineral)
 }
 
 pub fn bands_at(crusts: [Crust], spot: Spot) -> List<Band> {

@@ -1,5 +1,3 @@
-import ./grid { Span }
-
 fn record_of(temperatures: [Temperature]) -> List<(Mineral, Int)> {
   var crusts = List<Crust>()
   for temperature in temperatures {
