@@ -56,3 +56,13 @@ test "a save in the ordinary area is carried over, and doesn't come back after s
   tab.reload()
   expect tab.is_visible("0 carvings, par 2")
 }
+
+test "a save that can't be read is set aside whole, and the game starts afresh" {
+  tab = open_game()
+  damaged = save_with(pools([0, 1])).replace(`"column":1`, `"column":9`)
+  tab.store(:unsent, "progress", damaged)
+  tab.reload()
+  click_at(tab, 6, 8)
+  expect saved_carvings(tab) == Set.of(pools([8]))
+  expect tab.stored(:unsent, "progress.unread") == damaged
+}

@@ -38,3 +38,14 @@ test "nothing shares a spot or a name, and each mother's child is there" {
     }
   }
 }
+
+test "each slope keeps the name that players' saves know it by, and no two share one" {
+  names = Set.of(slopes.map(slope => slope.name))
+  expect names.size == slopes.size
+  for name in [
+    "First Soak", "Scald and Snowmelt", "Three Generations", "Little Falls", "The Far Bank",
+    "A Fair Share", "Thin Water", "The Whole Troop",
+  ] {
+    expect names.has(name)
+  }
+}
