@@ -25,6 +25,7 @@ pub data Guest { monkey: Monkey, seat: Seat?, mood: Mood }
 pub data Outcome { flow: Flow, baths: List<Bath>, walkable: List<Spot>, guests: List<Guest> }
 
 pub fn Outcome.new(slope: Slope, carvings: [Carving]) -> Outcome {
+  claim terminates
   claim result.flow == Flow(slope.springs, carvings)
 
   // The baths are the pools that have water in them, each listed once.

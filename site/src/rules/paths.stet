@@ -15,6 +15,7 @@ pub fn are_neighbors(a: Spot, b: Spot) -> Bool {
 // Finds exactly the spots that can be reached from `start` by walking only on `open` ones, and the
 // length of the shortest walk to each.
 pub fn explore(start: Spot, open: [Spot]) -> Steps {
+  claim terminates
   claim result.get(start) == 0
 
   // Each spot that's found has a way back to the start.
@@ -37,6 +38,7 @@ pub fn explore(start: Spot, open: [Spot]) -> Steps {
   var steps = Steps(), edge: List<Spot> = [start], distance = 0
   steps[start] = 0
   while not edge.is_empty() {
+    decreases (unfound(open, steps), edge.size)
     invariant steps.get(start) == 0 and distance >= 0
     invariant every spot in edge { steps.get(spot) == distance }
     invariant every _, count in steps { count <= distance }
@@ -55,6 +57,8 @@ pub fn explore(start: Spot, open: [Spot]) -> Steps {
       way_back_stays(spot, count, before, steps)
     }
 
+    proof fewer_are_unfound(open, before, steps)
+    prove if not edge.is_empty() { edge.has(edge[0]) }
     prove every spot in old_edge { is_explored(spot, distance - 1, open, steps) }
     prove every spot, count in before { is_explored(spot, count, open, steps) }
   }
@@ -94,6 +98,18 @@ spec fn has_way_back(spot: Spot, count: Int, steps: Steps) -> Bool {
 proof fn way_back_stays(spot: Spot, count: Int, before: Steps, after: Steps) {
   require every other, steps in before { after.get(other) == steps }
   claim if has_way_back(spot, count, before) { has_way_back(spot, count, after) }
+}
+
+spec fn unfound(open: [Spot], steps: Steps) -> Int { open.count(spot => not steps.has(spot)) }
+
+proof fn fewer_are_unfound(open: [Spot], before: Steps, after: Steps) {
+  require every spot, _ in before { after.has(spot) }
+  claim unfound(open, after) <= unfound(open, before)
+  claim if any spot in open { after.has(spot) and not before.has(spot) } {
+    unfound(open, after) < unfound(open, before)
+  }
+
+  if open.size > 0 { fewer_are_unfound(open[..open.size - 1], before, after) }
 }
 
 fn mark(edit steps: Steps, spots: [Spot], count: Int) {
