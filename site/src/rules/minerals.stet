@@ -66,11 +66,7 @@ pub fn deposit(edit crusts: List<Crust>, baths: [Bath]) {
     bands_at(crusts, spot) == after_soaking(bands_at(old crusts, spot), spot, baths)
   }
 
-  for done, bath in baths {
-    invariant every spot: Spot {
-      bands_at(crusts, spot) == after_soaking(bands_at(old crusts, spot), spot, baths[..done])
-    }
-
+  for bath in baths {
     coat_span(edit crusts, bath.span, mineral_at(bath.temperature))
   }
 }

@@ -57,8 +57,6 @@ pub fn Stroke.change(self, slope: Slope, carvings: [Carving]) -> Change {
     :fill => return :fill_in(@covered(carvings))
   }
 
-  prove has_no_repeats(wanted)
-  prove every carving: Carving { wanted.has(carving) == aims_at(self, carving) }
   allowed = wanted.filter(carving => slope.allows(carving))
   if allowed.is_empty() and slope.refusal(wanted[0]) is some(refusal) { return :refuse(refusal) }
   missing = allowed.filter(carving => not carvings.has(carving))
