@@ -1,5 +1,5 @@
 import json
-import test_tabs { BrowserTab, open_blank_tab }
+import test_tabs { BrowserTab, css, open_blank_tab, wait }
 import ./helpers { click_at, open_game }
 import ./rules/grid { Spot }
 import ./rules/progress { Work }
@@ -65,4 +65,21 @@ test "a save that can't be read is set aside whole, and the game starts afresh" 
   click_at(tab, 6, 8)
   expect saved_carvings(tab) == Set.of(pools([8]))
   expect tab.stored(:unsent, "progress.unread") == damaged
+}
+
+test "work that couldn't be saved is saved once there's room, with no second warning" {
+  tab = open_game()
+  tab.set_frame_rate(1)
+  click_at(tab, 6, 0)
+  tab.set_storage_full(true)
+  step = each("Carve", "Undo", "Start over", "Thin Water")
+  if step == "Carve" { click_at(tab, 6, 1) } else { tab.click(step) }
+  title = tab.texts(css(".title"))
+  tab.click("Dismiss")
+  wait(6s)
+  expect not tab.is_visible("Dismiss")
+  tab.set_storage_full(false)
+  wait(5s)
+  tab.reload()
+  expect tab.texts(css(".title")) == title
 }
