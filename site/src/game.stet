@@ -103,3 +103,13 @@ fn keep(next: [Carving]) {
   (carved, seen) = (@slope, @carvings)
   @saved.change(it => it.record(carved, seen, next))
 }
+
+// A save that failed stays in memory, and goes with the next one. The player may not make another.
+task retry_saving {
+  run while @saved.has_failed
+
+  loop {
+    await sleep(5s)
+    @saved.change(_ => {})
+  }
+}
