@@ -1,6 +1,6 @@
 import json
 import test_tabs { BrowserTab, css, open_blank_tab, wait }
-import ./helpers { click_at, open_game }
+import ./helpers { click_at, moods, open_game }
 import ./rules/grid { Spot }
 import ./rules/progress { Work }
 
@@ -57,16 +57,6 @@ test "a save in the ordinary area is carried over, and doesn't come back after s
   expect tab.is_visible("0 carvings, par 2")
 }
 
-test "a save that can't be read is set aside whole, and the game starts afresh" {
-  tab = open_game()
-  damaged = save_with(pools([0, 1])).replace(`"column":1`, `"column":9`)
-  tab.store(:unsent, "progress", damaged)
-  tab.reload()
-  click_at(tab, 6, 8)
-  expect saved_carvings(tab) == Set.of(pools([8]))
-  expect tab.stored(:unsent, "progress.unread") == damaged
-}
-
 test "work that couldn't be saved is saved once there's room, with no second warning" {
   tab = open_game()
   tab.set_frame_rate(1)
@@ -82,4 +72,118 @@ test "work that couldn't be saved is saved once there's room, with no second war
   wait(5s)
   tab.reload()
   expect tab.texts(css(".title")) == title
+}
+
+const notice = "Some of your saved work couldn't be read."
+
+fn carving_json(level: Int, column: Int, cut: Str) -> Text {
+  json.fill(`{"spot": {"level": ?, "column": ?}, "cut": ?}`, level, column, cut)
+}
+
+fn entry_json(carvings: [Text], best: Int) -> Text {
+  "\{\"carvings\":[{carvings.join(",")}],\"best\":{best}}"
+}
+
+fn first_soak_json(extra: [Text] = [], best: Int = 2) -> Text {
+  entry_json([carving_json(4, 4, "pool")] + extra + [carving_json(4, 5, "pool")], best)
+}
+
+// With nothing passed, this is a good save, in which the first two slopes are solved in par.
+fn save_json(first_soak: Text = first_soak_json(), current: Str = `"First Soak"`) -> Text {
+  second = entry_json(
+    [
+      carving_json(0, 2, "right_spillway"),
+      carving_json(1, 3, "right_spillway"),
+      carving_json(0, 7, "left_spillway"),
+      carving_json(1, 6, "left_spillway"),
+      carving_json(2, 4, "pool"),
+      carving_json(2, 5, "pool"),
+    ],
+    6,
+  )
+  works = "\{\"First Soak\":{first_soak},\"Scald and Snowmelt\":{second}}"
+  "\{\"current\":{current},\"works\":{works}}"
+}
+
+fn save_with_tunnel() -> Text {
+  save_json(first_soak_json(extra: [carving_json(3, 3, "tunnel")]))
+}
+
+fn open_save(text: Str) -> BrowserTab {
+  tab = open_game()
+  tab.store(:unsent, "progress", text)
+  tab.reload()
+  tab.set_frame_rate(2)
+  tab
+}
+
+fn expect_second_slope_intact(tab: BrowserTab) {
+  tab.click("Scald and Snowmelt, solved in par")
+  expect tab.is_visible("6 carvings, par 6") and tab.is_visible("3 of 3 content")
+}
+
+test "a first visit has no notice" { expect not open_game().is_visible(notice) }
+
+test "a good save has no notice, even with a carving that's refused or listed twice" {
+  extra: List<Text> = each([], [carving_json(1, 0, "pool")], [carving_json(4, 4, "pool")])
+  tab = open_save(save_json(first_soak_json(extra: extra)))
+  expect tab.is_visible("2 carvings, par 2") and tab.is_visible("First Soak, solved in par")
+  expect not tab.is_visible(notice)
+  expect_second_slope_intact(tab)
+  expect tab.stored(:unsent, "progress.unread") is none
+}
+
+test "an unreadable carving costs only itself, and the damaged text is set aside whole" {
+  bad = each(carving_json(4, 9, "pool"), carving_json(3, 3, "tunnel"))
+  damaged = save_json(first_soak_json(extra: [bad]))
+  tab = open_save(damaged)
+  expect tab.is_visible("2 carvings, par 2") and tab.is_visible("First Soak, solved in par")
+  expect tab.is_visible(notice)
+  tab.click("Dismiss")
+  click_at(tab, 6, 8)
+  tab.reload()
+  expect tab.is_visible("3 carvings, par 2") and not tab.is_visible(notice)
+  expect_second_slope_intact(tab)
+  expect tab.stored(:unsent, "progress.unread") == damaged
+}
+
+test "an unreadable score costs only itself, until the slope is next solved" {
+  tab = open_save(save_json(first_soak_json(best: -1)))
+  expect tab.is_visible("2 carvings, par 2") and tab.is_visible(notice)
+  expect moods(tab) == List.filled(3, "Blissful at 42.4°.")
+  expect tab.texts(css("nav [data-standing=at_par], nav [data-standing=solved]")) == ["2"]
+  for _ in 0..2 { click_at(tab, 4, 5) }
+  expect tab.is_visible("First Soak, solved in par")
+  expect_second_slope_intact(tab)
+}
+
+test "an unreadable entry costs only its slope" {
+  tab = open_save(save_json("7"))
+  expect tab.is_visible("0 carvings, par 2") and tab.is_visible(notice)
+  expect tab.texts(css("nav [data-standing=at_par], nav [data-standing=solved]")) == ["2"]
+  expect_second_slope_intact(tab)
+}
+
+test "if the choice of slope can't be read, the first one shows" {
+  tab = open_save(save_json(current: "7"))
+  expect tab.texts(css(".title > *")) == ["First Soak", "2 carvings, par 2"]
+  expect tab.is_visible(notice)
+  expect_second_slope_intact(tab)
+}
+
+test "text that isn't a save starts a fresh game, and doesn't bring back an older one" {
+  good = save_json()
+  cut_short = good.first_bytes(good.size - 20)
+  tab = open_save(cut_short)
+  if each(false, true) {
+    tab.store(:local, "progress", good)
+    tab.reload()
+  }
+
+  expect tab.is_visible("0 carvings, par 2") and tab.is_visible(notice)
+  expect tab.count(css("nav [data-standing=unsolved]")) == 8
+  tab.click("Dismiss")
+  tab.reload()
+  expect tab.is_visible("0 carvings, par 2") and not tab.is_visible(notice)
+  expect tab.stored(:unsent, "progress.unread") == cut_short
 }
