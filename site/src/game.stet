@@ -5,13 +5,19 @@ import ./rules/carving { Carving }
 import ./rules/mountain { slopes }
 import ./rules/outcome { Outcome }
 import ./rules/progress { Progress }
+import ./rules/salvage { read_save }
 import ./rules/stroke { Aim, Stroke, Tool }
 
 // Only :unsent outlasts a crash. Until something is saved there, a save in :local stands in.
-live older_save = storage.slot("progress", Progress {})
+live older_save = storage.slot("progress", Progress {}, from_text: read_save)
 
-live saved =
-  storage.slot("progress", @older_save.value, area: :unsent, on.outside_change: forget_steps())
+live saved = storage.slot(
+  "progress",
+  @older_save.value,
+  from_text: read_save,
+  area: :unsent,
+  on.outside_change: forget_steps(),
+)
 
 var history = undo.History<List<Carving>>.new()
 
