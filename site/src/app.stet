@@ -1,3 +1,4 @@
+import widgets/toasts
 import widgets/tooltips
 import ./deposits { MineralKey }
 import ./game
@@ -25,6 +26,7 @@ view Page() {
       if game.is_won { <Triumph/> }
     </section>
     <section class="troop" aria-label="The troop"><Troop/><WaterLedger/><MineralKey/></section>
+    <toasts.ToastList/>
     <tooltips.Tooltips/>
   </main>
 }

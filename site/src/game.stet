@@ -1,23 +1,32 @@
 // The slope that's being played, and what has been carved in it.
 import storage
 import extra/undo
+import widgets/toasts
 import ./rules/carving { Carving }
 import ./rules/mountain { slopes }
 import ./rules/outcome { Outcome }
 import ./rules/progress { Progress }
-import ./rules/salvage { read_save }
+import ./rules/salvage { read_save, salvage }
 import ./rules/stroke { Aim, Stroke, Tool }
 
 // Only :unsent outlasts a crash. Until something is saved there, a save in :local stands in.
 live older_save = storage.slot("progress", Progress {}, from_text: read_save)
 
-live saved = storage.slot(
+live saved =
+  storage.slot("progress", @older_save.value, area: :unsent, on.outside_change: forget_steps())
+
+// This reads the same text when `saved` can't. Only `saved` writes, since it won't replace text
+// that it can't read without setting that aside first.
+live salvaged = storage.slot(
   "progress",
-  @older_save.value,
-  from_text: read_save,
+  Progress {},
+  from_text: salvage,
   area: :unsent,
   on.outside_change: forget_steps(),
 )
+
+// After a failed save the damaged text is still there, but `saved` has something newer in memory.
+live is_damaged = @saved.is_unreadable and not @saved.has_failed
 
 var history = undo.History<List<Carving>>.new()
 
@@ -25,7 +34,7 @@ pub var tool = Tool.pool
 pub var aim: Aim? = none
 var drag_start: Aim? = none
 
-pub live progress = @saved.value
+pub live progress = if @is_damaged { @salvaged.value } else { @saved.value }
 pub live slope_number = slopes.find_where(it => it.name == @progress.current) else 0
 pub live slope = slopes[@slope_number]
 live carvings = @progress.carvings_on(@slope)
@@ -60,7 +69,7 @@ pub fn visit(number: Int) {
   if number == @slope_number { return }
   forget_steps()
   @aim = none
-  @saved.change(it => it.current = slopes[number].name)
+  save(it => it.current = slopes[number].name)
 }
 
 // The history is of one slope as this tab left it, and would do harm anywhere else.
@@ -107,7 +116,23 @@ pub fn step_forward() {
 fn keep(next: [Carving]) {
   cancel_stroke()
   (carved, seen) = (@slope, @carvings)
-  @saved.change(it => it.record(carved, seen, next))
+  save(it => it.record(carved, seen, next))
+}
+
+fn save(make_change: pure fn(edit Progress)) {
+  // This tab may not have heard of the damage yet.
+  @saved.read_again()
+  @salvaged.read_again()
+  if @is_damaged { @saved.set(@salvaged.value) }
+  @saved.change(make_change)
+}
+
+task report_lost_work {
+  run while @progress.has_lost_work
+
+  notice = "Some of your saved work couldn't be read."
+  _ = await toasts.show_with_button(notice, "OK", kind: :warning, duration: 0s)
+  save(it => it.has_lost_work = false)
 }
 
 // A save that failed stays in memory, and goes with the next one. The player may not make another.
@@ -116,6 +141,6 @@ task retry_saving {
 
   loop {
     await sleep(5s)
-    @saved.change(_ => {})
+    save(_ => {})
   }
 }

@@ -187,3 +187,66 @@ test "text that isn't a save starts a fresh game, and doesn't bring back an olde
   expect tab.is_visible("0 carvings, par 2") and not tab.is_visible(notice)
   expect tab.stored(:unsent, "progress.unread") == cut_short
 }
+
+test "the notice outlasts time, carving and reloads, and dismissing it does so in every tab" {
+  tab = open_save(save_with_tunnel())
+  tab.reload()
+  tab.set_frame_rate(1)
+  wait(15s)
+  click_at(tab, 6, 8)
+  tab.click("Undo")
+  expect tab.is_visible(notice) and tab.is_visible("2 carvings, par 2")
+  other = open_game()
+  expect other.is_visible(notice)
+  other.click(each("OK", "Dismiss"))
+  wait(1s)
+  expect not tab.is_visible(notice) and not other.is_visible(notice)
+
+  // New damage is reported afresh.
+  tab.store(:unsent, "progress", save_json("7"))
+  expect tab.is_visible(notice)
+}
+
+test "damage that comes from another tab costs nothing readable, whether or not it's heard" {
+  tab = open_game()
+  click_at(tab, 6, 0)
+  tab.store(:unsent, "progress", save_with_tunnel(), is_heard: each(true, false))
+  click_at(tab, 6, 8)
+  expect tab.is_visible("3 carvings, par 2") and tab.is_visible(notice)
+  expect tab.stored(:unsent, "progress.unread") == save_with_tunnel()
+  expect_second_slope_intact(tab)
+}
+
+test "Undo can't erase what's readable in another tab's damaged save" {
+  tab = open_game()
+  click_at(tab, 6, 0)
+  is_heard = each(true, false)
+  tab.store(:unsent, "progress", save_with_tunnel(), is_heard: is_heard)
+  if not is_heard { click_at(tab, 6, 8) }
+  expect tab.is_visible("First Soak, solved in par") and tab.is_disabled("Undo")
+}
+
+test "a damaged save in the ordinary area is salvaged, and left whole where it is" {
+  tab = open_blank_tab()
+  tab.store(:local, "progress", save_with_tunnel())
+  tab.visit("/")
+  expect tab.is_visible("2 carvings, par 2") and tab.is_visible(notice)
+  tab.click("Dismiss")
+  tab.reload()
+  expect tab.is_visible("2 carvings, par 2") and not tab.is_visible(notice)
+  expect tab.stored(:local, "progress") == save_with_tunnel()
+}
+
+test "a damaged save stays until there's room to set it aside, and play goes on meanwhile" {
+  tab = open_save(save_with_tunnel())
+  tab.set_storage_full(true)
+  tab.click("OK")
+  for column in [0, 1] { click_at(tab, 3, column) }
+  expect tab.is_visible("4 carvings, par 2") and not tab.is_visible(notice)
+  expect tab.stored(:unsent, "progress") == save_with_tunnel()
+  tab.set_storage_full(false)
+  wait(5s)
+  tab.reload()
+  expect tab.is_visible("4 carvings, par 2") and not tab.is_visible(notice)
+  expect tab.stored(:unsent, "progress.unread") == save_with_tunnel()
+}

@@ -9,7 +9,8 @@ pub data Work { carvings: List<Carving> = [], best: Size? = none }
 pub Work is Json
 
 // Slopes are known by name, so that adding one doesn't disturb the others.
-pub data Progress { current: Text = "", works: Map<Text, Work> = Map() }
+// `has_lost_work` is true from when a damaged save is read until the player dismisses the notice.
+pub data Progress { current: Text = "", works: Map<Text, Work> = Map(), has_lost_work: Bool = false }
 pub Progress is Json
 
 pub type Standing = unsolved | solved | at_par
@@ -72,7 +73,7 @@ pub fn Progress.record(edit self, slope: Slope, seen: [Carving], wanted: [Carvin
     name == slope.name or @works.get(name) == (old @works).get(name)
   }
 
-  claim @current == old @current
+  claim @current == old @current and @has_lost_work == old @has_lost_work
 
   newest = @carvings_on(slope)
   carvings = wanted.filter(carving => newest.has(carving) or not seen.has(carving))

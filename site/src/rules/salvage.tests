@@ -1,6 +1,5 @@
-import ./carving { Carving }
+import ./grid { Spot }
 import ./mountain { slopes }
-import ./progress { Work }
 
 // These describe a save in which any part may be damaged. A u8 picks the junk that's in its place.
 type CarvingPart = sound(Carving) | junk(u8)
@@ -104,8 +103,24 @@ test "whatever is damaged, a save gives all that can be read in it, and nothing 
   var scribe = Scribe {}
   text = scribe.save(choice, works)
   found = read_save(text) else Progress {}
-  expect found.current == scribe.readable.current
+  expect found.current == scribe.readable.current and found.has_lost_work == scribe.is_damaged
   for name in found.works.keys() + scribe.readable.works.keys() {
     expect (found.works.get(name) else Work {}) == (scribe.readable.works.get(name) else Work {})
   }
+}
+
+test "a save that's cut short anywhere gives a fresh game, and says that work was lost" {
+  var whole = Progress { current: "Thin Water" }
+  whole.works["Thin Water"] = Work { carvings: [Carving(Spot(3, 1), :pool)], best: 12 }
+  text = json.encode(whole)
+  expect read_save(text) == whole
+  expect read_save(text.first_bytes(each(0..text.size))) == Progress { has_lost_work: true }
+}
+
+test "a name that's repeated costs nothing that's under either copy" {
+  (pool, fall) = (Carving(Spot(3, 1), :pool), Carving(Spot(2, 2), :fall))
+  text = `{"current":"A","current":7,"works":{"A":{"carvings":[POOL],"best":4,"best":-1},`
+    + `"A":{"carvings":[FALL],"carvings":7,"best":9},"A":7},"works":7}`
+  found = read_save(text.replace("POOL", json.encode(pool)).replace("FALL", json.encode(fall)))
+  expect found?.current == "A" and found?.works.get("A") == Work { carvings: [pool, fall], best: 4 }
 }
