@@ -164,3 +164,20 @@ test "the key shows each mineral's name and temperature, with no need to point a
   expect tab.texts(css("figure li"))[3] == "Ochre from 36°"
   expect not tab.overflows_horizontally(css("figure li, html"))
 }
+
+test "an unreadable crust or entry in the minerals' save costs only itself" {
+  tab = open_game()
+  good = `{"spot":{"level":6,"column":0},"bands":[{"mineral":"jade","thickness":6}]}`
+  bad = each(good.replace("jade", "gold"), good.replace(`"column":0`, `"column":9`), "7")
+  damaged = `{"by_slope":{"Little Falls":7,"First Soak":[BAD,GOOD],"Thin Water":[GOOD]}}`
+    .replace("BAD", bad)
+    .replace("GOOD", good)
+  tab.store(:local, "minerals", damaged)
+  tab.reload()
+  tab.set_frame_rate(2)
+  click_at(tab, 2, 4)
+  wait(2s)
+  expect saved_layers(tab, Spot(2, 4)) == 1 and saved_layers(tab, Spot(6, 0)) == 6
+  expect saved_layers(tab, Spot(6, 0), slope_name: "Thin Water") == 6
+  expect tab.stored(:local, "minerals.unread") == damaged
+}
