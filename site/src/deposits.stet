@@ -3,6 +3,7 @@ import json { Json }
 import storage
 import ./game
 import ./rules/minerals { Crust, Mineral, deposit }
+import ./rules/salvage { members, parse_loosely, readable_items }
 import ./rules/seating { Bath }
 import ./words { degrees }
 
@@ -13,8 +14,23 @@ Deposits is Json
 
 fn Deposits.crusts_on(self, slope_name: Str) -> List<Crust> { @by_slope.get(slope_name) else [] }
 
+// Gives none if there's nothing wrong with the save, or nothing to be had from it.
+fn salvage_deposits(text: Str) -> Deposits? {
+  if json.try_decode<Deposits>(text) is not none { return none }
+  save = try parse_loosely(text)
+  var kept = Deposits {}
+  for entry in members(save.at("by_slope")) {
+    kept.by_slope.get_or_insert(entry.name, []).append(readable_items<Crust>(entry.value))
+  }
+
+  kept
+}
+
+// If the page opens on a damaged save, what can be read of it stands in.
+live salvaged = storage.slot("minerals", Deposits {}, from_text: salvage_deposits)
+
 // They're saved apart from the carvings, so that a new layer doesn't clear another tab's Undo.
-live saved = storage.slot("minerals", Deposits {})
+live saved = storage.slot("minerals", @salvaged.value)
 
 // A pool that's filled in keeps its crust under the snow, so Undo brings back its colors too.
 pub live crusts = @saved.value.crusts_on(game.slope.name)

@@ -40,14 +40,14 @@ fn salvage_work(entry: json.Node, edit work: Work) {
 }
 
 // A name that's repeated, or a value that's nested too deeply, mustn't spoil the rest.
-fn parse_loosely(text: Str) -> json.Doc? {
+pub fn parse_loosely(text: Str) -> json.Doc? {
   options = json.Options { allow_duplicates: true, keep_deeper_raw: true }
   json.parse_with(text, options) catch _ { return none }
 }
 
-fn members(object: json.Node) -> json.Members { object.as_object() else json.no_members }
+pub fn members(object: json.Node) -> json.Members { object.as_object() else json.no_members }
 
-fn readable_items<T: json.Json + Owned>(list: json.Node) -> List<T> {
+pub fn readable_items<T: json.Json + Owned>(list: json.Node) -> List<T> {
   var kept = List<T>()
   for item in list.as_list() else json.no_items {
     kept.push(item.decode<T>() catch _ { continue })
