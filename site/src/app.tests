@@ -1,5 +1,5 @@
 import test_tabs { css, open_tab, wait }
-import ./helpers { click_at, color_at, open_game, pixel_of }
+import ./helpers { click_at, color_at, drag, moods, open_game, pixel_of }
 import ./scene/colors { water_color }
 import ./scene/layout { place }
 
@@ -45,6 +45,30 @@ test "with reduced motion, a monkey is in its seat at once" {
   click_at(tab, 6, 4)
   yuzu_on_head = place(6, 4).moved(-21, -34)
   expect color_at(tab, yuzu_on_head) == "rgb(255 190 46)"
+}
+
+test "a bath's label leaves clear the faces of those waiting on the rim below" {
+  tab = open_game()
+  tab.resize(each(1280, 390), 800)
+  tab.set_reduced_motion(true)
+  tab.click("The Far Bank")
+  tab.click("Spillway")
+  drag(tab, (0, 3), (2, 1))
+  tab.click("Pool")
+  for level in [1, 2] { click_at(tab, level, 7) }
+  tab.hover(css("h1"))
+  expect tab.is_visible("4 carvings, par 5")
+  expect moods(tab).count(mood => mood == "Waiting on the rim. 38.3° is too hot.") == 2
+  for aside in [-22.0, 22.0] {
+    face = place(2, 7).moved(aside, -46)
+    expect color_at(tab, face.moved(0, 1)) != "clear"
+    for (right, down) in [(-8.0, -5.0), (8.0, -5.0), (0.0, 0.0), (0.0, 8.0)] {
+      // Steam and snow are pale, and only a label is dark.
+      pixel = pixel_of(tab, face.moved(right, down))
+      air = tab.color_at(css("#air"), pixel.x, pixel.y)
+      expect air.a < 100 or air.r > 200
+    }
+  }
 }
 
 test "the page fits a phone, and can be played on one" {
