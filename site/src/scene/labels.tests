@@ -1,6 +1,14 @@
-import ../rules/carving { Carving }
-import ../rules/grid { Spot }
+import random
+import ../rules/carving { Carving, Cut }
+import ../rules/grid { Span, Spot, all_spots }
 import ../rules/mountain { slopes }
+import ../rules/slope { Slope }
+import ./monkeys { face_of }
+
+// The picture's size in windows that are 1280, 390 and 320 wide.
+const desktop = Camera { width: 928, height: 800 }
+const phone = Camera { width: 390, height: 351 }
+const small_phone = Camera { width: 320, height: 288 }
 
 test "springs, forks and baths are labeled, but a dry pool isn't" {
   first_soak = slopes[0]
@@ -10,7 +18,59 @@ test "springs, forks and baths are labeled, but a dry pool isn't" {
     Carving(Spot(1, 4), :pool),
     Carving(Spot(6, 0), :pool),
   ]
-  labels = labels_for(first_soak.springs, Outcome(first_soak, carvings))
+  labels = labels_for(desktop, first_soak.springs, Outcome(first_soak, carvings))
   expect labels.map(label => label.words) == ["8 × 52°", "3 × 2°", "2", "1", "47.9°"]
   expect labels[2].at.x < labels[3].at.x
+}
+
+// How far a point is from the nearest of a bath's bowls, which run from the back rim to the hem.
+fn distance_to_bath(point: Point, span: Span) -> F64 {
+  var nearest = 1e9
+  for spot in span.spots() {
+    (right, down) = (point.x - center(spot).x, point.y - center(spot).y)
+    nearest = min(nearest, max(right.abs() - 57.0, 0.0).hypot(max((down - 16.0).abs() - 41.0, 0.0)))
+  }
+
+  nearest
+}
+
+fn expect_clear_labels(camera: Camera, slope: Slope, carvings: [Carving]) {
+  outcome = Outcome(slope, carvings)
+  labels = labels_for(camera, slope.springs, outcome)
+  of_baths = labels[labels.size - outcome.baths.size..]
+  for at, bath in outcome.baths {
+    label = of_baths[at]
+    patch = label.patch()
+    expect label.words == degrees(bath.temperature)
+    expect not outcome.guests.any(guest => face_of(guest).overlaps(patch))
+    expect of_baths.count(other => other.patch().overlaps(patch)) == 1
+    expect camera.left() <= label.at.x - patch.across
+      and label.at.x + patch.across <= camera.right()
+
+    // It's on its own bath or touches it, and no other bath is as near.
+    gap = distance_to_bath(label.at, bath.span)
+    expect gap < patch.across
+    expect outcome.baths.count(other => distance_to_bath(label.at, other.span) <= gap) == 1
+  }
+}
+
+fn random_carvings(edit rng: random.Rng, slope: Slope) -> List<Carving> {
+  (pools_in_100, channels_in_100) = (5 + rng.below(70), rng.below(15))
+  var carvings = List<Carving>()
+  for spot in all_spots() {
+    for cut in Cut.all {
+      is_cut = rng.below(100) < (if cut == :pool { pools_in_100 } else { channels_in_100 })
+      if is_cut and slope.allows(Carving(spot, cut)) { carvings.push(Carving(spot, cut)) }
+    }
+  }
+
+  carvings
+}
+
+test "each bath's label is in full view at its own bath, and covers no face" (seed: u32) {
+  var rng = random.new(seed)
+  for slope in slopes {
+    carvings = random_carvings(edit rng, slope)
+    for camera in [desktop, phone, small_phone] { expect_clear_labels(camera, slope, carvings) }
+  }
 }

@@ -23,6 +23,14 @@ pub fn Point.toward(self, other: Point, part: F64) -> Point {
   @moved((other.x - @x) * part, (other.y - @y) * part)
 }
 
+// A rectangle, which reaches `across` to each side of its middle, and `down` above and below it.
+pub data Patch { middle: Point, across: F64, down: F64 }
+
+pub fn Patch.overlaps(self, other: Patch) -> Bool {
+  (@middle.x - other.middle.x).abs() < @across + other.across
+    and (@middle.y - other.middle.y).abs() < @down + other.down
+}
+
 // The middle of a ledge. It wanders a little, and curves away beyond the outermost columns.
 pub fn ledge_y(level: Int, x: F64) -> F64 {
   step = F64(level)

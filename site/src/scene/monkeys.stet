@@ -3,8 +3,8 @@ import browser
 import ../rules/monkey { Kind }
 import ../rules/outcome { Guest, Mood }
 import ./brush { Pen, disc, oval, placed, shape, sketch }
-import ./layout { Point }
-import ./walker { Pose }
+import ./layout { Patch, Point }
+import ./walker { Pose, Walker }
 
 data Coat { size: F64, fur: Str, shade: Str, face: Str }
 
@@ -17,6 +17,8 @@ fn coat_of(kind: Kind) -> Coat {
 }
 
 const ink = "#3a2430"
+const sitting_neck = -35.0
+const soaking_neck = -16.0
 
 // `at` is the ground under the monkey, or the waterline if it's soaking.
 pub fn paint_monkey(pen: Pen, guest: Guest, at: Point, pose: Pose, time: F64) {
@@ -40,20 +42,28 @@ pub fn paint_monkey(pen: Pen, guest: Guest, at: Point, pose: Pose, time: F64) {
   })
 }
 
+// Where a monkey's face is once it has settled, with room for it to shiver and bob.
+pub fn face_of(guest: Guest) -> Patch {
+  walker = Walker.resting(guest)
+  size = coat_of(guest.monkey.kind).size
+  neck = if walker.pose(guest) == :soaking { soaking_neck } else { sitting_neck }
+  Patch { middle: walker.position.moved(0, (neck + 1.5) * size), across: 13.0 * size, down: 11.5 * size }
+}
+
 // This and the next return where the head goes.
 fn paint_body(pen: Pen, coat: Coat) -> Point {
   shape(pen, "M-18 0l-4-8l2-2l-2-7l3-1l0-7Q-10-36 0-36T19-25l0 7l3 1l-2 7l2 2l-4 8z", coat.shade)
   oval(pen, Point(0, -15), 17, 15, coat.fur)
   sketch(pen, "M-15-21Q-12-10 2-13M15-21Q13-8-2-8", 2, coat.shade)
   for side in [-1.0, 1.0] { oval(pen, Point(9.0 * side, 0), 6, 3, "#6b4a50") }
-  Point(0, -35)
+  Point(0, sitting_neck)
 }
 
 fn paint_shoulders(pen: Pen, coat: Coat, time: F64) -> Point {
   swell = (time * 1.3).sin()
   oval(pen, Point(0, 2), 22.0 + 1.5 * swell, 6.5, "#ffffff70")
   shape(pen, "M-18 1Q-17-13 0-13T18 1Q0 8-18 1z", coat.shade)
-  Point(0, -16.0 + swell)
+  Point(0, soaking_neck + swell)
 }
 
 fn paint_head(pen: Pen, guest: Guest, coat: Coat, pose: Pose, time: F64) {
