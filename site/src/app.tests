@@ -1,7 +1,12 @@
 import test_tabs { css, open_tab, wait }
 import ./helpers { click_at, color_at, drag, moods, open_game, pixel_of }
+import ./rules/carving { Carving }
+import ./rules/grid { Spot }
+import ./rules/mountain { slopes }
+import ./rules/outcome { Outcome }
 import ./scene/colors { water_color }
 import ./scene/layout { place }
+import ./scene/monkeys { face_of }
 
 with test_tabs
 
@@ -67,6 +72,31 @@ test "a bath's label leaves clear the faces of those waiting on the rim below" {
       pixel = pixel_of(tab, face.moved(right, down))
       air = tab.color_at(css("#air"), pixel.x, pixel.y)
       expect air.a < 100 or air.r > 200
+    }
+  }
+}
+
+test "each face is painted where the labels expect it, in the water or out of it" {
+  tab = open_game()
+  tab.set_reduced_motion(true)
+  tab.click("Three Generations")
+  tab.click("Spillway")
+  drag(tab, (0, 5), (2, 3))
+  tab.click("Pool")
+  drag(tab, (5, 2), (5, 3))
+  tab.hover(css("h1"))
+  spillways = [Spot(0, 5), Spot(1, 4)].map(spot => Carving(spot, :left_spillway))
+  pools = [Spot(5, 2), Spot(5, 3)].map(spot => Carving(spot, :pool))
+  guests = Outcome(slopes[2], spillways + pools).guests
+  expect guests.map(guest => guest.mood) == [:wrong_company, :content, :too_hot, :too_hot]
+  skins = ["rgb(224 98 92)", "rgb(238 127 114)", "rgb(248 176 156)", "rgb(248 176 156)"]
+  for at, guest in guests {
+    face = face_of(guest)
+    for side in [-1.0, 1.0] {
+      expect color_at(tab, face.middle.moved(0.45 * side * face.across, 0.2 * face.down))
+        == skins[at]
+      expect color_at(tab, face.middle.moved(0.4 * face.across, side * face.down)) != skins[at]
+      expect color_at(tab, face.middle.moved(side * face.across, 0)) != skins[at]
     }
   }
 }

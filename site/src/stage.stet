@@ -8,8 +8,8 @@ import ./pointer
 import ./scene/backdrop { paint_backdrop }
 import ./scene/brush { Pen }
 import ./scene/canvas { camera_for, fit, wipe }
-import ./scene/labels { paint_labels, paint_name }
-import ./scene/layout { aim_nearest }
+import ./scene/labels { labels_for, paint_labels, paint_name }
+import ./scene/layout { Camera, aim_nearest }
 import ./scene/picture { paint_landmarks, paint_troop, paint_waterworks }
 import ./scene/plan { paint_plan }
 import ./scene/weather { paint_lanterns, paint_snowfall, paint_steam }
@@ -46,16 +46,21 @@ fn paint_slope(pen: Pen, time: F64) {
   paint_troop(pen, game.outcome.guests, motion.walkers, time)
 }
 
+// Finding room for the labels is too much work to do in every frame.
+var air_camera: Camera? = none
+live labels = @air_camera.map(camera => labels_for(camera, game.slope.springs, game.outcome)) else []
+
 fn animate_air(element: HTMLCanvasElement) {
   pen = element.get_context("2d") else return
   loop {
     _ = await Window.next_frame()
     camera = camera_for(element)
+    if @air_camera != camera { @air_camera = camera }
     wipe(pen, camera)
     paint_steam(pen, game.outcome.flow.basins, motion.time)
     paint_snowfall(pen, camera, motion.time)
     paint_lanterns(pen, camera, motion.seconds_since_win)
-    paint_labels(pen, camera, game.slope.springs, game.outcome)
+    paint_labels(pen, @labels)
     paint_names(pen)
   }
 }

@@ -2,11 +2,14 @@
 import browser
 import ../rules/flow { Spring }
 import ../rules/outcome { Outcome }
+import ../rules/seating { Bath }
 import ../words { degrees }
 import ./brush { Pen, line }
 import ./layout { Camera, Patch, Point, center, column_width, place }
+import ./monkeys { face_of, thought_of }
+import ./terraces { bowl_at }
 
-data Label { at: Point, words: Text, height: F64 }
+pub data Label { at: Point, words: Text, height: F64 }
 
 // The room that a label may take. A font that's wider than this allows for is squeezed into it.
 fn Label.patch(self) -> Patch {
@@ -18,13 +21,50 @@ fn Label.patch(self) -> Patch {
   Patch { middle: @at, across: (letters / 2.0 + 0.45) * @height, down: 0.75 * @height }
 }
 
-fn labels_for(camera: Camera, springs: [Spring], outcome: Outcome) -> List<Label> {
+// The labels so far, and what else the next one should keep off.
+data Sheet { camera: Camera, faces: List<Patch>, thoughts: List<Patch>, labels: List<Label> = [] }
+
+// What's wrong with putting a label there, worst first.
+fn Sheet.faults(self, patch: Patch, taken: [Patch]) -> (Bool, Int, Int) {
+  (
+    patch.middle.x - patch.across < @camera.left()
+      or patch.middle.x + patch.across > @camera.right(),
+    @faces.count(face => face.overlaps(patch)),
+    taken.count(other => other.overlaps(patch)),
+  )
+}
+
+// Puts a label at the nearest of its places where it hides nothing, or failing that just a thought.
+// If there's no such place it shrinks, and in the end takes the place where it hides least.
+fn Sheet.add(edit self, usual: Label, places_for: fn(Patch) -> List<Point>) {
+  taken = @labels.map(Label.patch)
+  var label = copy usual
+  for part in [1.0, 0.85, 0.7, 0.55] {
+    label.height = usual.height * part
+    room = label.patch()
+    best = ([usual.at] + places_for(room)).min_by(middle => {
+      patch = Patch { ..room, middle }
+      distance = (middle.x - usual.at.x).hypot(middle.y - usual.at.y).to_int_clamped()
+      (@faults(patch, taken), @thoughts.count(thought => thought.overlaps(patch)), distance)
+    })
+
+    label.at = best else panic("there's always the usual place")
+    if @faults(label.patch(), taken) == (false, 0, 0) { break }
+  }
+
+  @labels.push(label)
+}
+
+// They make way for where the monkeys will settle, so they stay put while the monkeys walk there.
+pub fn labels_for(camera: Camera, springs: [Spring], outcome: Outcome) -> List<Label> {
   // The figures shrink less than the picture does, so that they can still be read on a phone.
   size = max(0.68 / camera.scale(), 1.0)
-  var labels = List<Label>()
+  guests = outcome.guests
+  var sheet = Sheet { camera, faces: guests.map(face_of), thoughts: guests.filter_map(thought_of) }
   for spring in springs {
     words = "{spring.water.units} × {degrees(spring.water.temperature)}"
-    labels.push(Label { at: center(spring.spot).moved(0, -52), words, height: 14.0 * size })
+    at = center(spring.spot).moved(0, -52)
+    sheet.add(Label { at, words, height: 14.0 * size }, _ => places_along(at, center(spring.spot)))
   }
 
   // Where channels divide the water, each one shows its share.
@@ -32,20 +72,50 @@ fn labels_for(camera: Camera, springs: [Spring], outcome: Outcome) -> List<Label
   for stream in forks.flat_map(basin => basin.streams) {
     outlet = stream.outlet
     if outlet.course == :trickle { continue }
-    at = center(outlet.from).toward(place(outlet.from.level + 1, outlet.to), 0.44)
-    labels.push(Label { at, words: "{stream.water.units}", height: 11.0 * size })
+    (top, foot) = (center(outlet.from), place(outlet.from.level + 1, outlet.to))
+    label = Label { at: top.toward(foot, 0.44), words: "{stream.water.units}", height: 11.0 * size }
+    sheet.add(label, _ => places_along(top, foot))
   }
 
   for bath in outcome.baths {
     at = place(bath.span.level, bath.span.first).moved(-36, 27)
-    labels.push(Label { at, words: degrees(bath.temperature), height: 14.0 * size })
+    label = Label { at, words: degrees(bath.temperature), height: 14.0 * size }
+    sheet.add(label, room => places_at_bath(bath, outcome.baths, room.across))
   }
 
-  labels
+  sheet.labels
 }
 
-pub fn paint_labels(pen: Pen, camera: Camera, springs: [Spring], outcome: Outcome) {
-  for label in labels_for(camera, springs, outcome) {
+// Places on the line between two points, and just to each side of it.
+fn places_along(from: Point, to: Point) -> List<Point> {
+  on_line = List.filled_by(9, step => from.toward(to, 0.1 * F64(step + 1)))
+  on_line.flat_map(point => [point, point.moved(-12, 0), point.moved(12, 0)])
+}
+
+// Places on a bath's water or its wall, or at its ends with the label still touching the rim. None
+// is so near another bath that the label could be taken for that one's.
+fn places_at_bath(bath: Bath, baths: [Bath], across: F64) -> List<Point> {
+  neighbors =
+    baths.filter(other => other != bath and (other.span.level - bath.span.level).abs() <= 1)
+  other_bowls = neighbors.flat_map(other => other.span.spots()).map(bowl_at)
+  var places = List<Point>()
+  for spot in bath.span.spots() {
+    bowl = bowl_at(spot)
+    step = (bowl.across + across - 7.0) / 6.0
+    for steps in -6..=6 {
+      for down in -9..=39 by 6 {
+        at = center(spot).moved(step * F64(steps), F64(down))
+        gap = bowl.distance_to(at)
+        if other_bowls.all(other => other.distance_to(at) > gap + 8.0) { places.push(at) }
+      }
+    }
+  }
+
+  places
+}
+
+pub fn paint_labels(pen: Pen, labels: [Label]) {
+  for label in labels {
     paint_tag(pen, label.at, label.words, label.height, 2.0 * label.patch().across)
   }
 }

@@ -3,7 +3,6 @@ import ../rules/carving { Carving, Cut }
 import ../rules/grid { Span, Spot, all_spots }
 import ../rules/mountain { slopes }
 import ../rules/slope { Slope }
-import ./monkeys { face_of }
 
 // The picture's size in windows that are 1280, 390 and 320 wide.
 const desktop = Camera { width: 928, height: 800 }
@@ -37,19 +36,21 @@ fn distance_to_bath(point: Point, span: Span) -> F64 {
 fn expect_clear_labels(camera: Camera, slope: Slope, carvings: [Carving]) {
   outcome = Outcome(slope, carvings)
   labels = labels_for(camera, slope.springs, outcome)
-  of_baths = labels[labels.size - outcome.baths.size..]
-  for at, bath in outcome.baths {
-    label = of_baths[at]
+  for label in labels {
     patch = label.patch()
-    expect label.words == degrees(bath.temperature)
     expect not outcome.guests.any(guest => face_of(guest).overlaps(patch))
-    expect of_baths.count(other => other.patch().overlaps(patch)) == 1
+    expect labels.count(other => other.patch().overlaps(patch)) == 1
     expect camera.left() <= label.at.x - patch.across
       and label.at.x + patch.across <= camera.right()
+  }
+
+  for at, bath in outcome.baths {
+    label = labels[labels.size - outcome.baths.size + at]
+    expect label.words == degrees(bath.temperature)
 
     // It's on its own bath or touches it, and no other bath is as near.
     gap = distance_to_bath(label.at, bath.span)
-    expect gap < patch.across
+    expect gap < label.patch().across
     expect outcome.baths.count(other => distance_to_bath(label.at, other.span) <= gap) == 1
   }
 }
@@ -67,10 +68,26 @@ fn random_carvings(edit rng: random.Rng, slope: Slope) -> List<Carving> {
   carvings
 }
 
-test "each bath's label is in full view at its own bath, and covers no face" (seed: u32) {
+test "each label is in full view and covers no face, and a bath's is at its own bath" (seed: u32) {
   var rng = random.new(seed)
   for slope in slopes {
     carvings = random_carvings(edit rng, slope)
     for camera in [desktop, phone, small_phone] { expect_clear_labels(camera, slope, carvings) }
   }
+}
+
+test "of two labels, only the one that's in the way moves, and neither shrinks" {
+  far_bank = slopes[4]
+  carvings = [
+    Carving(Spot(0, 3), :left_spillway),
+    Carving(Spot(1, 2), :left_spillway),
+    Carving(Spot(1, 7), :pool),
+    Carving(Spot(2, 7), :pool),
+  ]
+  camera = each(desktop, phone)
+  expect_clear_labels(camera, far_bank, carvings)
+  labels = labels_for(camera, far_bank.springs, Outcome(far_bank, carvings))[2..]
+  expect labels.map(label => label.words) == ["42.4°", "38.3°"]
+  expect labels.all(label => label.height * camera.scale() > 9.5)
+  expect labels[0].at != place(1, 7).moved(-36, 27) and labels[1].at == place(2, 7).moved(-36, 27)
 }

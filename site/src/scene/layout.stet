@@ -31,6 +31,11 @@ pub fn Patch.overlaps(self, other: Patch) -> Bool {
     and (@middle.y - other.middle.y).abs() < @down + other.down
 }
 
+pub fn Patch.distance_to(self, point: Point) -> F64 {
+  right = max((point.x - @middle.x).abs() - @across, 0.0)
+  right.hypot(max((point.y - @middle.y).abs() - @down, 0.0))
+}
+
 // The middle of a ledge. It wanders a little, and curves away beyond the outermost columns.
 pub fn ledge_y(level: Int, x: F64) -> F64 {
   step = F64(level)

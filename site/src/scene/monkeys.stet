@@ -118,11 +118,22 @@ fn paint_yuzu(pen: Pen, at: Point) {
   oval(pen, at.moved(3, -6), 3.6, 1.7, "#3f8f4f")
 }
 
+fn thought_at(guest: Guest, at: Point, pose: Pose) -> Point? {
+  if pose == :hopping or guest.mood is :content | :no_bath { return none }
+  height = coat_of(guest.monkey.kind).size * (if pose == :soaking { 34.0 } else { 53.0 })
+  at.moved(13, -height - 12.0)
+}
+
+// Where a monkey's bubble is once it has settled.
+pub fn thought_of(guest: Guest) -> Patch? {
+  walker = Walker.resting(guest)
+  Patch { middle: try thought_at(guest, walker.position, walker.pose(guest)), across: 10, down: 10 }
+}
+
 // A bubble that shows what's wrong, if anything is.
 pub fn paint_thought(pen: Pen, guest: Guest, at: Point, pose: Pose) {
-  if pose == :hopping or guest.mood is :content | :no_bath { return }
-  height = coat_of(guest.monkey.kind).size * (if pose == :soaking { 34.0 } else { 53.0 })
-  placed(pen, at.moved(13, -height - 12.0), 1, () => {
+  bubble = thought_at(guest, at, pose) else return
+  placed(pen, bubble, 1, () => {
     disc(pen, Point(0, 1), 13.5, "#14193640")
     shape(pen, "M-9 6l0 10l9-6z", "#ffffff")
     disc(pen, Point(0, 0), 12.5, "#ffffff")

@@ -1,16 +1,22 @@
 // Paints baths as stone bowls, which overlap where their pools have merged.
 import browser
 import ../rules/basin { Basin }
-import ../rules/grid { Span }
+import ../rules/grid { Span, Spot }
 import ../rules/minerals { Band, Crust, bands_at }
 import ../rules/seating { Bath }
 import ./brush { Pen, glow, line, outline, oval, polygon }
 import ./colors { travertine, water_color }
-import ./layout { Point, center, scatter }
+import ./layout { Patch, Point, center, scatter }
 
 const rim_x = 57.0
 const rim_y = 25.0
 const wall_height = 34.0
+
+// The room that one pool takes, from the back of its rim to the foot of its wall.
+pub fn bowl_at(spot: Spot) -> Patch {
+  drop = wall_height / 2.0
+  Patch { middle: center(spot).moved(0, drop), across: rim_x, down: rim_y + drop }
+}
 
 // A warm bath lights the snow around it.
 pub fn paint_warmth(pen: Pen, bath: Bath) {
