@@ -1,4 +1,4 @@
-import test_tabs { css, wait }
+import test_tabs { BrowserTab, css, wait }
 import ./helpers { click_at, drag, moods, open_game, pixel_of }
 import ./scene/layout { place }
 
@@ -42,4 +42,23 @@ test "a monkey that's cut off says why, and crosses once there's a pool to walk 
   expect moods(tab)[0] == "Cut off by crags or scalding streams."
   click_at(tab, 4, 3)
   expect moods(tab)[0] == "Blissful at 42.4°."
+}
+
+fn expect_whole_list_in_view(tab: BrowserTab, monkeys: Int) {
+  panel = tab.bounding_box(css(".troop"))
+  lines = tab.bounding_boxes(css(".who, .mood"))
+  expect lines.size == 2 * monkeys and not tab.overflows_horizontally(css(".troop, .troop li"))
+  for line in lines {
+    expect line.height >= 14.0
+    expect panel.y <= line.y and line.y + line.height <= min(panel.y + panel.height, 800.0)
+  }
+}
+
+test "all twelve of the whole troop can be read at 1280×800 without scrolling" {
+  tab = open_game()
+  tab.resize(1280, 800)
+  tab.click("The Whole Troop")
+  names = tab.texts(css(".who b"))
+  expect names.first() == "Goro" and names.last() == "Chibi"
+  expect_whole_list_in_view(tab, 12)
 }
