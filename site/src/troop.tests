@@ -1,5 +1,6 @@
 import test_tabs { BrowserTab, css, wait }
 import ./helpers { click_at, drag, moods, open_game, pixel_of }
+import ./rules/mountain { slopes }
 import ./scene/layout { place }
 
 with test_tabs
@@ -61,4 +62,19 @@ test "all twelve of the whole troop can be read at 1280×800 without scrolling" 
   names = tab.texts(css(".who b"))
   expect names.first() == "Goro" and names.last() == "Chibi"
   expect_whole_list_in_view(tab, 12)
+}
+
+test "every slope's troop is in view at 1280×800, however its monkeys feel" {
+  set_time_limit(120s)
+  tab = open_game()
+  tab.resize(1280, 800)
+  tab.set_frame_rate(1)
+  for slope in slopes {
+    tab.click(slope.name)
+    expect_whole_list_in_view(tab, slope.troop.size)
+    for (from, to) in [((1, 7), (1, 7)), ((6, 0), (6, 8)), ((3, 0), (3, 8)), ((2, 0), (2, 8))] {
+      drag(tab, from, to)
+      expect_whole_list_in_view(tab, slope.troop.size)
+    }
+  }
 }
