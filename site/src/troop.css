@@ -1,16 +1,16 @@
 h2 { font-size: 1.1rem; font-weight: 500 }
-ul { display: grid; gap: 0.25rem; margin: 0; padding: 0; list-style: none }
+ul { display: grid; gap: 0.2rem; margin: 0; padding: 0; list-style: none }
 
 li {
   display: grid;
   grid-template-columns: 1fr 5.5rem;
   align-items: center;
-  padding: 0.3rem 0.65rem;
+  padding: 0.15rem 0.65rem;
   border-radius: 0.6rem;
   background: #ffffff0b;
   color: var(--mist);
   font-size: 0.8rem;
-  line-height: 1.35;
+  line-height: 1.2;
   transition: background 0.4s;
 }
 
