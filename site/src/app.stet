@@ -1,9 +1,10 @@
 import widgets/toasts
 import widgets/tooltips
-import ./deposits { MineralKey }
+import ./deposits
 import ./game
 import ./help { Help }
 import ./keyboard
+import ./legend { MineralKey }
 import ./rules/minerals
 import ./stage { Readout, Stage }
 import ./toolbar { Toolbar }

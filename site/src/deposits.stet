@@ -2,10 +2,9 @@
 import json { Json }
 import storage
 import ./game
-import ./rules/minerals { Crust, Mineral, deposit }
+import ./rules/minerals { Crust, deposit }
 import ./rules/salvage { members, parse_loosely, readable_items }
 import ./rules/seating { Bath }
-import ./words { degrees }
 
 const time_per_layer = 1500ms
 
@@ -60,19 +59,4 @@ fn deposit_if_visible(edit grown: List<Crust>, baths: [Bath]) {
   claim before deposit(_, _) { last Window.is_visible() returned true }
 
   if Window.is_visible() { deposit(edit grown, baths) }
-}
-
-pub view MineralKey() {
-  <figure>
-    <figcaption>"Minerals record each pool's warmth, newest on top."</figcaption>
-    <ol>
-      for mineral in Mineral.all {
-        <li style.border-color={mineral.color}>
-          <div>{mineral.label}</div>
-          <span class="sr-only">" from "</span>
-          {degrees(mineral.from)}
-        </li>
-      }
-    </ol>
-  </figure>
 }

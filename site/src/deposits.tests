@@ -154,17 +154,6 @@ test "minerals keep their pace whatever else the player does on the slope" {
   }
 }
 
-test "the key shows each mineral's name and temperature, with no need to point at it" {
-  tab = open_game()
-  tab.resize(each(1280, 320), 800)
-  names = tab.bounding_boxes(css("figure li > :first-child"))
-  expect names.size == 7 and names.all(name => name.width > 10.0)
-  expect tab.texts(css("figure li > :first-child"))
-    == ["Silica", "Jade", "Moss", "Ochre", "Coral", "Rust", "Cinnabar"]
-  expect tab.texts(css("figure li"))[3] == "Ochre from 36°"
-  expect not tab.overflows_horizontally(css("figure li, html"))
-}
-
 test "an unreadable crust or entry in the minerals' save costs only itself" {
   tab = open_game()
   good = `{"spot":{"level":6,"column":0},"bands":[{"mineral":"jade","thickness":6}]}`
@@ -180,25 +169,4 @@ test "an unreadable crust or entry in the minerals' save costs only itself" {
   expect saved_layers(tab, Spot(2, 4)) == 1 and saved_layers(tab, Spot(6, 0)) == 6
   expect saved_layers(tab, Spot(6, 0), slope_name: "Thin Water") == 6
   expect tab.stored(:local, "minerals.unread") == damaged
-}
-
-// The color of the water's key where its scale puts a temperature.
-fn key_color(tab: BrowserTab, temperature: Int) -> Text {
-  bar = css(".water-key canvas")
-  box = tab.bounding_box(bar)
-  color = tab.color_at(bar, box.width * (F64(temperature) + 0.5) / 1001.0, box.height / 2.0)
-  "rgb({color.r} {color.g} {color.b})"
-}
-
-test "a bath's water matches the water's key, and its wall the minerals' key" {
-  tab = open_game()
-  expect tab.texts(css("figcaption b")) == ["Water", "Pool walls"]
-  for column in [4, 5] { click_at(tab, 4, column) }
-  tab.hover(css("h1"))
-  tab.set_frame_rate(2)
-  wait(8s)
-  tab.set_frame_rate(10)
-  wait(500ms)
-  expect color_at(tab, place(4, 5).moved(42, 2)) == key_color(tab, 424)
-  expect color_at(tab, place(4, 5).moved(22, 28)) == coral
 }

@@ -48,7 +48,9 @@ fn paint_slope(pen: Pen, time: F64) {
 
 // Finding room for the labels is too much work to do in every frame.
 var air_camera: Camera? = none
-live labels = @air_camera.map(camera => labels_for(camera, game.slope.springs, game.outcome)) else []
+
+live labels =
+  @air_camera.map(camera => labels_for(camera, game.slope.springs, game.outcome)) else []
 
 fn animate_air(element: HTMLCanvasElement) {
   pen = element.get_context("2d") else return

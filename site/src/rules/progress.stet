@@ -10,7 +10,12 @@ pub Work is Json
 
 // Slopes are known by name, so that adding one doesn't disturb the others.
 // `has_lost_work` is true from when a damaged save is read until the player dismisses the notice.
-pub data Progress { current: Text = "", works: Map<Text, Work> = Map(), has_lost_work: Bool = false }
+pub data Progress {
+  current: Text = "",
+  works: Map<Text, Work> = Map(),
+  has_lost_work: Bool = false,
+}
+
 pub Progress is Json
 
 pub type Standing = unsolved | solved | at_par

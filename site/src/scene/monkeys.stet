@@ -47,7 +47,11 @@ pub fn face_of(guest: Guest) -> Patch {
   walker = Walker.resting(guest)
   size = coat_of(guest.monkey.kind).size
   neck = if walker.pose(guest) == :soaking { soaking_neck } else { sitting_neck }
-  Patch { middle: walker.position.moved(0, (neck + 1.5) * size), across: 13.0 * size, down: 11.5 * size }
+  Patch {
+    middle: walker.position.moved(0, (neck + 1.5) * size),
+    across: 13.0 * size,
+    down: 11.5 * size,
+  }
 }
 
 // This and the next return where the head goes.
