@@ -4,7 +4,7 @@ import ./deposits
 import ./game
 import ./help { Help }
 import ./keyboard
-import ./legend { MineralKey }
+import ./legend { MineralKey, WaterKey }
 import ./rules/minerals
 import ./stage { Readout, Stage }
 import ./toolbar { Toolbar }
@@ -26,7 +26,12 @@ view Page() {
       <Readout/>
       if game.is_won { <Triumph/> }
     </section>
-    <section class="troop" aria-label="The troop"><Troop/><WaterLedger/><MineralKey/></section>
+    <section class="troop" aria-label="The troop">
+      <Troop/>
+      <WaterLedger/>
+      <WaterKey/>
+      <MineralKey/>
+    </section>
     <toasts.ToastList/>
     <tooltips.Tooltips/>
   </main>
