@@ -42,9 +42,10 @@ view AboutWater() {
         "more heat it loses."
       </li>
       <li>
-        "Water is shared evenly among spillways and falls, and odd units go to the leftmost. A "
-        "bath with neither brims over its whole lip."
+        "Water is shared evenly among spillways and falls, and odd units go to the leftmost. Of "
+        "two spillways that cross, that's the one that starts further left."
       </li>
+      <li>"A bath with no spillway or fall trickles over its whole lip. Trickles run under crags."</li>
       <li>"On each step down, a spillway loses no heat, a trickle loses 2% and a fall 12%."</li>
     </ul>
   </section>
@@ -58,12 +59,16 @@ view AboutMonkeys() {
         "In the order listed, each picks the reachable bath nearest its favorite temperature "
         "that still has a seat. A pool seats two."
       </li>
-      <li>"It gets in if that's within 2° of its favorite, and otherwise waits on the rim."</li>
+      <li>
+        "It gets in if that's within 2° of its favorite, and otherwise waits on the rim. A monkey "
+        "on the rim holds its seat, and counts as company."
+      </li>
       <li>
         "Elders want no youngsters in their bath, and youngsters want another. A mother wants "
         "her child in her bath, or in one directly above or below."
       </li>
       <li>"Crags block the way, and so do streams of 50° or more. A pool's rim is a bridge."</li>
+      <li>"A monkey whose stone is in a scalding stream can step off to either bank."</li>
     </ul>
   </section>
 }

@@ -46,6 +46,19 @@ test "the help opens and closes" {
   expect not tab.is_visible(role(:dialog, "The rules"))
 }
 
+test "the help gives the rules that a player can't guess" {
+  tab = open_game()
+  tab.click("How it works")
+  for rule in [
+    "A monkey on the rim holds its seat, and counts as company.",
+    "Trickles run under crags.",
+    "Of two spillways that cross, that's the one that starts further left.",
+    "A monkey whose stone is in a scalding stream can step off to either bank.",
+  ] {
+    expect tab.has_text(role(:dialog, "The rules"), rule)
+  }
+}
+
 test "whatever has a tooltip can take the focus, so the keys can show it too" {
   tab = open_game()
   click_at(tab, 5, 3)

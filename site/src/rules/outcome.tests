@@ -65,6 +65,18 @@ test "a monkey wades a stream of 49.9°, but not one of exactly 50°" {
   expect moods(penned, [1]) == [mood]
 }
 
+test "a monkey whose stone is in a scalding stream can step off to either bank" {
+  bank = each(1, 7)
+  springs = [(4, 900), (bank, 450)].map(((column, temperature)) => Spring {
+    spot: Spot(0, column),
+    water: Water { units: 8, temperature },
+  })
+
+  slope = Slope { name: "", springs, troop: [Monkey("Goro", :elder, 420, Spot(3, 4))] }
+  outcome = Outcome(slope, [Carving(Spot(1, bank), :pool)])
+  expect not outcome.walkable.any(spot => spot.column == 4) and outcome.is_solved()
+}
+
 test "crags cut a monkey off" {
   slope = Slope { ..slope_for([Monkey("A", :elder, 390, home)]), crags: [Spot(5, 0), Spot(6, 1)] }
   expect moods(slope, [1]) == [:cut_off]
