@@ -24,6 +24,8 @@ fn Label.patch(self) -> Patch {
 // The labels so far, and what else the next one should keep off.
 data Sheet { camera: Camera, faces: List<Patch>, thoughts: List<Patch>, labels: List<Label> = [] }
 
+const no_faults = (false, 0, 0)
+
 // What's wrong with putting a label there, worst first.
 fn Sheet.faults(self, patch: Patch, taken: [Patch]) -> (Bool, Int, Int) {
   (
@@ -38,6 +40,11 @@ fn Sheet.faults(self, patch: Patch, taken: [Patch]) -> (Bool, Int, Int) {
 // If there's no such place it shrinks, and in the end takes the place where it hides least.
 fn Sheet.add(edit self, usual: Label, places_for: fn(Patch) -> List<Point>) {
   taken = @labels.map(Label.patch)
+  here = usual.patch()
+  if @faults(here, taken) == no_faults and not @thoughts.any(thought => thought.overlaps(here)) {
+    return @labels.push(usual)
+  }
+
   var label = copy usual
   for part in [1.0, 0.85, 0.7, 0.55] {
     label.height = usual.height * part
@@ -49,7 +56,7 @@ fn Sheet.add(edit self, usual: Label, places_for: fn(Patch) -> List<Point>) {
     })
 
     label.at = best else panic("there's always the usual place")
-    if @faults(label.patch(), taken) == (false, 0, 0) { break }
+    if @faults(label.patch(), taken) == no_faults { break }
   }
 
   @labels.push(label)

@@ -33,13 +33,18 @@ fn distance_to_bath(point: Point, span: Span) -> F64 {
   nearest
 }
 
-fn expect_clear_labels(camera: Camera, slope: Slope, carvings: [Carving]) {
+fn expect_clear_labels(
+  camera: Camera,
+  slope: Slope,
+  carvings: [Carving],
+  may_overlap: Bool = false,
+) {
   outcome = Outcome(slope, carvings)
   labels = labels_for(camera, slope.springs, outcome)
   for label in labels {
     patch = label.patch()
     expect not outcome.guests.any(guest => face_of(guest).overlaps(patch))
-    expect labels.count(other => other.patch().overlaps(patch)) == 1
+    expect may_overlap or labels.count(other => other.patch().overlaps(patch)) == 1
     expect camera.left() <= label.at.x - patch.across
       and label.at.x + patch.across <= camera.right()
   }
@@ -55,8 +60,8 @@ fn expect_clear_labels(camera: Camera, slope: Slope, carvings: [Carving]) {
   }
 }
 
-fn random_carvings(edit rng: random.Rng, slope: Slope) -> List<Carving> {
-  (pools_in_100, channels_in_100) = (5 + rng.below(70), rng.below(15))
+fn random_carvings(edit rng: random.Rng, slope: Slope, channels_in_100: Int) -> List<Carving> {
+  pools_in_100 = 5 + rng.below(70)
   var carvings = List<Carving>()
   for spot in all_spots() {
     for cut in Cut.all {
@@ -71,8 +76,21 @@ fn random_carvings(edit rng: random.Rng, slope: Slope) -> List<Carving> {
 test "each label is in full view and covers no face, and a bath's is at its own bath" (seed: u32) {
   var rng = random.new(seed)
   for slope in slopes {
-    carvings = random_carvings(edit rng, slope)
+    channels_in_100 = rng.below(15)
+    carvings = random_carvings(edit rng, slope, channels_in_100)
     for camera in [desktop, phone, small_phone] { expect_clear_labels(camera, slope, carvings) }
+  }
+}
+
+// A phone hasn't room for a figure on each of so many channels, so there the labels may overlap.
+test "on a slope that's full of channels, labels still keep off the faces" (seed: u32) {
+  var rng = random.new(seed)
+  for slope in slopes {
+    channels_in_100 = 15 + rng.below(86)
+    carvings = random_carvings(edit rng, slope, channels_in_100)
+    for camera in [desktop, phone, small_phone] {
+      expect_clear_labels(camera, slope, carvings, may_overlap: camera != desktop)
+    }
   }
 }
 
