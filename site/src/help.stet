@@ -45,7 +45,9 @@ view AboutWater() {
         "Water is shared evenly among spillways and falls, and odd units go to the leftmost. Of "
         "two spillways that cross, that's the one that starts further left."
       </li>
-      <li>"A bath with no spillway or fall trickles over its whole lip. Trickles run under crags."</li>
+      <li>
+        "A bath with no spillway or fall trickles over its whole lip. Trickles run under crags."
+      </li>
       <li>"On each step down, a spillway loses no heat, a trickle loses 2% and a fall 12%."</li>
     </ul>
   </section>

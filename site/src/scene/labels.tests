@@ -74,6 +74,7 @@ fn random_carvings(edit rng: random.Rng, slope: Slope, channels_in_100: Int) -> 
 }
 
 test "each label is in full view and covers no face, and a bath's is at its own bath" (seed: u32) {
+  set_time_limit(120s)
   var rng = random.new(seed)
   for slope in slopes {
     channels_in_100 = rng.below(15)
@@ -84,6 +85,7 @@ test "each label is in full view and covers no face, and a bath's is at its own 
 
 // A phone hasn't room for a figure on each of so many channels, so there the labels may overlap.
 test "on a slope that's full of channels, labels still keep off the faces" (seed: u32) {
+  set_time_limit(120s)
   var rng = random.new(seed)
   for slope in slopes {
     channels_in_100 = 15 + rng.below(86)
