@@ -64,9 +64,9 @@ pub fn Outcome.new(slope: Slope, carvings: [Carving]) -> Outcome {
 pub fn Outcome.content_count(self) -> Int { @guests.count(guest => guest.mood == :content) }
 
 pub fn Outcome.is_solved(self) -> Bool {
-  claim result == every guest in @guests { guest.mood == :content }
+  claim result == (@guests.size > 0 and every guest in @guests { guest.mood == :content })
 
-  @content_count() == @guests.size
+  not @guests.is_empty() and @content_count() == @guests.size
 }
 
 pub fn Outcome.guests_in(self, bath: Bath) -> Int {

@@ -31,6 +31,11 @@ test "a dry pool isn't a bath, and a full one has no seat" {
   expect moods(slope, [1]) == [:content, :content, :no_seat]
 }
 
+test "a slope with no monkeys is never solved" {
+  expect not Outcome(slope_for([]), []).is_solved()
+  expect not Outcome(slope_for([]), [Carving(Spot(1, 4), :pool)]).is_solved()
+}
+
 test "an elder wants quiet, and a youngster wants a playmate" {
   young = ["B", "C"].map(name => Monkey(name, :youngster, 375, home))
   expect moods(slope_for(young), [1]) == [:content, :content]
