@@ -1,0 +1,127 @@
+// The springs, monkeys and crags that a player lays out, and the rules that they have to keep.
+import ./flow { Spring }
+import ./grid { Spot }
+import ./monkey { Monkey, rank }
+import ./mountain { slopes }
+import ./slope { Slope }
+
+pub const most_springs = 6
+pub const most_monkeys = 12
+
+// The last slope has the whole troop, so it has a name for each monkey that there's room for.
+pub const namesakes: List<Monkey> = slopes[slopes.size - 1].troop
+
+// `monkeys` are in the order that they were placed.
+pub data Shape { springs: List<Spring>, monkeys: List<Monkey>, crags: List<Spot> }
+
+pub const bare_snow = Shape { springs: [], monkeys: [], crags: [] }
+
+pub fn Shape.of_slope(slope: Slope) -> Shape {
+  Shape { springs: slope.springs, monkeys: slope.troop, crags: slope.crags }
+}
+
+// The monkeys choose by rank, and within a rank in the order that they were placed.
+pub fn Shape.to_slope(self) -> Slope {
+  claim result.springs == @springs and result.crags == @crags
+  claim result.troop
+    == @monkeys.filter(monkey => monkey.kind == :elder)
+      + @monkeys.filter(monkey => monkey.kind is :mother(_))
+      + @monkeys.filter(monkey => monkey.kind == :youngster)
+
+  troop = @monkeys.filter(monkey => monkey.kind == :elder)
+    + @monkeys.filter(monkey => monkey.kind is :mother(_))
+    + @monkeys.filter(monkey => monkey.kind == :youngster)
+  Slope { name: "", springs: @springs, troop, crags: @crags }
+}
+
+pub table Flaw     | reason: Str {
+  too_many_springs | "A slope can have only 6 springs."
+  too_many_monkeys | "A slope can have only 12 monkeys."
+  spot_taken       | "There's something on that spot already."
+  spring_units     | "A spring gives a whole number of units, from 1 to 30."
+  spring_degrees   | "A spring is a whole number of degrees, from 1° to 99°."
+  favorite         | "A monkey likes a whole number of degrees, from 25° to 48°."
+  name             | "Each monkey needs a name of its own."
+  no_child         | "A mother needs a youngster that has no mother."
+}
+
+pub fn Shape.flaw(self) -> Flaw? {
+  claim (result is none) == is_lawful(self)
+
+  if @springs.size > most_springs { return :too_many_springs }
+  if @monkeys.size > most_monkeys { return :too_many_monkeys }
+  if has_repeat(@spots()) { return :spot_taken }
+  if not @springs.all(spring => 1 <= spring.water.units <= 30) { return :spring_units }
+  if not @springs.all(spring => is_whole(spring.water.temperature, 1, 99)) {
+    return :spring_degrees
+  }
+
+  if not @monkeys.all(monkey => is_whole(monkey.favorite, 25, 48)) { return :favorite }
+  if has_repeat(@monkeys.map(monkey => monkey.name)) { return :name }
+  if not @monkeys.all(monkey => namesakes.any(it => it.name == monkey.name)) { return :name }
+  if not @monkeys.all(monkey => @has_own_child(monkey)) { return :no_child }
+  none
+}
+
+pub fn Shape.spots(self) -> List<Spot> {
+  @springs.map(spring => spring.spot) + @monkeys.map(monkey => monkey.home) + @crags
+}
+
+fn is_whole(tenths: Int, lowest: Int, highest: Int) -> Bool {
+  tenths % 10 == 0 and lowest <= tenths / 10 <= highest
+}
+
+pub fn has_repeat<T: Equal>(items: [T]) -> Bool {
+  claim result == not are_all_different(items)
+
+  for at, item in items {
+    if items[..at].has(item) { return true }
+  }
+
+  false
+}
+
+// It's true of any monkey that isn't a mother.
+fn Shape.has_own_child(self, monkey: Monkey) -> Bool {
+  :mother(child) = monkey.kind else return true
+  @monkeys.any(other => other.name == child and other.kind == :youngster)
+    and @monkeys.count(other => other.kind == monkey.kind) == 1
+}
+
+// The rest is what the claims mean. Its numbers are written out, apart from the code's.
+
+pub spec fn is_lawful(shape: Shape) -> Bool {
+  opaque
+  shape.springs.size <= 6
+    and shape.monkeys.size <= 12
+    and are_all_different(
+      shape.springs.map(spring => spring.spot)
+        + shape.monkeys.map(monkey => monkey.home)
+        + shape.crags
+    )
+    and are_all_different(shape.monkeys.map(monkey => monkey.name))
+    and (every spring in shape.springs { is_lawful_spring(spring) })
+    and every monkey in shape.monkeys { is_lawful_monkey(monkey, shape.monkeys) }
+}
+
+spec fn is_lawful_spring(spring: Spring) -> Bool {
+  1 <= spring.water.units <= 30
+    and 10 <= spring.water.temperature <= 990
+    and spring.water.temperature % 10 == 0
+}
+
+spec fn is_lawful_monkey(monkey: Monkey, troop: [Monkey]) -> Bool {
+  250 <= monkey.favorite <= 480
+    and monkey.favorite % 10 == 0
+    and (any known in namesakes { known.name == monkey.name })
+    and if monkey.kind is :mother(child) {
+      (any other in troop { other.name == child and other.kind == :youngster })
+        and troop.count(other => other.kind == :mother(child)) == 1
+    }
+}
+
+pub spec fn are_all_different<T: Equal>(items: [T]) -> Bool {
+  every later in 0..items.size {
+    every earlier in 0..later { items[earlier] != items[later] }
+  }
+}
