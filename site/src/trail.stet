@@ -2,7 +2,7 @@
 import icons { Icon }
 import ./game
 import ./rules/mountain { slopes }
-import ./words { describe_score, standing_label }
+import ./words { describe_par, describe_score, standing_label }
 
 pub view Trail() {
   <nav aria-label="Slopes">
@@ -22,14 +22,17 @@ pub view Trail() {
   </nav>
   <div class="title">
     <h2>{game.slope.name}</h2>
-    <p>"{game.shown.size.with_noun("carving", "carvings")}, par {game.slope.par}"</p>
+    <p>"{game.shown.size.with_noun("carving", "carvings")}, {describe_par(game.slope.par)}"</p>
   </div>
   <p class="story">{game.slope.story}</p>
 }
 
 pub view Triumph() {
   <div class="triumph">
-    <p><b>"Everyone is warm."</b> " {describe_score(game.shown.size, game.slope.par)}"</p>
+    <p>
+      <b>"Everyone is warm."</b>
+      if game.slope.par is some(par) { " {describe_score(game.shown.size, par)}" }
+    </p>
     if game.next_unsolved is some(number) {
       <button class="primary" on.click={game.visit(number)}>
         "Next slope" <Icon name={icons.arrow_right}/>

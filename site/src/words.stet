@@ -83,9 +83,13 @@ pub table standing_label(standing: Standing) -> Str {
   :at_par   => ", solved in par"
 }
 
+pub fn describe_par(par: Int?) -> Text { par.map(it => "par {it}") else "no par yet" }
+
 pub fn describe_score(carvings: Int, par: Int) -> Text {
   if carvings < par { return "You beat par by {par - carvings}!" }
-  if carvings == par { "And you did it in par." } else { "Can you do it in {par} carvings?" }
+  if carvings == par { return "And you did it in par." }
+  "Can you do it in {par.with_noun("carving", "carvings")}?"
 }
 
 expect describe_score(4, 6) == "You beat par by 2!"
+expect describe_score(2, 1) == "Can you do it in 1 carving?"

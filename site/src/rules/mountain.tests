@@ -1,5 +1,6 @@
 import ./carving { Carving, Cut }
 import ./outcome { Outcome }
+import ./own { OwnId }
 
 // Each word is a level, a column, and the first letter of a cut.
 const solutions: List<Text> = [
@@ -42,6 +43,7 @@ test "nothing shares a spot or a name, and each mother's child is there" {
 test "each slope keeps the name that players' saves know it by, and no two share one" {
   names = Set.of(slopes.map(slope => slope.name))
   expect names.size == slopes.size
+  expect slopes.all(slope => slope.id() == slope.name and OwnId.of(slope.name) is none)
   for name in [
     "First Soak", "Scald and Snowmelt", "Three Generations", "Little Falls", "The Far Bank",
     "A Fair Share", "Thin Water", "The Whole Troop",

@@ -1,6 +1,8 @@
 // What's saved between visits.
 import json { Json }
 import ./carving { Carving, has_no_repeats }
+import ./own { Name, OwnId, OwnSlope }
+import ./mountain { slopes }
 import ./outcome { Outcome }
 import ./slope { Slope }
 
@@ -8,17 +10,27 @@ import ./slope { Slope }
 pub data Work { carvings: List<Carving> = [], best: Size? = none }
 pub Work is Json
 
-// Slopes are known by name, so that adding one doesn't disturb the others.
+// Slopes are known by id, so that adding one doesn't disturb the others. `own` is oldest first.
 // `has_lost_work` is true from when a damaged save is read until the player dismisses the notice.
 pub data Progress {
   current: Text = "",
   works: Map<Text, Work> = Map(),
   has_lost_work: Bool = false,
+  own: Map<OwnId, OwnSlope> = Map(),
 }
 
 pub Progress is Json
 
 pub type Standing = unsolved | solved | at_par
+
+pub const most_own_slopes = 50
+
+pub fn Progress.slope(self, id: Str) -> Slope? {
+  claim if result is some(found) { found.id() == id }
+
+  if @own.get(id) is some(own) { return own.to_slope(id) }
+  slopes.first_where(slope => slope.id() == id)
+}
 
 // Saved text can be edited by hand, so this leaves out whatever couldn't have been carved: what
 // the slope refuses, and a second copy of anything.
@@ -30,11 +42,11 @@ pub fn Progress.carvings_on(self, slope: Slope) -> List<Carving> {
   claim every carving: Carving {
     result.has(carving)
       == (slope.allows(carving)
-        and @works.get(slope.name) is some(saved)
+        and @works.get(slope.id()) is some(saved)
         and saved.carvings.has(carving))
   }
 
-  work = @works.get(slope.name) else return []
+  work = @works.get(slope.id()) else return []
   var kept = List<Carving>()
   for carving in work.carvings {
     if slope.allows(carving) and not kept.has(carving) { kept.push(carving) }
@@ -47,10 +59,10 @@ pub fn Progress.carvings_on(self, slope: Slope) -> List<Carving> {
 // read.
 pub fn Progress.record(edit self, slope: Slope, seen: [Carving], wanted: [Carving]) {
   spec before = (old self).carvings_on(slope)
-  spec old_best = (old @works).get(slope.name)?.best
+  spec old_best = (old @works).get(slope.id())?.best
 
   // What the player changed is saved, and whatever they left alone stays as it was in the save.
-  claim @works.get(slope.name) is some(saved) and every carving: Carving {
+  claim @works.get(slope.id()) is some(saved) and every carving: Carving {
     saved.carvings.has(carving)
       == if seen.has(carving) == wanted.has(carving) {
         before.has(carving)
@@ -60,11 +72,11 @@ pub fn Progress.record(edit self, slope: Slope, seen: [Carving], wanted: [Carvin
   }
 
   claim if has_no_repeats(wanted) {
-    @works.get(slope.name) is some(saved) and has_no_repeats(saved.carvings)
+    @works.get(slope.id()) is some(saved) and has_no_repeats(saved.carvings)
   }
 
   // Only a solved slope sets a score, and a score never gets worse.
-  claim @works.get(slope.name) is some(saved)
+  claim @works.get(slope.id()) is some(saved)
     and saved.best
       == if Outcome(slope, saved.carvings).is_solved()
           and not (old_best is some(fewest) and fewest <= saved.carvings.size) {
@@ -74,16 +86,15 @@ pub fn Progress.record(edit self, slope: Slope, seen: [Carving], wanted: [Carvin
           }
 
   // The work on the other slopes is safe.
-  claim every name: Text {
-    name == slope.name or @works.get(name) == (old @works).get(name)
-  }
+  claim every id: Text { id == slope.id() or @works.get(id) == (old @works).get(id) }
 
   claim @current == old @current and @has_lost_work == old @has_lost_work
+  claim identical(@own, old @own)
 
   newest = @carvings_on(slope)
   carvings = wanted.filter(carving => newest.has(carving) or not seen.has(carving))
     + newest.filter(carving => not wanted.has(carving) and not seen.has(carving))
-  edit work = @works.get_or_insert(slope.name, Work {})
+  edit work = @works.get_or_insert(slope.id(), Work {})
   work.carvings = carvings
   if Outcome(slope, carvings).is_solved() {
     work.best = min(carvings.size, work.best else carvings.size)
@@ -91,6 +102,62 @@ pub fn Progress.record(edit self, slope: Slope, seen: [Carving], wanted: [Carvin
 }
 
 pub fn Progress.standing(self, slope: Slope) -> Standing {
-  best = @works.get(slope.name)?.best else return :unsolved
-  if best <= slope.par { :at_par } else { :solved }
+  par = slope.par else return :unsolved
+
+  // Its maker's score is its par, which starts afresh with each shape.
+  if @own.get(slope.id())?.is_received == false { return :at_par }
+  best = @works.get(slope.id())?.best else return :unsolved
+  if best <= par { :at_par } else { :solved }
+}
+
+// Records a change on the slope as it's saved, since another tab may have shaped or deleted it.
+pub fn Progress.carve(edit self, id: Str, seen: [Carving], wanted: [Carving]) {
+  claim differs_only_on(id, self, old self)
+
+  slope = @slope(id) else return
+  @record(slope, seen, wanted.filter(carving => slope.allows(carving)))
+  carvings = @carvings_on(slope)
+  if edit @own.get(id) is some(own) { own.offer(carvings) }
+}
+
+// Adds a slope and shows it. Returns false if there's no room.
+pub fn Progress.add(edit self, id: OwnId, take own: OwnSlope) -> Bool {
+  require not @own.has(id) and not @works.has(id)
+  claim differs_only_on(id, self, old self)
+  claim result == (old @own.size < 50)
+  claim if result {
+    @own.get(id) == own and @current == id and not @works.has(id)
+  } else {
+    identical(self, old self)
+  }
+
+  if @own.size >= most_own_slopes { return false }
+  @own[id] = own
+  @current = copy id
+  true
+}
+
+pub fn Progress.rename(edit self, id: Str, name: Name) {
+  claim differs_only_on(id, self, old self) and identical(@works, old @works)
+  claim @own.get(id)
+    == (old @own).get(id).map(own => if own.is_received { own } else { OwnSlope { ..own, name } })
+
+  if edit @own.get(id) is some(own) and not own.is_received { own.name = copy name }
+}
+
+pub fn Progress.delete(edit self, id: OwnId) {
+  claim differs_only_on(id, self, old self)
+  claim not @own.has(id) and not @works.has(id)
+
+  @own.retain((other, _) => other != id)
+  @works.retain((other, _) => other != id)
+}
+
+// Every other slope keeps its name, shape, par, carvings and score.
+spec fn differs_only_on(id: Str, after: Progress, before: Progress) -> Bool {
+  after.has_lost_work == before.has_lost_work and every other: Text {
+    other == id
+      or (after.own.get(other) == before.own.get(other)
+        and after.works.get(other) == before.works.get(other))
+  }
 }

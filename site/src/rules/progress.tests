@@ -1,5 +1,5 @@
 import ./grid { Spot }
-import ./mountain { slopes }
+import ./shape { Shape }
 
 const first_soak = slopes[0]
 
@@ -26,4 +26,55 @@ test "a slope's standing follows its best solution, and outlasts starting over" 
   play(edit progress, [pool(5, 4), pool(5, 3)])
   play(edit progress, [])
   expect progress.standing(first_soak) == :at_par and progress.standing(slopes[1]) == :unsolved
+}
+
+fn with_copy_of_first_soak() -> Progress {
+  var progress = Progress {}
+  expect progress.add("own-1", OwnSlope.made("First Soak", Shape.of_slope(first_soak)))
+  progress
+}
+
+fn own_slope(progress: Progress) -> Slope { progress.slope("own-1") else panic("it was added") }
+
+fn play_own(edit progress: Progress, wanted: [Carving]) {
+  progress.carve("own-1", progress.carvings_on(own_slope(progress)), wanted)
+}
+
+test "a made slope's par is the fewest carvings that have solved it, and outlasts a new name" {
+  var progress = with_copy_of_first_soak()
+  play_own(edit progress, [pool(5, 4)])
+  expect own_slope(progress).par is none and progress.standing(own_slope(progress)) == :unsolved
+  play_own(edit progress, [pool(5, 4), pool(5, 3), pool(6, 0)])
+  expect own_slope(progress).par == 3 and progress.standing(own_slope(progress)) == :at_par
+  play_own(edit progress, [pool(5, 4), pool(5, 3)])
+  play_own(edit progress, [pool(5, 4), pool(5, 3), pool(6, 0)])
+  progress.rename("own-1", "Mine")
+  expect own_slope(progress).par == 2 and own_slope(progress).name == "Mine"
+}
+
+test "a slope that shares a name with one of the eight shares nothing else" {
+  var progress = with_copy_of_first_soak()
+  play(edit progress, [pool(5, 4), pool(5, 3)])
+  expect progress.carvings_on(own_slope(progress)).is_empty()
+  play_own(edit progress, [pool(6, 0)])
+  progress.delete("own-1")
+  expect progress.works.keys() == ["First Soak"] and progress.standing(first_soak) == :at_par
+
+  // A tab that missed the deletion doesn't bring any of it back.
+  progress.carve("own-1", [], [pool(6, 0)])
+  expect progress.works.keys() == ["First Soak"] and progress.own.is_empty()
+}
+
+test "there's room for fifty, which stay in the order that they came" {
+  var progress = Progress {}
+  own = OwnSlope.made("Mine", Shape.of_slope(first_soak))
+  for number in 0..50 { expect progress.add("own-{number}", own) }
+  expect not progress.add("own-50", own)
+  progress.delete("own-1")
+  expect progress.add("own-50", own) and progress.own.keys()[..3] == ["own-0", "own-2", "own-3"]
+}
+
+test "a name has 1 to 30 characters, not all spaces" {
+  for name in ["a", " a ", "a".repeat(30), "🐒".repeat(30)] { expect Name.of(name) is not none }
+  for name in ["", "  ", "\u{3000}\t", "a".repeat(31)] { expect Name.of(name) is none }
 }

@@ -44,8 +44,8 @@ pub table Flaw     | reason: Str {
   favorite         | "A monkey likes a whole number of degrees, from 25° to 48°."
   name             | "Each monkey needs a name of its own."
   no_child         | "A mother needs a youngster that has no mother."
-  has_mother | "While it has a mother, a child can't be removed or change rank."
-  nothing_there | "There's no crag, spring or monkey's stone there."
+  has_mother       | "While it has a mother, a child can't be removed or change rank."
+  nothing_there    | "There's no crag, spring or monkey's stone there."
 }
 
 pub fn Shape.flaw(self) -> Flaw? {

@@ -4,15 +4,19 @@ import ./flow { Spring }
 import ./grid { Column, Spot, column_count }
 import ./monkey { Monkey, rank }
 
-// `par` is a number of carvings that's enough to please everyone.
+// `par` is a number of carvings that's enough to please everyone. The eight have no `own_id`.
 pub data Slope {
   name: Text,
+  own_id: Text? = none,
   story: Text = "",
-  par: Int = 0,
+  par: Int? = none,
   springs: List<Spring>,
   troop: List<Monkey>,
   crags: List<Spot> = [],
 } where every at in 1..troop.size { rank(troop[at - 1].kind) <= rank(troop[at].kind) }
+
+// What the save knows it by. A player's slope can't go by its name, since those may repeat.
+pub fn Slope.id(self) -> Text { @own_id else @name }
 
 // The troop's order is the order of choosing: elders, then mothers, then youngsters.
 pub proof fn elders_choose_first(slope: Slope, earlier: Size, later: Size) {

@@ -1,0 +1,49 @@
+// A slope that the player has made, or has been sent.
+import unicode
+import ./carving { Carving }
+import ./outcome { Outcome }
+import ./shape { Shape, has_repeat }
+import ./slope { Slope }
+
+// None of the eight has a name that starts like this, so it can't be taken for one of theirs.
+pub type OwnId = Text where it.starts_with("own-")
+
+pub type Name = Text where it.char_count() <= 30 and not unicode.trim(it).is_empty()
+
+// A par is kept as the carvings that set it, so a slope can't be made or read with a false one.
+pub data OwnSlope { name: Name, shape: Shape, solution: List<Carving>? = none, is_received: Bool }
+  where shape.flaw() is none
+    and if solution is some(carvings) { solves(carvings, shape) } else { not is_received }
+
+// Whether a player could make these carvings, and would solve the slope by them.
+pub fn solves(carvings: [Carving], shape: Shape) -> Bool {
+  slope = shape.to_slope()
+  not has_repeat(carvings)
+    and carvings.all(carving => slope.allows(carving))
+    and Outcome(slope, carvings).is_solved()
+}
+
+pub fn OwnSlope.made(take name: Name, take shape: Shape) -> OwnSlope {
+  OwnSlope { name, shape, is_received: false }
+}
+
+pub fn OwnSlope.par(self) -> Int? { @solution?.size }
+
+pub fn OwnSlope.to_slope(self, id: Str) -> Slope {
+  Slope { ..@shape.to_slope(), name: @name, own_id: id, par: @par() }
+}
+
+// Carvings set the par of a slope that the player made, if they solve it and no fewer have.
+pub fn OwnSlope.offer(edit self, carvings: [Carving]) {
+  claim self
+    == if not @is_received
+        and solves(carvings, @shape)
+        and not (old @par() is some(fewest) and fewest <= carvings.size) {
+          OwnSlope { ..old self, solution: carvings }
+        } else {
+          old self
+        }
+
+  if @is_received or (@par() is some(par) and par <= carvings.size) { return }
+  if solves(carvings, @shape) { @solution = carvings }
+}
