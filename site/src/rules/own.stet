@@ -1,4 +1,5 @@
 // A slope that the player has made, or has been sent.
+import json { Json }
 import unicode
 import ./carving { Carving }
 import ./outcome { Outcome }
@@ -14,6 +15,8 @@ pub type Name = Text where it.char_count() <= 30 and not unicode.trim(it).is_emp
 pub data OwnSlope { name: Name, shape: Shape, solution: List<Carving>? = none, is_received: Bool }
   where shape.flaw() is none
     and if solution is some(carvings) { solves(carvings, shape) } else { not is_received }
+
+pub OwnSlope is Json
 
 // Whether a player could make these carvings, and would solve the slope by them.
 pub fn solves(carvings: [Carving], shape: Shape) -> Bool {

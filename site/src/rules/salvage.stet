@@ -1,7 +1,9 @@
 // Reading a save that may be damaged.
-import json
+import json { Json }
 import ./carving { Carving }
+import ./own { Name, OwnId, OwnSlope }
 import ./progress { Progress, Work }
+import ./shape { Shape }
 
 pub fn read_save(text: Str) -> Progress? { salvage(text) else json.try_decode<Progress>(text) }
 
@@ -19,11 +21,28 @@ pub fn salvage(text: Str) -> Progress? {
       "works" => for entry in members(part.value) {
         salvage_work(entry.value, edit kept.works.get_or_insert(entry.name, Work {}))
       }
+      "own" => for entry in members(part.value) {
+        id = OwnId.of(entry.name) else continue
+        if not kept.own.has(id) { kept.own[id] = salvage_own(entry.value) else continue }
+      }
       else => {}
     }
   }
 
+  // Nothing could show or delete the work on a slope that's lost.
+  kept.works.retain((id, _) => OwnId.of(id) is none or kept.own.has(id))
   kept
+}
+
+data WithoutPar is Json { name: Name, shape: Shape, is_received: Bool }
+
+// A slope that the player made can do without its par, but one that was received can't.
+fn salvage_own(entry: json.Node) -> OwnSlope? {
+  entry.decode<OwnSlope>() catch _ {
+    rest = entry.decode<WithoutPar>() catch _ { return none }
+    if rest.is_received or rest.shape.flaw() is not none { return none }
+    OwnSlope.made(rest.name, rest.shape)
+  }
 }
 
 fn salvage_work(entry: json.Node, edit work: Work) {

@@ -124,3 +124,60 @@ test "a name that's repeated costs nothing that's under either copy" {
   found = read_save(text.replace("POOL", json.encode(pool)).replace("FALL", json.encode(fall)))
   expect found?.current == "A" and found?.works.get("A") == Work { carvings: [pool, fall], best: 4 }
 }
+
+const solution: List<Carving> = [Carving(Spot(5, 3), :pool), Carving(Spot(5, 4), :pool)]
+
+// Both are copies of the first slope, which is solved too.
+fn save_with_two(is_received: Bool) -> Progress {
+  var whole = Progress {}
+  for id in ["own-1", "own-2"] {
+    expect whole.add(id, OwnSlope {
+      name: id,
+      shape: Shape.of_slope(slopes[0]),
+      solution,
+      is_received,
+    })
+  }
+
+  for id in ["own-1", "own-2", "First Soak"] { whole.carve(id, [], solution) }
+  whole
+}
+
+// Damages the first of the player's own slopes.
+fn read_damaged(whole: Progress, good: Str, bad: Str) -> Progress? {
+  (works, some(own)) = json.encode(whole).cut_text(`"own":`) else panic("it has own slopes")
+  (before, some(after)) = own.cut_text(good) else panic("there's no {good}")
+  read_save("{works}\"own\":{before}{bad}{after}")
+}
+
+test "a player's slope that can't be read, or breaks a rule, costs only itself" {
+  (good, bad) = each(
+    (`"springs":`, `"springs":7,"was":`),
+    (`"springs":`, `"was":`),
+    (`"units":8`, `"units":31`),
+    (`"name":"own-1"`, `"name":" "`),
+    (`"name":"Ume"`, `"name":"Goro"`),
+    (`"own-1":`, `"own-1":7,"own-3":7,"was":`),
+    (`"own-1":`, `"First Soak":`),
+  )
+  var whole = save_with_two(each(false, true))
+  expect read_save(json.encode(whole)) == whole
+  found = read_damaged(whole, good, bad)
+  whole.delete("own-1")
+  expect found == Progress { ..whole, has_lost_work: true }
+}
+
+test "a par that isn't backed up costs a made slope its par, and a received one is lost" {
+  (good, bad) = each(
+    (`"temperature":520`, `"temperature":200`),
+    (`"solution":`, `"solution":7,"was":`),
+    (`"solution":[`, `"solution":[{"spot":{"level":1,"column":0},"cut":"pool"},`),
+    (`"solution":[`, `"solution":[{"spot":{"level":5,"column":3},"cut":"pool"},`),
+  )
+  is_received = each(false, true)
+  whole = save_with_two(is_received)
+  found = read_damaged(whole, good, bad) else panic("there's always something")
+  expect found.has_lost_work and found.own.get("own-2") == whole.own["own-2"]
+  expect found.own.has("own-1") == not is_received and found.own.get("own-1")?.par() is none
+  expect found.works.has("own-1") == not is_received
+}
