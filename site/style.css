@@ -29,6 +29,23 @@ main :is(h1, h2, p) { margin-bottom: 0 }
 .masthead { display: flex; align-items: center }
 h1 { flex: 1; font-size: 1.55rem; font-weight: 500; line-height: 1.1 }
 
+[data-standing="solved"] { background: var(--calm); color: var(--night) }
+[data-standing="at_par"] { background: #ffbe2e; color: var(--night) }
+
+/* The leaf makes it a yuzu. */
+[data-standing="at_par"]::after {
+  content: "";
+  position: absolute;
+  inset: -16% 5% auto auto;
+  width: 45%;
+  height: 27%;
+  border-radius: 100% 0;
+  background: #4fae62;
+}
+
+dialog, .floating-panel[role="menu"] { background: #1c2248; color: var(--snow) }
+dialog h2 { overflow-wrap: anywhere }
+
 .stage { grid-area: stage; position: relative }
 .picture { position: relative; height: 100% }
 .picture canvas { position: absolute; inset: 0; width: 100%; height: 100% }

@@ -1,3 +1,4 @@
+import widgets/dialog
 import widgets/toasts
 import widgets/tooltips
 import ./deposits
@@ -32,6 +33,7 @@ view Page() {
       <WaterKey/>
       <MineralKey/>
     </section>
+    <dialog.ConfirmDialog/>
     <toasts.ToastList/>
     <tooltips.Tooltips/>
   </main>

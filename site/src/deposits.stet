@@ -11,7 +11,7 @@ const time_per_layer = 1500ms
 data Deposits { by_slope: Map<Text, List<Crust>> = Map() }
 Deposits is Json
 
-fn Deposits.crusts_on(self, slope_name: Str) -> List<Crust> { @by_slope.get(slope_name) else [] }
+fn Deposits.crusts_on(self, id: Str) -> List<Crust> { @by_slope.get(id) else [] }
 
 // Gives none if there's nothing wrong with the save, or nothing to be had from it.
 fn salvage_deposits(text: Str) -> Deposits? {
@@ -32,7 +32,7 @@ live salvaged = storage.slot("minerals", Deposits {}, from_text: salvage_deposit
 live saved = storage.slot("minerals", @salvaged.value)
 
 // A pool that's filled in keeps its crust under the snow, so Undo brings back its colors too.
-pub live crusts = @saved.value.crusts_on(game.slope.name)
+pub live crusts = @saved.value.crusts_on(game.slope.id())
 
 task gather {
   // Another window's layer starts the wait again, or each window would add layers of its own.
@@ -41,19 +41,21 @@ task gather {
   loop {
     await sleep(time_per_layer)
     await until not game.is_dragging
-    add_layer(game.slope.name)
+    add_layer(game.slope.id())
   }
 }
 
-fn add_layer(slope_name: Str) {
+fn add_layer(id: Str) {
   seen = @crusts
   var grown = copy seen
   deposit_if_visible(edit grown, game.outcome.baths)
   if grown == seen { return }
 
   // If another window has saved layers that this one hasn't heard of, those stand instead.
-  @saved.change(it => if it.crusts_on(slope_name) == seen { it.by_slope[slope_name] = copy grown })
+  @saved.change(it => if it.crusts_on(id) == seen { it.by_slope[id] = copy grown })
 }
+
+pub fn forget(id: Str) { @saved.change(it => it.by_slope.retain((other, _) => other != id)) }
 
 fn deposit_if_visible(edit grown: List<Crust>, baths: [Bath]) {
   claim before deposit(_, _) { last Window.is_visible() returned true }

@@ -1,12 +1,15 @@
 // The slope that's being played, and what has been carved in it.
+import page
 import storage
 import extra/undo
 import widgets/toasts
 import ./rules/carving { Carving }
 import ./rules/mountain { slopes }
 import ./rules/outcome { Outcome }
+import ./rules/own { Name, OwnId, OwnSlope }
 import ./rules/progress { Progress }
 import ./rules/salvage { read_save, salvage }
+import ./rules/shape { Shape }
 import ./rules/stroke { Aim, Stroke, Tool }
 
 // Only :unsent outlasts a crash. Until something is saved there, a save in :local stands in.
@@ -35,8 +38,11 @@ pub var aim: Aim? = none
 var drag_start: Aim? = none
 
 pub live progress = if @is_damaged { @salvaged.value } else { @saved.value }
-pub live slope_number = slopes.find_where(it => it.name == @progress.current) else 0
-pub live slope = slopes[@slope_number]
+pub live slope = @progress.slope(@progress.current) else slopes[0]
+
+// This is none on the eight.
+pub live own: OwnSlope? = @progress.own.get(@slope.id())
+
 live carvings = @progress.carvings_on(@slope)
 
 pub live is_dragging = @drag_start is not none
@@ -59,17 +65,38 @@ pub live outcome = Outcome(@slope, @shown)
 pub live is_won = @outcome.is_solved() and not @is_dragging
 
 // After the last slope, this goes round to any that were skipped.
-pub live next_unsolved = List
-  .filled_by(slopes.size, ahead => (@slope_number + ahead) % slopes.size)
-  .first_where(
-    number => number != @slope_number and @progress.standing(slopes[number]) == :unsolved
-  )
+pub fn next_unsolved(number: Int) -> Text? {
+  ahead = slopes[number + 1..] + slopes[..number]
+  ahead.first_where(it => @progress.standing(it) == :unsolved)?.id()
+}
 
-pub fn visit(number: Int) {
-  if number == @slope_number { return }
+pub fn visit(id: Str) {
+  if id == @slope.id() { return }
+  leave_slope()
+  save(it => it.current = id)
+}
+
+fn leave_slope() {
   forget_steps()
   @aim = none
-  save(it => it.current = slopes[number].name)
+}
+
+// It's random, so that a new slope never finds the minerals of one that was deleted or lost.
+fn new_id() -> OwnId { "own-{page.uuid()}" }
+
+// Returns false if there's no room for another.
+pub fn make(name: Name, shape: Shape) -> Bool {
+  id = new_id()
+  if not save(it => it.add(id, OwnSlope.made(name, shape))) { return false }
+  leave_slope()
+  true
+}
+
+pub fn rename(id: Str, name: Name) { save(it => it.rename(id, name)) }
+
+pub fn delete(id: OwnId) {
+  if id == @slope.id() { leave_slope() }
+  save(it => it.delete(id))
 }
 
 // The history is of one slope as this tab left it, and would do harm anywhere else.
@@ -115,11 +142,11 @@ pub fn step_forward() {
 
 fn keep(next: [Carving]) {
   cancel_stroke()
-  (carved, seen) = (@slope, @carvings)
-  save(it => it.record(carved, seen, next))
+  (id, seen) = (@slope.id(), @carvings)
+  save(it => it.carve(id, seen, next))
 }
 
-fn save(make_change: pure fn(edit Progress)) {
+fn save<R: Owned, E>(make_change: pure fn(edit Progress) -> R fails E) -> R fails E {
   // This tab may not have heard of the damage yet.
   @saved.read_again()
   @salvaged.read_again()

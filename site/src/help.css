@@ -1,4 +1,4 @@
-.help { width: min(54rem, 94vw); max-width: none; background: #1c2248; color: var(--snow) }
+.help { width: min(54rem, 94vw); max-width: none }
 header { display: flex; align-items: center; justify-content: space-between; gap: 1rem }
 h3 { margin-bottom: 0.4rem; color: var(--warm) }
 ul { display: grid; gap: 0.3rem; margin: 0; padding-inline-start: 1.1rem }

@@ -1,4 +1,4 @@
-import test_tabs { BrowserTab, css, open_tab, wait }
+import test_tabs { BrowserTab, css, open_tab, role, wait }
 import ./scene/layout { Camera, Point, place }
 
 // A low frame rate makes the long waits quick.
@@ -48,3 +48,31 @@ pub fn readout_at(tab: BrowserTab, level: Int, column: Int) -> Text {
 }
 
 pub fn moods(tab: BrowserTab) -> List<Text> { tab.texts(css(".mood")) }
+
+pub fn title(tab: BrowserTab) -> List<Text> { tab.texts(css(".title > *")) }
+
+// With `copy_of`, it starts from the slope that's showing, which has that name.
+pub fn make_slope(tab: BrowserTab, name: Str, copy_of: Str? = none) {
+  tab.click("Make a slope")
+  tab.type("Name", name)
+  if copy_of is some(original) { tab.click("A copy of “{original}”") }
+  tab.click("Make it")
+}
+
+pub fn listed(tab: BrowserTab) -> List<Text> {
+  tab.click("Your slopes")
+  rows = tab.texts(role(:menuitemradio))
+  tab.press("escape")
+  rows
+}
+
+// They're counted from 1.
+pub fn visit_own(tab: BrowserTab, number: Int) {
+  tab.click("Your slopes")
+  tab.click(css("[role=menuitemradio]:nth-of-type({number})"))
+}
+
+pub fn delete_slope(tab: BrowserTab) {
+  tab.click("Delete this slope")
+  tab.click("Delete")
+}

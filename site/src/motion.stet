@@ -1,10 +1,11 @@
 // What changes from one frame to the next. None of it affects the rules.
 import ./game
+import ./rules/monkey { Monkey }
 import ./scene/walker { Walker }
 
 // There's a walker for each monkey of the slope that was last drawn.
 pub var walkers = List<Walker>()
-var drawn_slope: Int? = none
+var drawn: (Text, List<Monkey>)? = none
 
 pub var time = 0.0
 pub var seconds_since_win = 0.0
@@ -12,8 +13,9 @@ pub var seconds_since_win = 0.0
 // For someone who has asked for less motion, time stands still and the monkeys just appear.
 pub fn advance(seconds: F64) {
   is_still = Window.matches_media("(prefers-reduced-motion: reduce)")
-  if is_still or @drawn_slope != game.slope_number {
-    @drawn_slope = game.slope_number
+  showing = (game.slope.id(), game.slope.troop)
+  if is_still or @drawn != showing {
+    @drawn = showing
     @walkers = game.outcome.guests.map(Walker.resting)
     @seconds_since_win = 0.0
     return

@@ -10,26 +10,13 @@ nav button {
   padding: 0;
   border: 1px solid var(--line);
   border-radius: 50%;
-  color: var(--snow);
 }
 
+nav button[data-standing="unsolved"] { color: var(--snow) }
 nav button[aria-pressed="true"] { box-shadow: 0 0 0 2px var(--night), 0 0 0 4px var(--warm) }
-nav button[data-standing="solved"] { background: var(--calm); color: var(--night) }
-nav button[data-standing="at_par"] { background: #ffbe2e; color: var(--night) }
-
-/* The leaf makes it a yuzu. */
-nav button[data-standing="at_par"]::after {
-  content: "";
-  position: absolute;
-  inset: -0.3rem 0.1rem auto auto;
-  width: 0.85rem;
-  height: 0.5rem;
-  border-radius: 100% 0;
-  background: #4fae62;
-}
 
 .title { display: flex; align-items: baseline; justify-content: space-between; gap: 0.5rem }
-.title h2 { color: var(--warm); font-size: 1.25rem; font-weight: 500 }
+.title h2 { color: var(--warm); font-size: 1.25rem; font-weight: 500; overflow-wrap: anywhere }
 .title p { color: var(--mist); font-size: 0.8rem; white-space: nowrap }
 .story { margin-top: -0.4rem; font-size: 0.88rem; line-height: 1.45 }
 
@@ -51,6 +38,7 @@ nav button[data-standing="at_par"]::after {
   pointer-events: none;
 }
 
+.triumph p:only-child { padding: 0.45rem 0.85rem 0.45rem 0 }
 .triumph button { flex: none; border-radius: 2rem; pointer-events: auto }
 .last { padding: 0.45rem 0.7rem 0.45rem 0; font-weight: 600 }
 

@@ -2,6 +2,7 @@
 import icons { Icon }
 import ./game
 import ./rules/mountain { slopes }
+import ./shelf { OwnActions, Shelf }
 import ./words { describe_par, describe_score, standing_label }
 
 pub view Trail() {
@@ -13,18 +14,23 @@ pub view Trail() {
         data-standing={standing.name}
         aria-label="{slope.name}{standing_label(standing)}"
         data-tip="{slope.name}{standing_label(standing)}"
-        aria-pressed={number == game.slope_number}
-        on.click={game.visit(number)}
+        aria-pressed={slope.id() == game.slope.id()}
+        on.click={game.visit(slope.id())}
       >
         "{number + 1}"
       </button>
     }
   </nav>
+  <Shelf/>
   <div class="title">
     <h2>{game.slope.name}</h2>
     <p>"{game.shown.size.with_noun("carving", "carvings")}, {describe_par(game.slope.par)}"</p>
   </div>
-  <p class="story">{game.slope.story}</p>
+  if game.own is some(own) {
+    <OwnActions key={game.slope.id()} id={game.slope.id()} own={own}/>
+  } else {
+    <p class="story">{game.slope.story}</p>
+  }
 }
 
 pub view Triumph() {
@@ -33,8 +39,9 @@ pub view Triumph() {
       <b>"Everyone is warm."</b>
       if game.slope.par is some(par) { " {describe_score(game.shown.size, par)}" }
     </p>
-    if game.next_unsolved is some(number) {
-      <button class="primary" on.click={game.visit(number)}>
+    number = slopes.find_where(slope => slope.id() == game.slope.id()) else return
+    if game.next_unsolved(number) is some(id) {
+      <button class="primary" on.click={game.visit(id)}>
         "Next slope" <Icon name={icons.arrow_right}/>
       </button>
     } else {

@@ -8,7 +8,13 @@ import ./words { degrees, describe_mood, kind_label }
 pub var singled_out: Text? = none
 
 pub view Troop() {
-  <h2 aria-live="polite">"{game.outcome.content_count()} of {game.outcome.guests.size} content"</h2>
+  <h2 aria-live="polite">
+    if game.outcome.guests.is_empty() {
+      "No monkeys yet"
+    } else {
+      "{game.outcome.content_count()} of {game.outcome.guests.size} content"
+    }
+  </h2>
   <ul>
     for guest in game.outcome.guests key guest.monkey.name {
       <li
@@ -41,8 +47,10 @@ view Thermometer(guest: Guest) {
 
 pub view WaterLedger() {
   live rising = game.slope.springs.sum(spring => spring.water.units)
+  live leaving = game.outcome.flow.units_leaving()
 
   <p class="ledger">
-    "{@rising} units of water rise here, and {game.outcome.flow.units_leaving()} reach the river."
+    "{@rising.with_noun("unit of water rises", "units of water rise")} here, and "
+    "{@leaving.with_noun("reaches", "reach")} the river."
   </p>
 }

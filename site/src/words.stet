@@ -83,6 +83,8 @@ pub table standing_label(standing: Standing) -> Str {
   :at_par   => ", solved in par"
 }
 
+pub const no_room = "You have 50 slopes already. Delete one to make room."
+
 pub fn describe_par(par: Int?) -> Text { par.map(it => "par {it}") else "no par yet" }
 
 pub fn describe_score(carvings: Int, par: Int) -> Text {
