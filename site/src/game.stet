@@ -7,7 +7,7 @@ import ./rules/carving { Carving }
 import ./rules/mountain { slopes }
 import ./rules/outcome { Outcome }
 import ./rules/own { Name, OwnId, OwnSlope }
-import ./rules/progress { Progress }
+import ./rules/progress { Progress, Snapshot }
 import ./rules/salvage { read_save, salvage }
 import ./rules/shape { Shape }
 import ./rules/stroke { Aim, Stroke, Tool }
@@ -31,7 +31,7 @@ live salvaged = storage.slot(
 // After a failed save the damaged text is still there, but `saved` has something newer in memory.
 live is_damaged = @saved.is_unreadable and not @saved.has_failed
 
-var history = undo.History<List<Carving>>.new()
+var history = undo.History<Snapshot>.new()
 
 pub var tool = Tool.pool
 pub var aim: Aim? = none
@@ -44,6 +44,7 @@ pub live slope = @progress.slope(@progress.current) else slopes[0]
 pub live own: OwnSlope? = @progress.own.get(@slope.id())
 
 live carvings = @progress.carvings_on(@slope)
+live snapshot = Snapshot { own: @own, carvings: @carvings }
 
 pub live is_dragging = @drag_start is not none
 pub live can_undo = @history.can_undo()
@@ -125,25 +126,26 @@ pub fn start_over() { carve([]) }
 fn carve(next: [Carving]) {
   cancel_stroke()
   if next == @carvings { return }
-  @history.record(@carvings)
-  keep(next)
+  @history.record(@snapshot)
+  (id, seen) = (@slope.id(), @carvings)
+  save(it => it.carve(id, seen, next))
 }
 
 pub fn step_back() {
   if @is_dragging { return cancel_stroke() }
-  var earlier = copy @carvings
-  if @history.undo(edit earlier) { keep(earlier) }
+  var earlier = copy @snapshot
+  if @history.undo(edit earlier) { restore(earlier) }
 }
 
 pub fn step_forward() {
-  var later = copy @carvings
-  if @history.redo(edit later) { keep(later) }
+  var later = copy @snapshot
+  if @history.redo(edit later) { restore(later) }
 }
 
-fn keep(next: [Carving]) {
+fn restore(wanted: Snapshot) {
   cancel_stroke()
-  (id, seen) = (@slope.id(), @carvings)
-  save(it => it.carve(id, seen, next))
+  (id, seen) = (@slope.id(), @snapshot)
+  save(it => it.restore(id, seen, wanted))
 }
 
 fn save<R: Owned, E>(make_change: pure fn(edit Progress) -> R fails E) -> R fails E {

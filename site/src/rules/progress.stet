@@ -4,6 +4,8 @@ import ./carving { Carving, has_no_repeats }
 import ./own { Name, OwnId, OwnSlope }
 import ./mountain { slopes }
 import ./outcome { Outcome }
+import ./shape { Flaw }
+import ./shaping { Step, after_step }
 import ./slope { Slope }
 
 // `best` is the fewest carvings that have pleased the whole troop.
@@ -118,6 +120,37 @@ pub fn Progress.carve(edit self, id: Str, seen: [Carving], wanted: [Carving]) {
   @record(slope, seen, wanted.filter(carving => slope.allows(carving)))
   carvings = @carvings_on(slope)
   if edit @own.get(id) is some(own) { own.offer(carvings) }
+}
+
+// Takes a step on a slope that the player made.
+pub fn Progress.reshape(edit self, id: OwnId, step: Step) fails Flaw {
+  claim differs_only_on(id, self, old self)
+  claim if fails { identical(self, old self) }
+
+  own = @own.get(id) else return
+  if own.is_received { return }
+  shape = after_step(own.shape, step)
+  if shape == own.shape { return }
+  @own[id] = OwnSlope.made(own.name, shape)
+
+  // This drops the carvings that the new shape refuses, and those that are left may set its par.
+  @carve(id, [], [])
+}
+
+// What Undo and Redo bring back. `own` is none on the eight.
+pub data Snapshot { own: OwnSlope?, carvings: List<Carving> }
+
+// Undoes or redoes a step. Only one that changed the shape brings back a par.
+pub fn Progress.restore(edit self, id: Str, seen: Snapshot, wanted: Snapshot) {
+  claim differs_only_on(id, self, old self)
+
+  if wanted.own is some(earlier) and earlier.shape != seen.own?.shape {
+    // If another tab has shaped or deleted the slope since, its work stands.
+    if @own.get(id)?.shape != seen.own?.shape { return }
+    if edit @own.get(id) is some(own) { own = OwnSlope { ..earlier, name: own.name } }
+  }
+
+  @carve(id, seen.carvings, wanted.carvings)
 }
 
 // Adds a slope and shows it. Returns false if there's no room.

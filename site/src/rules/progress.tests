@@ -78,3 +78,62 @@ test "a name has 1 to 30 characters, not all spaces" {
   for name in ["a", " a ", "a".repeat(30), "🐒".repeat(30)] { expect Name.of(name) is not none }
   for name in ["", "  ", "\u{3000}\t", "a".repeat(31)] { expect Name.of(name) is none }
 }
+
+fn snapshot(progress: Progress) -> Snapshot {
+  Snapshot { own: progress.own.get("own-1"), carvings: progress.carvings_on(own_slope(progress)) }
+}
+
+test "a new shape loses the carvings that it refuses for good, and the rest may set its par" {
+  var progress = with_copy_of_first_soak()
+  fall = Carving(Spot(5, 8), :fall)
+  play_own(edit progress, [pool(5, 4), pool(5, 3)])
+  play_own(edit progress, [pool(5, 4), pool(5, 3), pool(6, 0), fall])
+  progress.reshape("own-1", :place(Spot(6, 8), :crag))
+  expect own_slope(progress).par == 3
+  progress.reshape("own-1", :move(Spot(6, 8), Spot(5, 3)))
+  progress.reshape("own-1", :remove(Spot(5, 3)))
+  expect snapshot(progress).carvings == [pool(5, 4), pool(6, 0)] and own_slope(progress).par is none
+}
+
+test "a step that's refused, or changes nothing, keeps the par" {
+  var progress = with_copy_of_first_soak()
+  play_own(edit progress, [pool(5, 4), pool(5, 3)])
+  play_own(edit progress, [])
+  expect progress.reshape("own-1", :place(Spot(0, 4), :crag)) fails Flaw.spot_taken
+  progress.reshape("own-1", :change(Spot(0, 4), :spring(8, 52)))
+  expect own_slope(progress).par == 2
+}
+
+test "undoing a change of shape brings back its par, but not its name" {
+  var progress = with_copy_of_first_soak()
+  play_own(edit progress, [pool(5, 4), pool(5, 3)])
+  play_own(edit progress, [pool(5, 4), pool(5, 3), pool(6, 0)])
+  before = snapshot(progress)
+  progress.reshape("own-1", :place(Spot(5, 4), :crag))
+  progress.rename("own-1", "Mine")
+  progress.restore("own-1", snapshot(progress), before)
+  expect own_slope(progress).par == 2 and own_slope(progress).name == "Mine"
+  expect snapshot(progress).carvings == before.carvings
+}
+
+test "undoing a carving keeps the par that it set" {
+  var progress = with_copy_of_first_soak()
+  before = snapshot(progress)
+  play_own(edit progress, [pool(5, 4), pool(5, 3)])
+  progress.restore("own-1", snapshot(progress), before)
+  expect own_slope(progress).par == 2 and snapshot(progress).carvings.is_empty()
+}
+
+test "a tab that missed a change of shape can't undo it, or carve what it refuses" {
+  var progress = with_copy_of_first_soak()
+  first = snapshot(progress)
+  progress.reshape("own-1", :place(Spot(6, 8), :crag))
+  seen = snapshot(progress)
+  progress.reshape("own-1", :place(Spot(5, 3), :crag))
+  newest = copy progress
+  progress.restore("own-1", seen, first)
+  expect progress == newest
+  progress.carve("own-1", [], [pool(5, 4), pool(5, 3)])
+  expect progress.works["own-1"] == Work { carvings: [pool(5, 4)] }
+  expect own_slope(progress).par is none
+}
