@@ -43,6 +43,10 @@ h1 { flex: 1; font-size: 1.55rem; font-weight: 500; line-height: 1.1 }
   background: #4fae62;
 }
 
+.pills { display: flex; padding: 2px; border: 1px solid var(--line); border-radius: 2rem }
+.pills button { flex: auto; border-radius: 2rem; color: var(--snow) }
+.pills button[aria-pressed="true"] { background: var(--warm); color: var(--night) }
+
 dialog, .floating-panel[role="menu"] { background: #1c2248; color: var(--snow) }
 dialog h2 { overflow-wrap: anywhere }
 
@@ -60,6 +64,8 @@ dialog h2 { overflow-wrap: anywhere }
   font-size: 1rem;
   pointer-events: none;
 }
+
+.readout b { color: var(--warm) }
 
 .troop {
   grid-area: troop;

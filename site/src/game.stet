@@ -10,6 +10,7 @@ import ./rules/own { Name, OwnId, OwnSlope }
 import ./rules/progress { Progress, Snapshot }
 import ./rules/salvage { read_save, salvage }
 import ./rules/shape { Shape }
+import ./rules/shaping { Step, after_step }
 import ./rules/stroke { Aim, Stroke, Tool }
 
 // Only :unsent outlasts a crash. Until something is saved there, a save in :local stands in.
@@ -35,7 +36,10 @@ var history = undo.History<Snapshot>.new()
 
 pub var tool = Tool.pool
 pub var aim: Aim? = none
-var drag_start: Aim? = none
+pub var drag_start: Aim? = none
+
+// The slope that this tab has switched from Carve to Shape.
+var shaped_id: Text? = none
 
 pub live progress = if @is_damaged { @salvaged.value } else { @saved.value }
 pub live slope = @progress.slope(@progress.current) else slopes[0]
@@ -46,13 +50,17 @@ pub live own: OwnSlope? = @progress.own.get(@slope.id())
 live carvings = @progress.carvings_on(@slope)
 live snapshot = Snapshot { own: @own, carvings: @carvings }
 
+pub live is_shaping = @shaped_id == @slope.id()
 pub live is_dragging = @drag_start is not none
 pub live can_undo = @history.can_undo()
 pub live can_redo = @history.can_redo()
 
 // What letting go would do during a drag, and otherwise what a click would.
-pub live planned =
+pub live planned = if @is_shaping {
+  none
+} else {
   @aim.map(to => Stroke { tool: @tool, from: @drag_start else to, to }.change(@slope, @carvings))
+}
 
 // The water and the monkeys answer a drag while it's still going on.
 pub live shown = if @is_dragging and @planned is some(change) {
@@ -79,7 +87,13 @@ pub fn visit(id: Str) {
 
 fn leave_slope() {
   forget_steps()
+  set_shaping(false)
+}
+
+pub fn set_shaping(is_on: Bool) {
+  cancel_stroke()
   @aim = none
+  @shaped_id = if is_on { @slope.id() } else { none }
 }
 
 // It's random, so that a new slope never finds the minerals of one that was deleted or lost.
@@ -90,6 +104,7 @@ pub fn make(name: Name, shape: Shape) -> Bool {
   id = new_id()
   if not save(it => it.add(id, OwnSlope.made(name, shape))) { return false }
   leave_slope()
+  set_shaping(true)
   true
 }
 
@@ -129,6 +144,13 @@ fn carve(next: [Carving]) {
   @history.record(@snapshot)
   (id, seen) = (@slope.id(), @carvings)
   save(it => it.carve(id, seen, next))
+}
+
+pub fn reshape(step: Step) {
+  (id, shape) = (@slope.id(), @own?.shape else return)
+  if after_step(shape, step) == shape { return }
+  @history.record(@snapshot)
+  save(it => it.reshape(id, step))
 }
 
 pub fn step_back() {

@@ -1,10 +1,11 @@
-// Carving with the keys, and the shortcuts.
+// Carving and shaping with the keys, and the shortcuts.
 import widgets/shortcuts { Command }
 import ./game
 import ./rules/grid { Spot }
 import ./rules/stroke { Aim, Side, Tool }
+import ./workbench { ShapeTool }
 
-pub type Action = choose(Tool) | step_back | step_forward | cancel
+pub type Action = choose(Tool) | choose_shaping(ShapeTool) | step_back | step_forward | cancel
 
 pub const commands: List<Command<Action>> = [
   Command { id: :choose(:pool), label: "Pool", keys: "1" },
@@ -16,15 +17,24 @@ pub const commands: List<Command<Action>> = [
   Command { id: :cancel, label: "Cancel a drag", keys: "escape" },
 ]
 
+// While shaping, the numbers choose among its tools instead.
+const shaping_commands: List<Command<Action>> = ShapeTool.all.map(tool => Command {
+  id: Action.choose_shaping(tool),
+  label: tool.label,
+  keys: "{Int(tool) + 1}",
+}) + commands.filter(command => command.id is not :choose(_))
+
 var listener = shortcuts.Listener()
 
 pub fn press_anywhere(event: KeyEvent) {
-  chosen = @listener.press(event, commands) else return
+  chosen =
+    @listener.press(event, if game.is_shaping { shaping_commands } else { commands }) else return
   match chosen {
     :choose(tool) => game.choose_tool(tool)
+    :choose_shaping(tool) => workbench.choose_tool(tool)
     :step_back => game.step_back()
     :step_forward => game.step_forward()
-    :cancel => game.cancel_stroke()
+    :cancel => workbench.let_go()
   }
 }
 
@@ -37,7 +47,7 @@ pub fn press_on_slope(event: KeyEvent) {
     "ArrowRight" => move_aim(0, 1)
     "Enter" | " " => if not event.repeat {
       game.begin_stroke()
-      game.finish_stroke()
+      workbench.finish_stroke()
     }
     else => return
   }
@@ -49,7 +59,7 @@ pub fn press_on_slope(event: KeyEvent) {
 fn move_aim(down: Int, right: Int) {
   aim = game.aim else return game.point_at(Aim { spot: Spot(3, 4), side: :right })
   side: Side = if right == 0 { aim.side } else if right < 0 { :left } else { :right }
-  only_turns = game.tool == :spillway and side != aim.side
+  only_turns = not game.is_shaping and game.tool == :spillway and side != aim.side
   spot = if only_turns { aim.spot } else { aim.spot.moved(down, right) else aim.spot }
   game.point_at(Aim { spot, side })
 }

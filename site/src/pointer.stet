@@ -1,6 +1,7 @@
-// Carving with a mouse or a finger.
+// Carving and shaping with a mouse or a finger.
 import ./game
 import ./scene/layout { Camera, Point, aim_nearest, is_on_slope }
+import ./workbench
 
 // The pointer that began the drag. A second finger mustn't move it or end it.
 var dragger = 0
@@ -19,7 +20,7 @@ pub fn move(event: PointerEvent) {
 }
 
 pub fn release(event: PointerEvent) {
-  if not is_bystander(event) { game.finish_stroke() }
+  if not is_bystander(event) { workbench.finish_stroke() }
 }
 
 pub fn cancel(event: PointerEvent) {

@@ -25,6 +25,7 @@
 
 .actions { display: flex; align-items: center; gap: 0.25rem; max-width: 24rem }
 .actions p { flex: 1; padding-left: 0.2rem; color: var(--mist); font-size: 0.88rem }
+.pills { margin-right: auto }
 
 form { margin-top: 1rem }
 fieldset label { overflow-wrap: anywhere }

@@ -142,6 +142,22 @@ pub view OwnActions(id: OwnId, own: OwnSlope) {
       <Medal standing={standing}/>
       <p>"Received{standing_label(standing)}"</p>
     } else {
+      <div class="pills" role="group" aria-label="Shape or carve">
+        <button
+          class="ghost small"
+          aria-pressed={game.is_shaping}
+          on.click={game.set_shaping(true)}
+        >
+          "Shape"
+        </button>
+        <button
+          class="ghost small"
+          aria-pressed={not game.is_shaping}
+          on.click={game.set_shaping(false)}
+        >
+          "Carve"
+        </button>
+      </div>
       <button
         class="icon ghost small"
         aria-label="Rename this slope"

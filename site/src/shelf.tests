@@ -22,7 +22,7 @@ test "a copy has its slope's monkeys, no carvings and no par, and solving it lea
   tab = open_game()
   drag(tab, (4, 4), (4, 5))
   make_slope(tab, "First Soak", copy_of: "First Soak")
-  tab.reload()
+  tab.click("Carve")
   expect title(tab) == ["First Soak", "0 carvings, no par yet"] and moods(tab).size == 3
   drag(tab, (2, 3), (2, 5))
   expect tab.texts(css(".triumph")) == ["Everyone is warm. And you did it in par."]
@@ -50,7 +50,7 @@ test "deleting asks first, and takes just that slope's work and minerals" {
   tab = open_game()
   for column in [4, 5] {
     make_slope(tab, "First Soak", copy_of: "First Soak")
-    tab.reload()
+    tab.click("Carve")
     tab.set_frame_rate(2)
     drag(tab, (2, 4), (2, column))
     wait(2s)

@@ -9,12 +9,13 @@ import ./scene/backdrop { paint_backdrop }
 import ./scene/brush { Pen }
 import ./scene/canvas { camera_for, fit, wipe }
 import ./scene/labels { labels_for, paint_labels, paint_name }
-import ./scene/layout { Camera, aim_nearest }
+import ./scene/layout { Camera, aim_nearest, center }
 import ./scene/picture { paint_landmarks, paint_troop, paint_waterworks }
-import ./scene/plan { paint_plan }
+import ./scene/plan { paint_aim, paint_held, paint_plan }
 import ./scene/weather { paint_lanterns, paint_snowfall, paint_steam }
 import ./troop
 import ./words { describe_spot, tool_hint }
+import ./workbench
 
 fn keep_backdrop_painted(element: HTMLCanvasElement) {
   pen = element.get_context("2d") else return
@@ -43,7 +44,14 @@ fn paint_slope(pen: Pen, time: F64) {
   paint_waterworks(pen, game.shown, game.outcome, deposits.crusts, time)
   paint_landmarks(pen, game.slope, time)
   if game.aim is some(aim) and game.planned is some(change) { paint_plan(pen, aim.spot, change) }
+  if game.is_shaping { paint_shaping(pen) }
   paint_troop(pen, game.outcome.guests, motion.walkers, time)
+}
+
+fn paint_shaping(pen: Pen) {
+  if game.aim is some(aim) { paint_aim(pen, aim.spot, workbench.refusal is not none) }
+  if workbench.tool != :move { return }
+  if (workbench.held else game.drag_start?.spot) is some(from) { paint_held(pen, from, game.aim?.spot) }
 }
 
 // Finding room for the labels is too much work to do in every frame.
@@ -63,8 +71,14 @@ fn animate_air(element: HTMLCanvasElement) {
     paint_snowfall(pen, camera, motion.time)
     paint_lanterns(pen, camera, motion.seconds_since_win)
     paint_labels(pen, @labels)
+    if game.is_shaping { paint_stone_names(pen) }
     paint_names(pen)
   }
+}
+
+// A monkey is shaped by its stone, which it may have left for a bath.
+fn paint_stone_names(pen: Pen) {
+  for monkey in game.slope.troop { paint_name(pen, monkey.name, center(monkey.home).moved(0, 9)) }
 }
 
 // Names the monkeys that are being pointed at, on the slope or in the list.
@@ -90,7 +104,7 @@ pub view Stage() {
       id="slope"
       role="application"
       tabindex="0"
-      aria-label="The slope. The arrow keys aim, and Enter carves."
+      aria-label="The slope. The arrow keys aim, and Enter {if game.is_shaping { "shapes" } else { "carves" }}."
       on.mount={await animate_slope(element)}
       on.keydown={keyboard.press_on_slope(event)}
       on.pointerdown={pointer.press(event)}
@@ -106,9 +120,14 @@ pub view Stage() {
 
 pub view Readout() {
   <p class="readout" role="status">
-    if game.aim is some(aim) {
+    if workbench.refusal is some(flaw) {
+      <b>{flaw.reason}</b>
+    } else if game.aim is some(aim) {
       {describe_spot(aim.spot, game.slope, game.outcome)}
       if game.planned is some(:refuse(refusal)) { " {refusal.reason}" }
+      if workbench.tool == :move and workbench.held is not none { " Choose where it goes." }
+    } else if game.is_shaping {
+      {workbench.tool.hint}
     } else {
       {tool_hint(game.tool)}
     }

@@ -2,6 +2,7 @@ import icons { Icon }
 import ./game
 import ./rules/stroke { Tool }
 import ./words { tool_label }
+import ./workbench { ShapeTool }
 
 table tool_drawing(tool: Tool) -> Literal {
   :pool     => "M2 9a10 4 0 1 0 20 0a10 4 0 1 0-20 0c0 7 4 10 10 10s10-3 10-10M9 9h6"
@@ -10,19 +11,40 @@ table tool_drawing(tool: Tool) -> Literal {
   :fill     => "M2 20c4 0 5-8 10-8s6 8 10 8zM7 7v1M12 3v1M17 7v1"
 }
 
+table shape_tool_drawing(tool: ShapeTool) -> Literal {
+  :crag => "M2 20l2-7l4-3l2-6l6 1l3 7l3 8zM8 10l3 2l2-2l3 2l2-2"
+  :move => "M12 3v18M3 12h18M9 6l3-3l3 3M9 18l3 3l3-3M6 9l-3 3l3 3M18 9l3 3l-3 3"
+  :remove => "M5 5l14 14M19 5L5 19"
+}
+
 // A finger leaves its aim behind, which would keep the new tool's hint from showing.
 fn pick_up(tool: Tool) {
   game.choose_tool(tool)
   game.point_at(none)
 }
 
+fn pick_up_for_shaping(tool: ShapeTool) {
+  workbench.choose_tool(tool)
+  game.point_at(none)
+}
+
+view ToolButton(label: Str, drawing: Literal, ...button) {
+  <button class="tool ghost" ...>
+    <svg viewBox="0 0 24 24" aria-hidden="true"><path d={drawing}/></svg>
+    {label}
+  </button>
+}
+
 pub view Toolbar() {
-  <div class="toolbar" role="group" aria-label="Tools">
-    for tool in Tool.all {
-      <button class="tool ghost" aria-pressed={game.tool == tool} on.click={pick_up(tool)}>
-        <svg viewBox="0 0 24 24" aria-hidden="true"><path d={tool_drawing(tool)}/></svg>
-        {tool_label(tool)}
-      </button>
+  <div class="toolbar" class.shaping={game.is_shaping} role="group" aria-label="Tools">
+    if game.is_shaping {
+      for tool in ShapeTool.all {
+        <ToolButton label={tool.label} drawing={shape_tool_drawing(tool)} aria-pressed={workbench.tool == tool} on.click={pick_up_for_shaping(tool)}/>
+      }
+    } else {
+      for tool in Tool.all {
+        <ToolButton label={tool_label(tool)} drawing={tool_drawing(tool)} aria-pressed={game.tool == tool} on.click={pick_up(tool)}/>
+      }
     }
     <button
       class="icon ghost"
@@ -42,14 +64,16 @@ pub view Toolbar() {
     >
       <Icon name={icons.redo_2}/>
     </button>
-    <button
-      class="icon ghost"
-      aria-label="Start over"
-      data-tip="Start over"
-      disabled={game.shown.is_empty()}
-      on.click={game.start_over()}
-    >
-      <Icon name={icons.trash_2}/>
-    </button>
+    if not game.is_shaping {
+      <button
+        class="icon ghost"
+        aria-label="Start over"
+        data-tip="Start over"
+        disabled={game.shown.is_empty()}
+        on.click={game.start_over()}
+      >
+        <Icon name={icons.trash_2}/>
+      </button>
+    }
   </div>
 }

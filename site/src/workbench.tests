@@ -1,0 +1,107 @@
+import test_tabs { BrowserTab, css, open_blank_tab, wait }
+import ./helpers {
+  click_at, color_at, drag, make_slope, moods, open_game, pixel_of, point_at, readout, readout_at,
+  slope_canvas, title,
+}
+import ./scene/layout { place }
+
+with test_tabs
+
+const crag = "No monkey can get past here."
+
+fn shaping_first_soak() -> BrowserTab {
+  tab = open_game()
+  make_slope(tab, "Mine", copy_of: "First Soak")
+  tab
+}
+
+test "a crag is placed, moved and removed with the mouse, and each is one step to undo" {
+  tab = shaping_first_soak()
+  tab.click("Crag")
+  click_at(tab, 6, 0)
+  tab.click("Move")
+  drag(tab, (6, 0), (6, 2))
+  expect readout(tab) == crag and readout_at(tab, 6, 0) == "Bare snow."
+  tab.click("Remove")
+  click_at(tab, 6, 2)
+  expect readout(tab) == "Bare snow."
+  for column in [2, 0] {
+    tab.click("Undo")
+    expect readout_at(tab, 6, column) == crag
+  }
+
+  tab.click("Undo")
+  expect tab.is_disabled("Undo") and readout_at(tab, 6, 0) == "Bare snow."
+  tab.click("Redo")
+  tab.reload()
+  tab.click("Shape")
+  expect readout_at(tab, 6, 0) == crag and title(tab) == ["Mine", "0 carvings, no par yet"]
+}
+
+test "the water follows a spring that's moved with the keys, unless Escape puts it back" {
+  tab = shaping_first_soak()
+  for key in ["2", "up", "up", "up", "up", "enter", "left"] { tab.press_in(slope_canvas(), key) }
+  expect readout(tab) == "Bare snow. Choose where it goes."
+  tab.press("escape")
+  expect readout(tab) == "Bare snow." and tab.is_disabled("Undo")
+  for key in ["right", "enter", "left", "enter", "down"] { tab.press(key) }
+  expect readout(tab) == "Stream: 8 units at 50.9°, too hot to wade."
+  expect readout_at(tab, 1, 4) == "Bare snow."
+}
+
+test "a finger moves a monkey by a drag or by two taps, and it's drawn on its new stone" {
+  tab = open_blank_tab()
+  tab.add_touch_screen()
+  tab.visit("/")
+  tab.set_frame_rate(10)
+  tab.resize(390, 800)
+  make_slope(tab, "Mine", copy_of: "First Soak")
+  tab.tap("Move")
+  (from, to) = (pixel_of(tab, place(2, 2)), pixel_of(tab, place(6, 2)))
+  tab.finger_down(slope_canvas(), from.x, from.y)
+  if each(false, true) {
+    tab.finger_move(slope_canvas(), to.x, to.y)
+  } else {
+    tab.finger_up()
+    tab.finger_down(slope_canvas(), to.x, to.y)
+  }
+
+  tab.finger_up()
+  expect readout(tab) == "Goro sets out from here."
+  expect color_at(tab, place(2, 2).moved(0, -25)) == "clear"
+  expect color_at(tab, place(6, 2).moved(0, -25)) != "clear"
+}
+
+test "a step that's refused says why, and leaves nothing to undo" {
+  tab = shaping_first_soak()
+  tab.click("Move")
+  drag(tab, (2, 2), (0, 4))
+  expect readout(tab) == "There's something on that spot already."
+  tab.click(each("Move", "Remove"))
+  click_at(tab, 6, 0)
+  expect readout(tab) == "There's no crag, spring or monkey's stone there."
+  expect readout_at(tab, 2, 2) == "Goro sets out from here." and tab.is_disabled("Undo")
+}
+
+test "only a slope that the player made can be shaped" {
+  tab = shaping_first_soak()
+  tab.click("Thin Water")
+  expect not tab.is_visible("Shape") and not tab.is_visible("Crag")
+  click_at(tab, 6, 8)
+  expect title(tab) == ["Thin Water", "1 carving, par 7"]
+}
+
+test "two tabs that shape one slope both count, even if one missed the other's save" {
+  tab = shaping_first_soak()
+  tab.click("Crag")
+  click_at(tab, 6, 0)
+  theirs = tab.stored(:unsent, "progress")
+  tab.click("Undo")
+  tab.store(:unsent, "progress", theirs, is_heard: false)
+  column = each(0, 1)
+  click_at(tab, 6, column)
+  expect tab.is_disabled("Undo") and tab.is_disabled("Redo")
+
+  expect readout_at(tab, 6, 1) == if column == 1 { crag } else { "Bare snow." }
+  expect readout_at(tab, 6, 0) == crag
+}
