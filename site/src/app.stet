@@ -6,6 +6,7 @@ import ./game
 import ./help { Help }
 import ./keyboard
 import ./legend { MineralKey, WaterKey }
+import ./piece_card { PieceCard }
 import ./rules/minerals
 import ./stage { Readout, Stage }
 import ./toolbar { Toolbar }
@@ -28,6 +29,7 @@ view Page() {
       if game.is_won { <Triumph/> }
     </section>
     <section class="troop" aria-label="The troop">
+      if game.is_shaping { <PieceCard/> }
       <Troop/>
       <WaterLedger/>
       <WaterKey/>

@@ -76,3 +76,25 @@ pub fn delete_slope(tab: BrowserTab) {
   tab.click("Delete this slope")
   tab.click("Delete")
 }
+
+pub fn place_spring(tab: BrowserTab, spot: (Int, Int), units: Str, degrees: Str) {
+  tab.click("Spring")
+  tab.type("Units", units)
+  tab.type("Degrees", degrees)
+  click_at(tab, spot.0, spot.1)
+}
+
+pub fn place_monkey(tab: BrowserTab, spot: (Int, Int), rank: Str, likes: Int) {
+  tab.click("Monkey")
+  tab.click(rank)
+  tab.type("Likes", "{likes}")
+  click_at(tab, spot.0, spot.1)
+}
+
+// It's left in Shape, with nothing carved.
+pub fn make_tub(tab: BrowserTab) {
+  make_slope(tab, "Tub")
+  place_spring(tab, (0, 4), "10", "46")
+  place_monkey(tab, (3, 1), "Elder", 42)
+  place_monkey(tab, (3, 7), "Elder", 41)
+}

@@ -50,8 +50,10 @@ fn paint_slope(pen: Pen, time: F64) {
 
 fn paint_shaping(pen: Pen) {
   if game.aim is some(aim) { paint_aim(pen, aim.spot, workbench.refusal is not none) }
-  if workbench.tool != :move { return }
-  if (workbench.held else game.drag_start?.spot) is some(from) { paint_held(pen, from, game.aim?.spot) }
+  if workbench.tool == :change and workbench.held is some(spot) { paint_held(pen, spot, none) }
+  if workbench.tool == :move and (workbench.held else game.drag_start?.spot) is some(from) {
+    paint_held(pen, from, game.aim?.spot)
+  }
 }
 
 // Finding room for the labels is too much work to do in every frame.

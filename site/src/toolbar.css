@@ -32,3 +32,14 @@ button { border-radius: 2rem; color: var(--snow); white-space: nowrap }
   .tool { flex-direction: column; gap: 0; height: auto; padding: 0.3rem 0.6rem; font-size: 0.72rem }
   button { border-radius: 0.7rem }
 }
+
+/* Shaping has more tools, which need the narrow layout sooner. */
+@media (max-width: 72rem) {
+  .shaping { gap: 0; border-radius: 1rem }
+  .shaping button { border-radius: 0.7rem }
+  .shaping .tool { flex-direction: column; gap: 0; height: auto; padding: 0.3rem; font-size: 0.72rem }
+}
+
+@media (max-width: 26rem) {
+  .shaping { flex-wrap: wrap; padding-inline: 0 }
+}

@@ -40,7 +40,7 @@ test "a crag is placed, moved and removed with the mouse, and each is one step t
 
 test "the water follows a spring that's moved with the keys, unless Escape puts it back" {
   tab = shaping_first_soak()
-  for key in ["2", "up", "up", "up", "up", "enter", "left"] { tab.press_in(slope_canvas(), key) }
+  for key in ["4", "up", "up", "up", "up", "enter", "left"] { tab.press_in(slope_canvas(), key) }
   expect readout(tab) == "Bare snow. Choose where it goes."
   tab.press("escape")
   expect readout(tab) == "Bare snow." and tab.is_disabled("Undo")
