@@ -108,6 +108,14 @@ pub fn make(name: Name, shape: Shape) -> Bool {
   true
 }
 
+// Returns false if it's new, and there's no room for it.
+pub fn receive(sent: OwnSlope) -> Bool {
+  (id, showing) = (new_id(), @slope.id())
+  is_shown = save(it => it.receive(id, sent))
+  if @slope.id() != showing { leave_slope() }
+  is_shown
+}
+
 pub fn rename(id: Str, name: Name) { save(it => it.rename(id, name)) }
 
 pub fn delete(id: OwnId) {

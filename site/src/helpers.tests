@@ -98,3 +98,14 @@ pub fn make_tub(tab: BrowserTab) {
   place_monkey(tab, (3, 1), "Elder", 42)
   place_monkey(tab, (3, 7), "Elder", 41)
 }
+
+// Gives the link without its site, as a tab takes it.
+pub fn share(tab: BrowserTab) -> Text {
+  tab.click("Share")
+  link = tab.value("Link")
+  expect tab.copied() == link and tab.is_visible("The link is copied.") and link.size <= 2000
+  tab.click("Done")
+  (site, some(code)) = link.cut_text("/#") else panic("{link} has no code")
+  expect site.starts_with("http")
+  "/#{code}"
+}

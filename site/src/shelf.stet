@@ -7,6 +7,7 @@ import ./game
 import ./rules/own { Name, OwnId, OwnSlope }
 import ./rules/progress { Standing, most_own_slopes }
 import ./rules/shape { Shape, bare_snow }
+import ./sharing { ShareButton }
 import ./words { describe_par, no_room, standing_label }
 
 pub view Shelf() {
@@ -141,6 +142,7 @@ pub view OwnActions(id: OwnId, own: OwnSlope) {
       standing = game.progress.standing(game.slope)
       <Medal standing={standing}/>
       <p>"Received{standing_label(standing)}"</p>
+      <ShareButton own={own}/>
     } else {
       <div class="pills" role="group" aria-label="Shape or carve">
         <button
@@ -158,6 +160,7 @@ pub view OwnActions(id: OwnId, own: OwnSlope) {
           "Carve"
         </button>
       </div>
+      <ShareButton own={own}/>
       <button
         class="icon ghost small"
         aria-label="Rename this slope"

@@ -154,7 +154,7 @@ pub fn Progress.restore(edit self, id: Str, seen: Snapshot, wanted: Snapshot) {
 }
 
 // Adds a slope and shows it. Returns false if there's no room.
-pub fn Progress.add(edit self, id: OwnId, take own: OwnSlope) -> Bool {
+pub fn Progress.add(edit self, id: OwnId, own: OwnSlope) -> Bool {
   require not @own.has(id) and not @works.has(id)
   claim differs_only_on(id, self, old self)
   claim result == (old @own.size < 50)
@@ -165,9 +165,28 @@ pub fn Progress.add(edit self, id: OwnId, take own: OwnSlope) -> Bool {
   }
 
   if @own.size >= most_own_slopes { return false }
-  @own[id] = own
+  @own[id] = copy own
   @current = copy id
   true
+}
+
+// Shows the slope that the same link added before, or else adds it. Returns false if there's no room.
+pub fn Progress.receive(edit self, id: OwnId, own: OwnSlope) -> Bool {
+  require own.is_received and not @own.has(id) and not @works.has(id)
+  spec is_known = any _, other in old @own { other == own }
+  claim differs_only_on(id, self, old self)
+  claim result == (is_known or old @own.size < 50)
+  claim if result { @own.get(@current) == own } else { identical(self, old self) }
+  claim @own.has(id) == (result and not is_known) and not @works.has(id)
+
+  for known, other in @own {
+    if other == own {
+      @current = copy known
+      return true
+    }
+  }
+
+  @add(id, own)
 }
 
 pub fn Progress.rename(edit self, id: Str, name: Name) {
