@@ -47,8 +47,11 @@ h1 { flex: 1; font-size: 1.55rem; font-weight: 500; line-height: 1.1 }
 .pills button { flex: auto; border-radius: 2rem; color: var(--snow) }
 .pills button[aria-pressed="true"] { background: var(--warm); color: var(--night) }
 
-dialog, .floating-panel[role="menu"] { background: #1c2248; color: var(--snow) }
+dialog { background: #1c2248; color: var(--snow) }
 dialog h2 { overflow-wrap: anywhere }
+dialog button:not(.primary, .danger) { background: #ffffff14 }
+dialog button:not(.primary, .danger):hover { background: #ffffff26 }
+input:not(:checked), select, textarea { background-color: var(--night); color: var(--snow) }
 
 .stage { grid-area: stage; position: relative }
 .picture { position: relative; height: 100% }

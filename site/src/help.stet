@@ -26,6 +26,8 @@ pub view Help() {
         <AboutMonkeys/>
         <AboutCarving/>
         <section><h3>"Keys"</h3><shortcuts.Sheet commands={keyboard.commands}/></section>
+        <AboutMaking/>
+        <AboutSharing/>
       </div>
     </dialog.Dialog>
   }
@@ -82,6 +84,51 @@ view AboutCarving() {
       <li>"Click for one carving, or drag for several. Going over one again fills it in."</li>
       <li>"Point at any water to read its flow and its temperature."</li>
       <li>"With the slope in focus, the arrow keys aim, and Enter or Space carves."</li>
+    </ul>
+  </section>
+}
+
+view AboutMaking() {
+  <section>
+    <h3>"Making a slope"</h3>
+    <ul>
+      <li>
+        "“Make a slope” starts from bare snow, or from a copy of the slope that's showing. You "
+        "can keep 50, counting those that you're sent."
+      </li>
+      <li>
+        "In Shape, place crags, up to 6 springs and up to 12 monkeys, one to a spot. To move, "
+        "change or remove a monkey, click its stone. The keys 1 to 6 choose a tool."
+      </li>
+      <li>
+        "Within a rank, monkeys choose baths in the order placed. Place a youngster before its "
+        "mother. It can't be removed or change rank while she has it."
+      </li>
+      <li>
+        "In Carve, solve your slope. Its par is the fewest carvings that have solved it since its "
+        "shape last changed."
+      </li>
+      <li>
+        "A change of shape removes the carvings that no longer fit. Undo brings them back, and "
+        "the par too."
+      </li>
+    </ul>
+  </section>
+}
+
+view AboutSharing() {
+  <section>
+    <h3>"Sharing"</h3>
+    <ul>
+      <li>"Once a slope has a par, “Share” copies a link to send to a friend."</li>
+      <li>
+        "Opening it adds the slope to their list, with your par and none of your carvings. Your "
+        "later changes don't reach it."
+      </li>
+      <li>
+        "A slope that you're sent can be played, copied, shared on or deleted, but not shaped or "
+        "renamed."
+      </li>
     </ul>
   </section>
 }

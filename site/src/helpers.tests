@@ -1,4 +1,9 @@
+import json
 import test_tabs { BrowserTab, css, open_tab, role, wait }
+import ./rules/mountain { slopes }
+import ./rules/own { OwnSlope }
+import ./rules/progress { Progress }
+import ./rules/shape { Shape }
 import ./scene/layout { Camera, Point, place }
 
 // A low frame rate makes the long waits quick.
@@ -108,4 +113,14 @@ pub fn share(tab: BrowserTab) -> Text {
   (site, some(code)) = link.cut_text("/#") else panic("{link} has no code")
   expect site.starts_with("http")
   "/#{code}"
+}
+
+// They're copies of The Whole Troop, and the last is showing.
+pub fn store_own_slopes(tab: BrowserTab, count: Int, name: Str, is_heard: Bool = true) {
+  var progress = Progress {}
+  for number in 0..count {
+    expect progress.add("own-{number}", OwnSlope.made(name, Shape.of_slope(slopes[7])))
+  }
+
+  tab.store(:unsent, "progress", json.encode(progress), is_heard: is_heard)
 }

@@ -59,6 +59,14 @@ test "the help gives the rules that a player can't guess" {
   }
 }
 
+test "the help explains making and sharing" {
+  tab = open_game()
+  tab.click("How it works")
+  for words in ["“Make a slope” starts from", "In Shape, place crags", "“Share” copies a link"] {
+    expect tab.has_text(role(:dialog, "The rules"), words)
+  }
+}
+
 test "whatever has a tooltip can take the focus, so the keys can show it too" {
   tab = open_game()
   click_at(tab, 5, 3)

@@ -15,4 +15,4 @@ h2 { color: var(--warm); font-size: 1.1rem; font-weight: 500 }
 h2, .pills { grid-column: 1 / -1 }
 small { display: inline; color: var(--mist) }
 p { color: var(--warm); font-size: 0.8rem }
-input, select { width: 100%; min-width: 0; background-color: var(--night); color: var(--snow) }
+input, select { width: 100%; min-width: 0 }

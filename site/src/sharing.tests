@@ -2,7 +2,7 @@ import json
 import test_tabs { BrowserTab, css, open_tab, wait }
 import ./helpers {
   click_at, delete_slope, drag, listed, make_slope, make_tub, moods, open_game, readout_at, share,
-  title, visit_own,
+  store_own_slopes, title, visit_own,
 }
 
 with test_tabs
@@ -158,4 +158,23 @@ test "a maker who opens their own link gets a second slope, and Undo doesn't fol
   tab.visit(share_tub(tab))
   expect listed(tab) == ["Tub Made, par 1", "Tub Received, par 1"]
   expect title(tab)[1] == "0 carvings, par 1" and tab.is_disabled("Undo") and tab.address() == "/"
+}
+
+test "with fifty slopes, a new link is refused, but one that was opened before still works" {
+  set_time_limit(120s)
+  link = share_tub(open_game())
+  friend = open_as_friend("/")
+  store_own_slopes(friend, 50, "Old")
+  friend.visit(link)
+  refusal = "You have 50 slopes already. Delete one to make room. Then open the link again."
+  expect friend.is_visible(refusal) and title(friend)[0] == "Old"
+  friend.click("Dismiss")
+  delete_slope(friend)
+  for _ in 0..2 {
+    friend.visit(link)
+    expect title(friend)[0] == "Tub" and not friend.is_visible(refusal)
+    friend.click("First Soak")
+  }
+
+  expect listed(friend).size == 50
 }

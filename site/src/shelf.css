@@ -10,9 +10,18 @@
 
 .shelf > :global(button:hover) { background: #ffffff14 }
 .shelf > :global(.showing) { box-shadow: 0 0 0 2px var(--warm) }
+.shelf :global([role="menu"]) { background: #1c2248; color: var(--snow) }
+.shelf :global([role="menuitemradio"]:focus) { background: #ffffff14 }
 .count, small, .none { color: var(--mist) }
 .none { max-width: 14rem; padding: 0.5rem; font-size: 0.88rem }
-.listing { max-width: 15rem; line-height: 1.25; white-space: normal; overflow-wrap: anywhere }
+
+.listing {
+  max-width: 15rem;
+  padding-block: 0.25rem;
+  line-height: 1.25;
+  white-space: normal;
+  overflow-wrap: anywhere;
+}
 
 .medal {
   position: relative;

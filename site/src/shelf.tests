@@ -1,7 +1,8 @@
 import json
 import test_tabs { BrowserTab, css, role, wait }
 import ./helpers {
-  click_at, delete_slope, drag, listed, make_slope, moods, open_game, title, visit_own,
+  click_at, delete_slope, drag, listed, make_slope, moods, open_game, store_own_slopes, title,
+  visit_own,
 }
 
 with test_tabs
@@ -92,4 +93,67 @@ test "tabs share the list, and a name that's typed in one never lands on another
   first.click("Delete")
   wait(200ms)
   expect listed(second) == ["Two Made, no par yet"]
+}
+
+test "a fifty-first slope is refused, even by a tab that missed the fiftieth" {
+  set_time_limit(120s)
+  tab = open_game()
+  tab.set_frame_rate(1)
+  store_own_slopes(tab, 50, "Old", is_heard: each(true, false))
+  make_slope(tab, "New")
+  expect tab.is_visible("You have 50 slopes already. Delete one to make room.")
+  tab.click("Cancel")
+  delete_slope(tab)
+  make_slope(tab, "New")
+  expect listed(tab).size == 50 and title(tab)[0] == "New"
+}
+
+test "damage to one slope's springs costs only that slope, and the page says so" {
+  set_time_limit(120s)
+  tab = open_game()
+  tab.set_frame_rate(2)
+  drag(tab, (4, 4), (4, 5))
+  for name in ["One", "Two"] {
+    make_slope(tab, name, copy_of: title(tab)[0])
+    tab.click("Carve")
+    drag(tab, (5, 3), (5, 4))
+  }
+
+  click_at(tab, 6, 0)
+  saved = tab.stored(:unsent, "progress") else ""
+  (before, some(rest)) = saved.cut_text(`"springs":[`) else panic("no springs are saved")
+  tab.store(:unsent, "progress", "{before}\"springs\":7{rest.cut(']').1 else ""}")
+  tab.reload()
+  expect tab.is_visible("Some of your saved work couldn't be read.")
+  expect listed(tab) == ["Two Made, par 2"] and title(tab) == ["Two", "3 carvings, par 2"]
+  expect tab.is_visible("3 of 3 content")
+  tab.click("First Soak, solved in par")
+  expect title(tab) == ["First Soak", "2 carvings, par 2"]
+}
+
+fn expect_in_window(tab: BrowserTab, target: Str, width: Int) {
+  expect not tab.overflows_horizontally(css("html"))
+  for box in tab.bounding_boxes(css(target)) {
+    expect 0.0 <= box.x and box.x + box.width <= F64(width)
+  }
+}
+
+test "making, shaping and the list of fifty all fit a phone and a narrow desktop" {
+  set_time_limit(120s)
+  width = each(390, 920)
+  tab = open_game()
+  tab.set_frame_rate(1)
+  tab.resize(width, 800)
+  store_own_slopes(tab, 50, "W".repeat(30))
+  tab.click("Shape")
+  tab.click("Monkey")
+  expect_in_window(tab, "button, input", width)
+  expect tab.bounding_box(css(".toolbar")).x >= tab.bounding_box(css(".stage")).x
+  tab.click("Make a slope")
+  expect_in_window(tab, "dialog, dialog label", width)
+  tab.click("Cancel")
+  tab.click("Your slopes")
+  expect_in_window(tab, "[role=menu]", width)
+  menu = tab.bounding_box(css("[role=menu]"))
+  expect menu.y >= 0.0 and menu.y + menu.height <= 800.0
 }

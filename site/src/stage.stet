@@ -8,7 +8,7 @@ import ./pointer
 import ./scene/backdrop { paint_backdrop }
 import ./scene/brush { Pen }
 import ./scene/canvas { camera_for, fit, wipe }
-import ./scene/labels { labels_for, paint_labels, paint_name }
+import ./scene/labels { labels_for, lettering, paint_labels, paint_name }
 import ./scene/layout { Camera, aim_nearest, center }
 import ./scene/picture { paint_landmarks, paint_troop, paint_waterworks }
 import ./scene/plan { paint_aim, paint_held, paint_plan }
@@ -72,15 +72,17 @@ fn animate_air(element: HTMLCanvasElement) {
     paint_steam(pen, game.outcome.flow.basins, motion.time)
     paint_snowfall(pen, camera, motion.time)
     paint_lanterns(pen, camera, motion.seconds_since_win)
+    if game.is_shaping { paint_stone_names(pen, camera) }
     paint_labels(pen, @labels)
-    if game.is_shaping { paint_stone_names(pen) }
     paint_names(pen)
   }
 }
 
 // A monkey is shaped by its stone, which it may have left for a bath.
-fn paint_stone_names(pen: Pen) {
-  for monkey in game.slope.troop { paint_name(pen, monkey.name, center(monkey.home).moved(0, 9)) }
+fn paint_stone_names(pen: Pen, camera: Camera) {
+  for monkey in game.slope.troop {
+    paint_name(pen, monkey.name, center(monkey.home).moved(0, 9), size: lettering(camera))
+  }
 }
 
 // Names the monkeys that are being pointed at, on the slope or in the list.
@@ -88,6 +90,9 @@ fn paint_names(pen: Pen) {
   for at, guest in game.outcome.guests {
     // Just after a change of slope, the new troop may not have its walkers yet.
     feet = motion.walkers.get(at)?.position else return
+
+    // While shaping, one that's on its stone is named already.
+    if game.is_shaping and guest.seat is none { continue }
     if troop.singled_out == guest.monkey.name or game.aim?.spot == aim_nearest(feet).spot {
       paint_name(pen, guest.monkey.name, feet)
     }

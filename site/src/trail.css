@@ -16,8 +16,13 @@ nav button[data-standing="unsolved"] { color: var(--snow) }
 nav button[aria-pressed="true"] { box-shadow: 0 0 0 2px var(--night), 0 0 0 4px var(--warm) }
 
 .title { display: flex; align-items: baseline; justify-content: space-between; gap: 0.5rem }
-.title h2 { color: var(--warm); font-size: 1.25rem; font-weight: 500; overflow-wrap: anywhere }
+.title h2 { color: var(--warm); font-size: 1.25rem; font-weight: 500 }
 .title p { color: var(--mist); font-size: 0.8rem; white-space: nowrap }
+
+/* A long name doesn't wrap, which would push the troop out of view, or the picture in mid-drag. */
+.title.own { display: grid; grid-template-columns: minmax(0, 1fr); gap: 0 }
+.own h2 { overflow: hidden; white-space: nowrap; text-overflow: ellipsis }
+
 .story { margin-top: -0.4rem; font-size: 0.88rem; line-height: 1.45 }
 
 .triumph {

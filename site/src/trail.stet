@@ -22,7 +22,7 @@ pub view Trail() {
     }
   </nav>
   <Shelf/>
-  <div class="title">
+  <div class="title" class.own={game.own is not none}>
     <h2>{game.slope.name}</h2>
     <p>"{game.shown.size.with_noun("carving", "carvings")}, {describe_par(game.slope.par)}"</p>
   </div>

@@ -1,4 +1,4 @@
-h2 { font-size: 1.1rem; font-weight: 500 }
+h2 { margin-top: 0; font-size: 1.1rem; font-weight: 500 }
 ul { display: grid; gap: 0.2rem; margin: 0; padding: 0; list-style: none }
 
 li {

@@ -1,5 +1,5 @@
-import test_tabs { BrowserTab, css, wait }
-import ./helpers { click_at, drag, moods, open_game, pixel_of }
+import test_tabs { BrowserTab, css, open_blank_tab, wait }
+import ./helpers { click_at, drag, moods, open_game, pixel_of, store_own_slopes }
 import ./rules/mountain { slopes }
 import ./scene/layout { place }
 
@@ -77,4 +77,21 @@ test "every slope's troop is in view at 1280×800, however its monkeys feel" {
       expect_whole_list_in_view(tab, slope.troop.size)
     }
   }
+}
+
+test "with fifty slopes listed, twelve monkeys are in view at 1280×800, whatever the name" {
+  set_time_limit(120s)
+  tab = open_blank_tab()
+
+  // Buttons are taller for a finger.
+  if each(false, true) { tab.add_touch_screen() }
+  tab.visit("/")
+  tab.resize(1280, 800)
+  tab.set_frame_rate(1)
+  store_own_slopes(tab, 50, "W".repeat(30))
+  drag(tab, (2, 0), (2, 8))
+  drag(tab, (3, 0), (3, 8))
+  expect_whole_list_in_view(tab, 12)
+  tab.click("The Whole Troop")
+  expect_whole_list_in_view(tab, 12)
 }

@@ -62,10 +62,12 @@ fn Sheet.add(edit self, usual: Label, places_for: fn(Patch) -> List<Point>) {
   @labels.push(label)
 }
 
+// Words shrink less than the picture does, so that they can still be read on a phone.
+pub fn lettering(camera: Camera) -> F64 { max(0.68 / camera.scale(), 1.0) }
+
 // They make way for where the monkeys will settle, so they stay put while the monkeys walk there.
 pub fn labels_for(camera: Camera, springs: [Spring], outcome: Outcome) -> List<Label> {
-  // The figures shrink less than the picture does, so that they can still be read on a phone.
-  size = max(0.68 / camera.scale(), 1.0)
+  size = lettering(camera)
   guests = outcome.guests
   var sheet = Sheet { camera, faces: guests.map(face_of), thoughts: guests.filter_map(thought_of) }
   for spring in springs {
@@ -127,8 +129,8 @@ pub fn paint_labels(pen: Pen, labels: [Label]) {
   }
 }
 
-pub fn paint_name(pen: Pen, name: Str, feet: Point) {
-  paint_tag(pen, feet.moved(0, 8), name, 12, column_width)
+pub fn paint_name(pen: Pen, name: Str, feet: Point, size: F64 = 1.0) {
+  paint_tag(pen, feet.moved(0, 8.0 * size), name, 12.0 * size, column_width)
 }
 
 fn paint_tag(pen: Pen, at: Point, words: Str, height: F64, widest: F64) {
