@@ -71,9 +71,8 @@ pub fn labels_for(camera: Camera, springs: [Spring], outcome: Outcome) -> List<L
   guests = outcome.guests
   var sheet = Sheet { camera, faces: guests.map(face_of), thoughts: guests.filter_map(thought_of) }
   for spring in springs {
-    words = "{spring.water.units} × {degrees(spring.water.temperature)}"
-    at = center(spring.spot).moved(0, -52)
-    sheet.add(Label { at, words, height: 14.0 * size }, _ => places_along(at, center(spring.spot)))
+    label = spring_label(spring, size)
+    sheet.add(label, _ => places_along(label.at, center(spring.spot)))
   }
 
   // Where channels divide the water, each one shows its share.
@@ -92,7 +91,25 @@ pub fn labels_for(camera: Camera, springs: [Spring], outcome: Outcome) -> List<L
     sheet.add(label, room => places_at_bath(bath, outcome.baths, room.across))
   }
 
+  // A player can crowd springs together. One whose label is still in the way looks further afield.
+  for at, spring in springs {
+    patch = sheet.labels[at].patch()
+    if sheet.labels.count(other => other.patch().overlaps(patch)) == 1 { continue }
+    _ = sheet.labels.remove(at)
+    sheet.add(spring_label(spring, size), _ => places_around(center(spring.spot)))
+    sheet.labels.insert(at, sheet.labels.pop() else panic("it was just added"))
+  }
+
   sheet.labels
+}
+
+fn spring_label(spring: Spring, size: F64) -> Label {
+  words = "{spring.water.units} × {degrees(spring.water.temperature)}"
+  Label { at: center(spring.spot).moved(0, -52), words, height: 14.0 * size }
+}
+
+fn places_around(spring: Point) -> List<Point> {
+  List.filled_by(7 * 12, at => spring.moved(12.0 * F64(at % 7 - 3), 8.0 * F64(at / 7) - 52.0))
 }
 
 // Places on the line between two points, and just to each side of it.

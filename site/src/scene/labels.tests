@@ -1,6 +1,7 @@
 import random
 import ../rules/carving { Carving, Cut }
 import ../rules/grid { Span, Spot, all_spots }
+import ../rules/helpers { random_shape }
 import ../rules/mountain { slopes }
 import ../rules/slope { Slope }
 
@@ -94,6 +95,33 @@ test "on a slope that's full of channels, labels still keep off the faces" (seed
       expect_clear_labels(camera, slope, carvings, may_overlap: camera != desktop)
     }
   }
+}
+
+// As on the eight, a channel's figure can run out of room on a phone. The other labels don't.
+fn expect_clear_on_made_slopes(seed: u32) {
+  var rng = random.new(seed)
+  for _ in 0..8 {
+    slope = random_shape(edit rng).to_slope()
+    channels_in_100 = rng.below(15)
+    carvings = random_carvings(edit rng, slope, channels_in_100)
+    for camera in [desktop, phone, small_phone] {
+      expect_clear_labels(camera, slope, carvings, may_overlap: camera != desktop)
+      labels = labels_for(camera, slope.springs, Outcome(slope, carvings))
+      for at, label in labels.filter(it => it.words.ends_with("°")) {
+        touched = labels.filter(other => other.patch().overlaps(label.patch()))
+        expect touched.count(other => at < slope.springs.size or other.words.ends_with("°")) == 1
+      }
+    }
+  }
+}
+
+test "labels are clear on a slope that a player has made" (seed: u32) {
+  set_time_limit(120s)
+  expect_clear_on_made_slopes(seed)
+}
+
+test "on a phone, a spring's label keeps off another spring's, a channel's and a bath's" {
+  expect_clear_on_made_slopes(each(70, 51, 639))
 }
 
 test "of two labels, only the one that's in the way moves, and neither shrinks" {
