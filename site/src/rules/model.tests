@@ -4,6 +4,7 @@ import random
 import ./carving { Carving, Cut }
 import ./flow { Spring }
 import ./grid { Spot }
+import ./helpers { random_shape }
 import ./monkey { Monkey }
 import ./mountain { slopes }
 import ./outcome { Mood, Outcome }
@@ -175,6 +176,17 @@ test "the water, the seats and the moods match a plain model" (
   hill = slopes[Int(which) % slopes.size]
   carvings = (pools.map(spot => Carving(spot, Cut.pool)) + others).filter(it => hill.allows(it))
   var tally = Tally {}
+  compare(hill, carvings, edit tally)
+}
+
+test "they match on slopes that a player could make" (
+  seed: u32,
+  pools: List<Spot>,
+  others: List<Carving>,
+) {
+  var dice = random.new(seed), tally = Tally {}
+  hill = random_shape(edit dice).to_slope()
+  carvings = (pools.map(spot => Carving(spot, Cut.pool)) + others).filter(it => hill.allows(it))
   compare(hill, carvings, edit tally)
 }
 

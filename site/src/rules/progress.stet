@@ -170,7 +170,8 @@ pub fn Progress.add(edit self, id: OwnId, own: OwnSlope) -> Bool {
   true
 }
 
-// Shows the slope that the same link added before, or else adds it. Returns false if there's no room.
+// Shows the slope that the same link added before, or else adds it. Returns false if there's no
+// room.
 pub fn Progress.receive(edit self, id: OwnId, own: OwnSlope) -> Bool {
   require own.is_received and not @own.has(id) and not @works.has(id)
   spec is_known = any _, other in old @own { other == own }

@@ -1,4 +1,8 @@
+import json
+import random
 import ./grid { Spot }
+import ./link { code_for, read_code }
+import ./salvage { read_save }
 import ./shape { Shape }
 
 const first_soak = slopes[0]
@@ -136,4 +140,45 @@ test "a tab that missed a change of shape can't undo it, or carve what it refuse
   progress.carve("own-1", [], [pool(5, 4), pool(5, 3)])
   expect progress.works["own-1"] == Work { carvings: [pool(5, 4)] }
   expect own_slope(progress).par is none
+}
+
+// The player's view of a made slope. `fewest` is worked out here, apart from the code.
+data Seen { snapshot: Snapshot, fewest: Int? }
+
+test "through any session, par is the fewest since the last change of shape, and is shared" (
+  seed: u32,
+) {
+  set_time_limit(120s)
+  var dice = random.new(seed), progress = with_copy_of_first_soak()
+  var fewest: Int? = none, history = List<Seen>()
+  play(edit progress, [pool(4, 4), pool(4, 5)])
+  for _ in 0..40 {
+    before = Seen { snapshot: snapshot(progress), fewest }
+    spot = Spot(3 + dice.below(3), 3 + dice.below(3))
+    is_undo = dice.below(5) == 0
+    if is_undo {
+      earlier = history.pop() else continue
+      progress.restore("own-1", before.snapshot, earlier.snapshot)
+      expect snapshot(progress).carvings == earlier.snapshot.carvings
+      if earlier.snapshot.own?.shape != before.snapshot.own?.shape { fewest = earlier.fewest }
+    } else if dice.below(4) == 0 {
+      steps: List<Step> = [:place(spot, :crag), :remove(spot), :change(Spot(0, 4), :spring(8, 51))]
+      progress.reshape("own-1", steps[dice.below(3)]) catch _ { continue }
+      if snapshot(progress).own?.shape != before.snapshot.own?.shape { fewest = none }
+    } else {
+      (carvings, added) = (before.snapshot.carvings, Carving(spot, :pool))
+      kept = carvings.filter(it => it != added)
+      play_own(edit progress, if kept == carvings { kept + [added] } else { kept })
+    }
+
+    if not is_undo { history.push(before) }
+    (slope, carvings) = (own_slope(progress), snapshot(progress).carvings)
+    outcome = Outcome(slope, carvings)
+    if outcome.is_solved() { fewest = min(carvings.size, fewest else carvings.size) }
+    expect slope.par == fewest and read_save(json.encode(progress)) == progress
+    expect progress.works["First Soak"] == Work { carvings: [pool(4, 4), pool(4, 5)], best: 2 }
+    code = code_for(progress.own["own-1"]) else continue
+    theirs = read_code(code)?.to_slope("own-2") else panic("the link can't be read")
+    expect theirs.par == fewest and Outcome(theirs, carvings) == outcome
+  }
 }
