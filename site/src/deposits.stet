@@ -55,7 +55,9 @@ fn add_layer(id: Str) {
   @saved.change(it => if it.crusts_on(id) == seen { it.by_slope[id] = copy grown })
 }
 
-pub fn forget(id: Str) { @saved.change(it => it.by_slope.retain((other, _) => other != id)) }
+pub fn forget(id: Str) {
+  @saved.change(it => it.by_slope.retain((other, _) => other != id))
+}
 
 fn deposit_if_visible(edit grown: List<Crust>, baths: [Bath]) {
   claim before deposit(_, _) { last Window.is_visible() returned true }

@@ -15,8 +15,8 @@ table shape_tool_drawing(tool: ShapeTool) -> Literal {
   :spring => "M3 17a9 3.5 0 1 0 18 0a9 3.5 0 1 0-18 0M8 10q-2-2 0-3.5t0-3.5M12 10q-2-2 0-3.5t0-3.5M16 10q-2-2 0-3.5t0-3.5"
   :monkey => "M4.5 12a7.5 8 0 1 0 15 0a7.5 8 0 1 0-15 0M4.5 9q-5 3 0 6M19.5 9q5 3 0 6M9.5 10.5v.5M14.5 10.5v.5M9.5 15q2.5 2 5 0"
   :change => "M3 7h9M18 7h3M12 7a3 3 0 1 0 6 0a3 3 0 1 0-6 0M3 17h3M12 17h9M6 17a3 3 0 1 0 6 0a3 3 0 1 0-6 0"
-  :crag => "M2 20l2-7l4-3l2-6l6 1l3 7l3 8zM8 10l3 2l2-2l3 2l2-2"
-  :move => "M12 3v18M3 12h18M9 6l3-3l3 3M9 18l3 3l3-3M6 9l-3 3l3 3M18 9l3 3l-3 3"
+  :crag   => "M2 20l2-7l4-3l2-6l6 1l3 7l3 8zM8 10l3 2l2-2l3 2l2-2"
+  :move   => "M12 3v18M3 12h18M9 6l3-3l3 3M9 18l3 3l3-3M6 9l-3 3l3 3M18 9l3 3l-3 3"
   :remove => "M5 5l14 14M19 5L5 19"
 }
 
@@ -42,11 +42,21 @@ pub view Toolbar() {
   <div class="toolbar" class.shaping={game.is_shaping} role="group" aria-label="Tools">
     if game.is_shaping {
       for tool in ShapeTool.all {
-        <ToolButton label={tool.label} drawing={shape_tool_drawing(tool)} aria-pressed={workbench.tool == tool} on.click={pick_up_for_shaping(tool)}/>
+        <ToolButton
+          label={tool.label}
+          drawing={shape_tool_drawing(tool)}
+          aria-pressed={workbench.tool == tool}
+          on.click={pick_up_for_shaping(tool)}
+        />
       }
     } else {
       for tool in Tool.all {
-        <ToolButton label={tool_label(tool)} drawing={tool_drawing(tool)} aria-pressed={game.tool == tool} on.click={pick_up(tool)}/>
+        <ToolButton
+          label={tool_label(tool)}
+          drawing={tool_drawing(tool)}
+          aria-pressed={game.tool == tool}
+          on.click={pick_up(tool)}
+        />
       }
     }
     <button

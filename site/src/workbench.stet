@@ -7,12 +7,12 @@ import ./rules/shape { Flaw, bare_snow }
 import ./rules/shaping { Piece, free_children, piece_at }
 
 pub table ShapeTool | label: Str | hint: Str {
-  spring | "Spring" | "Set a spring's water, and click the slope to place it."
-  monkey | "Monkey" | "Set a monkey's rank and liking, and click the slope to place its stone."
-  crag | "Crag" | "Click the slope to place a crag."
-  move | "Move" | "Drag a crag, a spring or a stone. Or click it, and then where it goes."
-  change | "Change" | "Click a spring or a monkey's stone, and then change its settings."
-  remove | "Remove" | "Click a crag, a spring or a monkey's stone to remove it."
+  spring            | "Spring"   | "Set a spring's water, and click the slope to place it."
+  monkey            | "Monkey"   | "Set a monkey's rank and liking, and click the slope to place its stone."
+  crag              | "Crag"     | "Click the slope to place a crag."
+  move              | "Move"     | "Drag a crag, a spring or a stone. Or click it, and then where it goes."
+  change            | "Change"   | "Click a spring or a monkey's stone, and then change its settings."
+  remove            | "Remove"   | "Click a crag, a spring or a monkey's stone to remove it."
 }
 
 // The settings as they were typed. They're for the next piece, or the one that's being changed.
@@ -66,8 +66,11 @@ task follow_piece {
 
 fn load_draft() {
   match @changing {
-    some(:spring(some(units), some(degrees))) =>
-      @draft = Draft { ..@draft, units: "{units}", degrees: "{degrees}" }
+    some(:spring(some(units), some(degrees))) => @draft = Draft {
+      ..@draft,
+      units: "{units}",
+      degrees: "{degrees}",
+    }
     some(:monkey(kind, some(likes))) => @draft = Draft { ..@draft, kind, likes: "{likes}" }
     else => {}
   }
@@ -75,7 +78,8 @@ fn load_draft() {
 
 pub fn set_draft(take next: Draft) { @draft = next }
 
-// Gives the settings to the piece that's being changed. If they're refused, they go back to its own.
+// Gives the settings to the piece that's being changed. If they're refused, they go back to its
+// own.
 pub fn apply_draft() {
   (some(spot), some(wanted)) = (@held, @piece) else return
   game.reshape(:change(spot, wanted)) catch flaw {

@@ -37,7 +37,18 @@ pub fn read_code(code: Str) -> OwnSlope? {
 
 // A friend gets just the name, the shape and the par that were shared.
 pub proof fn arrives_whole(own: OwnSlope) {
-  claim if code_for(own) is some(code) { read_code(code) == OwnSlope { ..own, is_received: true } }
+  claim if code_for(own) is some(code) {
+    read_code(code) is some(theirs)
+      and theirs.name == own.name
+      and theirs.shape == own.shape
+      and theirs.solution == own.solution
+  }
+
+  solution = own.solution else return
+  parcel = Parcel { name: own.name, shape: own.shape, solution: solution.map(pack) }
+  prove unwrap(wrap(parcel)) == parcel
+  prove every carving: Carving { unpack(pack(carving)) == carving }
+  prove solution.map(pack).filter_map(unpack) == solution
 }
 
 fn wrap(parcel: Parcel) -> Text {

@@ -1,7 +1,7 @@
 // A slope that the player has made, or has been sent.
 import json { Json }
 import unicode
-import ./carving { Carving }
+import ./carving { Carving, has_no_repeats }
 import ./outcome { Outcome }
 import ./shape { Shape, has_repeat }
 import ./slope { Slope }
@@ -33,18 +33,28 @@ pub fn OwnSlope.made(take name: Name, take shape: Shape) -> OwnSlope {
 pub fn OwnSlope.par(self) -> Int? { @solution?.size }
 
 pub fn OwnSlope.to_slope(self, id: Str) -> Slope {
+  // Whatever par the page shows, a player can reach it on the slope that the page shows.
+  claim if result.par is some(par) {
+    @solution is some(carvings)
+      and carvings.size == par
+      and has_no_repeats(carvings)
+      and (every carving in carvings { result.allows(carving) })
+      and Outcome(result, carvings).is_solved()
+  }
+
   Slope { ..@shape.to_slope(), name: @name, own_id: id, par: @par() }
 }
 
 // Carvings set the par of a slope that the player made, if they solve it and no fewer have.
 pub fn OwnSlope.offer(edit self, carvings: [Carving]) {
-  claim self
+  claim @name == old @name and @shape == old @shape and @is_received == old @is_received
+  claim @solution
     == if not @is_received
         and solves(carvings, @shape)
         and not (old @par() is some(fewest) and fewest <= carvings.size) {
-          OwnSlope { ..old self, solution: carvings }
+          some(carvings)
         } else {
-          old self
+          old @solution
         }
 
   if @is_received or (@par() is some(par) and par <= carvings.size) { return }

@@ -1,7 +1,7 @@
 // What's saved between visits.
 import json { Json }
 import ./carving { Carving, has_no_repeats }
-import ./own { Name, OwnId, OwnSlope }
+import ./own { Name, OwnId, OwnSlope, solves }
 import ./mountain { slopes }
 import ./outcome { Outcome }
 import ./shape { Flaw }
@@ -116,6 +116,30 @@ pub fn Progress.standing(self, slope: Slope) -> Standing {
 pub fn Progress.carve(edit self, id: Str, seen: [Carving], wanted: [Carving]) {
   claim differs_only_on(id, self, old self)
 
+  // The shape stays. On a made slope, what's carved now sets the par if it beats the old one.
+  claim @own.has(id) == (old @own).has(id)
+  claim if (old @own).get(id) is some(before) and @own.get(id) is some(after) {
+    carved = @carvings_on(before.to_slope(id))
+    is_best =
+      solves(carved, before.shape) and not (before.par() is some(par) and par <= carved.size)
+    after.shape == before.shape
+      and after.solution
+        == if is_best and not before.is_received { some(carved) } else { before.solution }
+  }
+
+  // As in `record`, what the player changed is saved, and the rest stays, if the slope allows it.
+  claim if (old self).slope(id) is some(saved_slope) {
+    @works.get(id) is some(work) and every carving: Carving {
+      work.carvings.has(carving)
+        == (saved_slope.allows(carving)
+          and if seen.has(carving) == wanted.has(carving) {
+            (old @works).get(id) is some(earlier) and earlier.carvings.has(carving)
+          } else {
+            wanted.has(carving)
+          })
+    }
+  }
+
   slope = @slope(id) else return
   @record(slope, seen, wanted.filter(carving => slope.allows(carving)))
   carvings = @carvings_on(slope)
@@ -126,15 +150,37 @@ pub fn Progress.carve(edit self, id: Str, seen: [Carving], wanted: [Carving]) {
 pub fn Progress.reshape(edit self, id: OwnId, step: Step) fails Flaw {
   claim differs_only_on(id, self, old self)
   claim if fails { identical(self, old self) }
+  claim if (old @own).get(id)?.is_received != false { identical(self, old self) }
+
+  claim if succeeds and (old @own).get(id) is some(before) and not before.is_received {
+    @own.get(id)?.shape == after_step(before.shape, step)
+  }
+
+  // A new shape keeps just the carvings that it allows, and has a par only if those solve it.
+  claim if @own.get(id) is some(after) and after.shape != (old @own).get(id)?.shape {
+    @works.get(id) is some(work) and every carving: Carving {
+      work.carvings.has(carving)
+        == (after.to_slope(id).allows(carving)
+          and (old @works).get(id) is some(earlier)
+          and earlier.carvings.has(carving))
+    }
+  }
+
+  claim if @own.get(id) is some(after) and after.shape != (old @own).get(id)?.shape {
+    @works.get(id) is some(work)
+      and after.solution
+        == if solves(work.carvings, after.shape) { some(work.carvings) } else { none }
+  }
 
   own = @own.get(id) else return
   if own.is_received { return }
   shape = after_step(own.shape, step)
   if shape == own.shape { return }
-  @own[id] = OwnSlope.made(own.name, shape)
-
-  // This drops the carvings that the new shape refuses, and those that are left may set its par.
-  @carve(id, [], [])
+  var reshaped = OwnSlope.made(own.name, shape)
+  kept = @carvings_on(reshaped.to_slope(id))
+  reshaped.offer(kept)
+  @own[id] = reshaped
+  @works[id] = Work { carvings: kept }
 }
 
 // What Undo and Redo bring back. `own` is none on the eight.

@@ -46,7 +46,7 @@ pub table Flaw     | reason: Str {
   no_child         | "A mother needs a youngster that has no mother."
   has_mother       | "While it has a mother, a child can't be removed or change rank."
   nothing_there    | "There's no crag, spring or monkey's stone there."
-  plain_crag | "A crag has nothing to change, but it can be moved or removed."
+  plain_crag       | "A crag has nothing to change, but it can be moved or removed."
 }
 
 pub fn Shape.flaw(self) -> Flaw? {
