@@ -14,6 +14,10 @@ task open_link {
 
   code = router.fragment()
   if code.is_empty() { return }
+
+  // After a crash, the save comes back from the browser's disk a moment after the page opens, and
+  // would replace a slope that had just been added. This finds nothing, but takes its turn there.
+  _ = await Storage.get_file("progress")
   match read_code(code) {
     none => warn("That link isn't a slope that can be played.")
     some(own) => if not game.receive(own) { warn("{no_room} Then open the link again.") }
