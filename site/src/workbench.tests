@@ -105,3 +105,10 @@ test "two tabs that shape one slope both count, even if one missed the other's s
   expect readout_at(tab, 6, 1) == if column == 1 { crag } else { "Bare snow." }
   expect readout_at(tab, 6, 0) == crag
 }
+
+test "random clicks and keys never break shaping" {
+  set_time_limit(120s)
+  tab = shaping_first_soak()
+  tab.set_frame_rate(2)
+  tab.run_random_steps(40)
+}
