@@ -51,9 +51,11 @@ fn paint_slope(pen: Pen, time: F64) {
 fn paint_shaping(pen: Pen) {
   if game.aim is some(aim) { paint_aim(pen, aim.spot, workbench.refusal is not none) }
   if workbench.tool == :change and workbench.held is some(spot) { paint_held(pen, spot, none) }
-  if workbench.tool == :move and (workbench.held else game.drag_start?.spot) is some(from) {
-    paint_held(pen, from, game.aim?.spot)
-  }
+
+  // A drag moves what it began on, even if something else has been picked up.
+  (start, goal) = (game.drag_start?.spot, game.aim?.spot)
+  moving = if start == goal { workbench.held else start } else { start else workbench.held }
+  if workbench.tool == :move and moving is some(from) { paint_held(pen, from, goal) }
 }
 
 // Finding room for the labels is too much work to do in every frame.
