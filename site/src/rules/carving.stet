@@ -17,6 +17,16 @@ pub Carving is Json
 
 pub fn Carving.new(spot: Spot, cut: Cut) -> Carving { Carving { spot, cut } }
 
+pub fn Carving.mirrored(self) -> Carving {
+  cut: Cut = match @cut {
+    :left_spillway => :right_spillway
+    :right_spillway => :left_spillway
+    :pool | :fall => @cut
+  }
+
+  Carving(@spot.mirrored(), cut)
+}
+
 pub fn has_pool(carvings: [Carving], spot: Spot) -> Bool { carvings.has(Carving(spot, :pool)) }
 
 pub spec fn has_no_repeats(carvings: [Carving]) -> Bool {

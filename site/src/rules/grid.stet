@@ -17,6 +17,8 @@ pub fn Spot.moved(self, down: Int, right: Int) -> Spot? {
   Spot(try Level.of(@level + down), try Column.of(@column + right))
 }
 
+pub fn Spot.mirrored(self) -> Spot { Spot(@level, column_count - 1 - @column) }
+
 // A stretch of one ledge, with both of its ends.
 pub data Span { level: Level, first: Column, last: Column } where first <= last
 

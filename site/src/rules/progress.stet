@@ -183,6 +183,28 @@ pub fn Progress.reshape(edit self, id: OwnId, step: Step) fails Flaw {
   @works[id] = Work { carvings: kept }
 }
 
+// Flips a slope that the player made, and its carvings. Returns false if that costs it its par.
+pub fn Progress.mirror(edit self, id: OwnId) -> Bool {
+  own = @own.get(id) else return true
+  if own.is_received { return true }
+  carvings = @carvings_on(own.to_slope(id)).map(Carving.mirrored)
+  var mirrored = OwnSlope.made(own.name, own.shape.mirrored())
+
+  // Odd units and ties go left whichever way a slope faces, so its par has to be tried again. If
+  // the water runs down the middle, the carvings may solve it just as they were.
+  if own.solution is some(solution) {
+    mirrored.offer(solution)
+    mirrored.offer(solution.map(Carving.mirrored))
+  }
+
+  mirrored.offer(carvings)
+  keeps_par =
+    own.par() is none or (mirrored.par() is some(par) and own.par() is some(was) and par <= was)
+  @works[id] = Work { carvings, best: mirrored.solution?.size }
+  @own[id] = mirrored
+  keeps_par
+}
+
 // What Undo and Redo bring back. `own` is none on the eight.
 pub data Snapshot { own: OwnSlope?, carvings: List<Carving> }
 

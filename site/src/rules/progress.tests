@@ -1,9 +1,14 @@
 import json
 import random
+import ./carving { Cut }
+import ./flow { Spring }
 import ./grid { Spot }
+import ./helpers { random_shape }
 import ./link { code_for, read_code }
+import ./monkey { Monkey }
 import ./salvage { read_save }
 import ./shape { Shape }
+import ./water { Water }
 
 const first_soak = slopes[0]
 
@@ -142,29 +147,161 @@ test "a tab that missed a change of shape can't undo it, or carve what it refuse
   expect own_slope(progress).par is none
 }
 
-// The player's view of a made slope. `fewest` is worked out here, apart from the code.
-data Seen { snapshot: Snapshot, fewest: Int? }
+fn with_made(take shape: Shape) -> Progress {
+  var progress = Progress {}
+  expect progress.add("own-1", OwnSlope.made("Mine", shape))
+  progress
+}
+
+// It has a spring at the top, and an elder who likes 43° at the bottom of the middle column.
+fn with_spring_at(column: Int, units: Size) -> Progress {
+  with_made(Shape {
+    springs: [Spring { spot: Spot(0, column), water: Water { units, temperature: 460 } }],
+    monkeys: [Monkey("Goro", :elder, 430, Spot(6, 4))],
+    crags: [Spot(6, 0)],
+  })
+}
+
+// Of nine units, the left spillway gets five. A pool there is 41.8°, and on the right it's 40.8°.
+fn fork_at(column: Int) -> List<Carving> {
+  [Carving(Spot(0, column), :left_spillway), Carving(Spot(0, column), :right_spillway)]
+}
+
+test "a mirrored slope keeps a par that isn't showing, and can be shared at once" {
+  var progress = with_spring_at(2, 10)
+  play_own(edit progress, [pool(1, 2)])
+  play_own(edit progress, [pool(6, 6)])
+  expect progress.mirror("own-1")
+  expect progress.works["own-1"] == Work { carvings: [pool(6, 2)], best: 1 }
+  expect read_code(code_for(progress.own["own-1"]) else "")?.solution == [pool(1, 6)]
+}
+
+test "a par that needs the odd unit is lost by mirroring, and Undo brings it back" {
+  var progress = with_spring_at(2, 9)
+  play_own(edit progress, fork_at(2) + [pool(1, 1)])
+  before = snapshot(progress)
+  expect own_slope(progress).par == 3 and not progress.mirror("own-1")
+  expect own_slope(progress).par is none and code_for(progress.own["own-1"]) is none
+  expect progress.standing(own_slope(progress)) == :unsolved
+  progress.restore("own-1", snapshot(progress), before)
+  expect snapshot(progress) == before
+}
+
+test "a par outlasts mirroring if its carvings solve the slope just as they were" {
+  var progress = with_spring_at(4, 9)
+  play_own(edit progress, fork_at(4) + [pool(1, 3)])
+  expect progress.mirror("own-1") and own_slope(progress).par == 3
+  expect not Outcome(own_slope(progress), snapshot(progress).carvings).is_solved()
+}
+
+test "carvings that solve a slope once it's mirrored set its par, if no fewer have" {
+  (earlier, par, keeps_par): (List<Carving>, Int, Bool) = each(
+    ([], 4, true),
+    ([pool(1, 2)], 1, true),
+    ([pool(1, 2), pool(3, 0), pool(4, 0), pool(5, 0), pool(5, 8)], 4, true),
+    (fork_at(2) + [pool(1, 1)], 4, false),
+  )
+  var progress = with_spring_at(2, 9)
+  play_own(edit progress, earlier)
+  play_own(edit progress, fork_at(2) + [pool(1, 3), pool(5, 8)])
+  expect not Outcome(own_slope(progress), snapshot(progress).carvings).is_solved()
+  expect progress.mirror("own-1") == keeps_par and own_slope(progress).par == par
+}
+
+test "a par that needs a tie to go left is lost by mirroring" {
+  // The baths are alike and as far from Goro. The youngsters need the middle one to themselves.
+  water = Water { units: 10, temperature: 440 }
+  var progress = with_made(Shape {
+    springs: [0, 4].map(column => Spring { spot: Spot(0, column), water }),
+    monkeys: [
+      Monkey("Goro", :elder, 420, Spot(1, 2)),
+      Monkey("Kuri", :youngster, 420, Spot(1, 6)),
+      Monkey("Pon", :youngster, 420, Spot(1, 7)),
+    ],
+    crags: [],
+  })
+
+  play_own(edit progress, [pool(1, 0), pool(1, 4)])
+  expect own_slope(progress).par == 2
+  expect not progress.mirror("own-1") and own_slope(progress).par is none
+}
+
+test "a slope that was received, or has been deleted, isn't mirrored" {
+  var progress = with_spring_at(2, 10)
+  play_own(edit progress, [pool(1, 2)])
+  expect progress.receive("own-2", OwnSlope { ..progress.own["own-1"], is_received: true })
+  progress.carve("own-2", [], [pool(6, 6)])
+  before = copy progress
+  expect progress.mirror(each("own-2", "own-3")) and progress == before
+}
+
+test "any slope is mirrored whole, and mirroring again or undoing gives it back" (
+  seed: u32,
+  wanted: List<Carving>,
+) {
+  var dice = random.new(seed)
+  var progress = with_made(random_shape(edit dice))
+  expect progress.add("own-2", OwnSlope.made("Other", random_shape(edit dice)))
+  play_own(edit progress, wanted)
+  (first, slope) = (snapshot(progress), own_slope(progress))
+  _ = progress.mirror("own-1")
+  expect progress.own.keys() == ["own-1", "own-2"] and own_slope(progress).name == "Mine"
+  expect read_save(json.encode(progress)) == progress
+  expect snapshot(progress).carvings == first.carvings.map(flipped)
+  expect own_slope(progress).crags == slope.crags.map(opposite)
+  expect own_slope(progress).springs.map(it => Spring { ..it, spot: opposite(it.spot) })
+    == slope.springs
+  expect own_slope(progress).troop.map(it => Monkey { ..it, home: opposite(it.home) })
+    == slope.troop
+  if each(false, true) {
+    _ = progress.mirror("own-1")
+  } else {
+    progress.restore("own-1", snapshot(progress), first)
+  }
+
+  expect snapshot(progress).own?.shape == first.own?.shape
+  expect snapshot(progress).carvings == first.carvings
+}
+
+fn opposite(spot: Spot) -> Spot { Spot(spot.level, [8, 7, 6, 5, 4, 3, 2, 1, 0][spot.column]) }
+
+fn flipped(carving: Carving) -> Carving {
+  cut = Cut.all.first_where(it => {
+    it.across == -carving.cut.across and (it == :pool) == (carving.cut == :pool)
+  })
+
+  Carving(opposite(carving.spot), cut else panic("each cut has an opposite"))
+}
+
+// The player's view of a made slope. `best` is worked out here, apart from the code.
+data Seen { snapshot: Snapshot, best: List<Carving>? }
 
 test "through any session, par is the fewest since the last change of shape, and is shared" (
   seed: u32,
 ) {
   set_time_limit(120s)
   var dice = random.new(seed), progress = with_copy_of_first_soak()
-  var fewest: Int? = none, history = List<Seen>()
+  var best: List<Carving>? = none, history = List<Seen>()
   play(edit progress, [pool(4, 4), pool(4, 5)])
   for _ in 0..40 {
-    before = Seen { snapshot: snapshot(progress), fewest }
+    before = Seen { snapshot: snapshot(progress), best }
     spot = Spot(3 + dice.below(3), 3 + dice.below(3))
     is_undo = dice.below(5) == 0
     if is_undo {
       earlier = history.pop() else continue
       progress.restore("own-1", before.snapshot, earlier.snapshot)
       expect snapshot(progress).carvings == earlier.snapshot.carvings
-      if earlier.snapshot.own?.shape != before.snapshot.own?.shape { fewest = earlier.fewest }
+      if earlier.snapshot.own?.shape != before.snapshot.own?.shape { best = earlier.best }
+    } else if dice.below(8) == 0 {
+      _ = progress.mirror("own-1")
+      slope = own_slope(progress)
+      tries: List<List<Carving>> = if best is some(it) { [it, it.map(flipped)] } else { [] }
+      best =
+        tries.first_where(it => it.all(one => slope.allows(one)) and Outcome(slope, it).is_solved())
     } else if dice.below(4) == 0 {
       steps: List<Step> = [:place(spot, :crag), :remove(spot), :change(Spot(0, 4), :spring(8, 51))]
       progress.reshape("own-1", steps[dice.below(3)]) catch _ { continue }
-      if snapshot(progress).own?.shape != before.snapshot.own?.shape { fewest = none }
+      if snapshot(progress).own?.shape != before.snapshot.own?.shape { best = none }
     } else {
       (carvings, added) = (before.snapshot.carvings, Carving(spot, :pool))
       kept = carvings.filter(it => it != added)
@@ -174,7 +311,11 @@ test "through any session, par is the fewest since the last change of shape, and
     if not is_undo { history.push(before) }
     (slope, carvings) = (own_slope(progress), snapshot(progress).carvings)
     outcome = Outcome(slope, carvings)
-    if outcome.is_solved() { fewest = min(carvings.size, fewest else carvings.size) }
+    if outcome.is_solved() and not (best is some(it) and it.size <= carvings.size) {
+      best = carvings
+    }
+
+    fewest: Int? = best?.size
     expect slope.par == fewest and read_save(json.encode(progress)) == progress
     expect progress.works["First Soak"] == Work { carvings: [pool(4, 4), pool(4, 5)], best: 2 }
     code = code_for(progress.own["own-1"]) else continue

@@ -34,6 +34,14 @@ pub fn Shape.to_slope(self) -> Slope {
   Slope { name: "", springs: @springs, troop, crags: @crags }
 }
 
+pub fn Shape.mirrored(self) -> Shape {
+  Shape {
+    springs: @springs.map(spring => Spring { ..spring, spot: spring.spot.mirrored() }),
+    monkeys: @monkeys.map(monkey => Monkey { ..monkey, home: monkey.home.mirrored() }),
+    crags: @crags.map(Spot.mirrored),
+  }
+}
+
 // What's wrong with a shape, or with a change to one.
 pub table Flaw     | reason: Str {
   too_many_springs | "A slope can have only 6 springs."
