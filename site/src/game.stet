@@ -161,6 +161,14 @@ pub fn reshape(step: Step) {
   save(it => it.reshape(id, step))
 }
 
+// Returns false if it costs the slope its par.
+pub fn mirror() -> Bool {
+  (id, shape) = (@slope.id(), @own?.shape else return true)
+  if shape.mirrored() == shape and @carvings.map(Carving.mirrored) == @carvings { return true }
+  @history.record(@snapshot)
+  save(it => it.mirror(id))
+}
+
 pub fn step_back() {
   if @is_dragging { return cancel_stroke() }
   var earlier = copy @snapshot

@@ -112,6 +112,10 @@ view AboutMaking() {
         "A change of shape removes the carvings that no longer fit. Undo brings them back, and "
         "the par too."
       </li>
+      <li>
+        "“Mirror”, in Shape, flips the slope and its carvings left to right, and keeps the par. "
+        "Odd units and ties still go left, so a par that depends on them can be lost."
+      </li>
     </ul>
   </section>
 }

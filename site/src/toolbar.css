@@ -34,7 +34,7 @@ button { border-radius: 2rem; color: var(--snow); white-space: nowrap }
 }
 
 /* Shaping has more tools, which need the narrow layout sooner. */
-@media (max-width: 72rem) {
+@media (max-width: 76rem) {
   .shaping { gap: 0; border-radius: 1rem }
   .shaping button { border-radius: 0.7rem }
   .shaping .tool { flex-direction: column; gap: 0; height: auto; padding: 0.3rem; font-size: 0.72rem }
@@ -42,4 +42,5 @@ button { border-radius: 2rem; color: var(--snow); white-space: nowrap }
 
 @media (max-width: 26rem) {
   .shaping { flex-wrap: wrap; padding-inline: 0 }
+  .shaping .tool { flex: auto; padding-inline: 0.1rem }
 }

@@ -20,6 +20,8 @@ table shape_tool_drawing(tool: ShapeTool) -> Literal {
   :remove => "M5 5l14 14M19 5L5 19"
 }
 
+const mirror_drawing: Literal = "M12 3v2M12 8.5v2M12 13.5v2M12 19v2M8.5 6v12h-6zM15.5 6v12h6z"
+
 // A finger leaves its aim behind, which would keep the new tool's hint from showing.
 fn pick_up(tool: Tool) {
   game.choose_tool(tool)
@@ -49,6 +51,8 @@ pub view Toolbar() {
           on.click={pick_up_for_shaping(tool)}
         />
       }
+
+      <ToolButton label="Mirror" drawing={mirror_drawing} on.click={workbench.mirror()}/>
     } else {
       for tool in Tool.all {
         <ToolButton

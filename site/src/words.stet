@@ -85,6 +85,9 @@ pub table standing_label(standing: Standing) -> Str {
 
 pub const no_room = "You have 50 slopes already. Delete one to make room."
 
+pub const par_lost = "The carvings that set your par don't solve the slope this way round, since "
+  + "odd units and ties still go left. Undo brings the par back."
+
 pub fn describe_par(par: Int?) -> Text { par.map(it => "par {it}") else "no par yet" }
 
 pub fn describe_score(carvings: Int, par: Int) -> Text {

@@ -5,6 +5,7 @@ import ./rules/grid { Spot }
 import ./rules/monkey { Kind }
 import ./rules/shape { Flaw, bare_snow }
 import ./rules/shaping { Piece, free_children, piece_at }
+import ./words { par_lost }
 
 pub table ShapeTool | label: Str | hint: Str {
   spring            | "Spring"   | "Set a spring's water, and click the slope to place it."
@@ -108,6 +109,11 @@ pub fn let_go() {
 pub fn choose_tool(chosen: ShapeTool) {
   let_go()
   @tool = chosen
+}
+
+pub fn mirror() {
+  let_go()
+  if not game.mirror() { toasts.show(par_lost, kind: :warning, duration: 15s) }
 }
 
 // Ends a click or a drag, whether the player is shaping or carving.

@@ -1,0 +1,269 @@
+import json
+import test_tabs { BrowserTab, css, open_blank_tab, open_tab, wait }
+import ./helpers {
+  click_at, drag, listed, make_slope, moods, open_game, place_monkey, place_spring, point_at,
+  readout, readout_at, share, title,
+}
+import ./rules/progress { Progress }
+import ./words { par_lost }
+
+with test_tabs
+
+const crag = "No monkey can get past here."
+const dry_pool = "A dry pool. No water reaches it."
+const bend_spring = "Stream: 10 units at 46°."
+
+fn slowed(tab: BrowserTab) -> BrowserTab {
+  tab.set_frame_rate(1)
+  copy tab
+}
+
+fn saved(tab: BrowserTab) -> Progress {
+  json.decode<Progress>(tab.stored(:unsent, "progress") else "")
+}
+
+// It's left in Carve, solved in 3.
+fn make_bend(tab: BrowserTab) {
+  make_slope(tab, "Bend")
+  place_spring(tab, (0, 2), "10", "46")
+  place_monkey(tab, (3, 1), "Elder", 42)
+  place_monkey(tab, (5, 4), "Elder", 41)
+  tab.click("Crag")
+  click_at(tab, 6, 0)
+  tab.click("Carve")
+  tab.click("Spillway")
+  drag(tab, (0, 2), (1, 3))
+  tab.click("Pool")
+  drag(tab, (1, 3), (1, 4))
+}
+
+// These are the columns of its spring, Goro's stone, its crag, and the pool beside the middle one.
+const as_made = (2, 1, 0, 3)
+const as_mirrored = (6, 7, 8, 5)
+
+fn expect_bend(tab: BrowserTab, columns: (Int, Int, Int, Int)) {
+  (spring, stone, rock, pool) = columns
+  expect title(tab) == ["Bend", "3 carvings, par 3"] and not tab.is_visible(par_lost)
+  expect moods(tab) == List.filled(2, "Blissful at 41.8°.")
+  expect readout_at(tab, 0, spring).starts_with(bend_spring)
+  expect readout_at(tab, 3, stone).starts_with("Goro sets out from here.")
+  expect readout_at(tab, 6, rock).starts_with(crag)
+  for column in [4, pool] {
+    expect readout_at(tab, 1, column) == "Bath: 10 units at 41.8°, 2 of 4 seats taken."
+  }
+}
+
+fn mirror_bend_and_back(tab: BrowserTab) {
+  expect_bend(tab, as_made)
+  first = saved(tab)
+  tab.click("Shape")
+  tab.click("Mirror")
+  expect_bend(tab, as_mirrored)
+  tab.click("Undo")
+  expect_bend(tab, as_made)
+  tab.click("Redo")
+  tab.reload()
+  tab.set_frame_rate(1)
+  expect_bend(tab, as_mirrored)
+  tab.click("Shape")
+  tab.click("Mirror")
+  expect saved(tab) == first
+}
+
+fn mirror_bend_with_its_par_filled_in(tab: BrowserTab) {
+  tab.click("Carve")
+  tab.click("Start over")
+  click_at(tab, 1, 2)
+  expect moods(tab)[0] == "Blissful at 42.8°." and title(tab)[1] == "1 carving, par 1"
+  click_at(tab, 1, 2)
+  click_at(tab, 6, 6)
+  tab.click("Shape")
+  tab.click("Mirror")
+  expect readout_at(tab, 6, 2) == dry_pool and title(tab)[1] == "1 carving, par 1"
+  expect moods(tab) == List.filled(2, "Shivering. Wants a bath, and no youngsters.")
+}
+
+test "Bend keeps its par through mirroring, and a link from before and one from after both open" {
+  set_time_limit(240s)
+  maker = slowed(open_game())
+  make_bend(maker)
+  first_link = share(maker)
+  mirror_bend_and_back(maker)
+  mirror_bend_with_its_par_filled_in(maker)
+
+  friend = slowed(open_tab(share(maker), browser: "friend"))
+  expect title(friend) == ["Bend", "0 carvings, par 1"] and not friend.is_visible("Mirror")
+  click_at(friend, 1, 6)
+  expect moods(friend)[0] == "Blissful at 42.8°." and friend.is_visible("Received, solved in par")
+
+  friend.visit(first_link)
+  expect listed(friend) == ["Bend Received, par 1, solved in par", "Bend Received, par 3"]
+  expect readout_at(friend, 0, 2).starts_with(bend_spring) and not friend.is_visible("Mirror")
+  make_slope(friend, "My bend", copy_of: "Bend")
+  expect friend.is_visible("Mirror")
+  friend.click("First Soak")
+  expect not friend.is_visible("Mirror")
+}
+
+test "a copy of Three Generations is mirrored and solved, and slope 3 stays as it was" {
+  set_time_limit(120s)
+  tab = slowed(open_game())
+  tab.click("Three Generations")
+  click_at(tab, 6, 0)
+  troop = tab.texts(css(".troop li"))
+  make_slope(tab, "Mine", copy_of: "Three Generations")
+  tab.click("Mirror")
+  expect readout_at(tab, 0, 3) == "Stream: 5 units at 76°, too hot to wade."
+  expect readout_at(tab, 0, 6) == "Stream: 3 units at 2°."
+  expect readout_at(tab, 4, 7) == "Hana sets out from here."
+  expect readout_at(tab, 5, 7) == "Mochi sets out from here."
+  expect tab.texts(css(".troop li")) == troop and troop[1].contains("Mochi close by")
+  expect title(tab)[1] == "0 carvings, no par yet" and not tab.is_visible(par_lost)
+  tab.click("Carve")
+  tab.click("Spillway")
+  drag(tab, (0, 3), (2, 5))
+  tab.click("Pool")
+  drag(tab, (5, 5), (5, 6))
+  click_at(tab, 6, 6)
+  expect moods(tab) == ["40", "40", "34.8", "34.8"].map(warmth => "Blissful at {warmth}°.")
+  expect title(tab)[1] == "5 carvings, par 5"
+  tab.click("Three Generations")
+  expect readout_at(tab, 0, 5).starts_with("Stream: 5 units at 76°")
+  expect readout_at(tab, 6, 0) == dry_pool and title(tab)[1] == "1 carving, par 5"
+}
+
+test "bare snow has nothing to mirror, but the carvings round a middle spring do" {
+  set_time_limit(120s)
+  tab = slowed(open_game())
+  make_slope(tab, "Middle")
+  tab.click("Mirror")
+  expect tab.is_disabled("Undo")
+  place_spring(tab, (0, 4), "10", "46")
+  place_monkey(tab, (3, 4), "Elder", 42)
+  tab.click("Carve")
+  for column in [5, 4] { click_at(tab, 1, column) }
+  tab.click("Shape")
+  for (button, pool, snow) in [("Mirror", 3, 5), ("Undo", 5, 3), ("Redo", 3, 5)] {
+    tab.click(button)
+    expect readout_at(tab, 1, pool) == "Bath: 10 units at 40.9°, 1 of 4 seats taken."
+    expect readout_at(tab, 1, snow) == "Bare snow." and title(tab)[1] == "2 carvings, par 2"
+  }
+}
+
+test "the page says when mirroring costs a slope its par, and Undo brings it back" {
+  set_time_limit(120s)
+  tab = slowed(open_game())
+  make_slope(tab, "Fork")
+  place_spring(tab, (0, 2), "9", "46")
+  place_monkey(tab, (6, 4), "Elder", 43)
+  tab.click("Carve")
+  tab.click("Spillway")
+  for column in [1, 3] { drag(tab, (0, 2), (1, column)) }
+  tab.click("Pool")
+  click_at(tab, 1, 1)
+  tab.click("Shape")
+  tab.click("Mirror")
+  expect moods(tab) == ["Waiting on the rim. 40.8° is too cold."]
+  expect title(tab)[1] == "3 carvings, no par yet" and tab.is_visible(par_lost)
+  tab.click("Undo")
+  expect moods(tab) == ["Blissful at 41.8°."] and title(tab)[1] == "3 carvings, par 3"
+}
+
+test "mirroring lets go of a piece, even if another lands where it was" {
+  set_time_limit(120s)
+  tab = slowed(open_game())
+  make_slope(tab, "Mine", copy_of: "First Soak")
+  tab.click("Move")
+  click_at(tab, 0, 4)
+  expect readout(tab).ends_with("Choose where it goes.")
+  tab.click("Mirror")
+  expect readout_at(tab, 6, 1) == "Bare snow."
+  tab.click("Change")
+  click_at(tab, 0, 4)
+  tab.type("Degrees", "46")
+  expect tab.is_visible("This spring")
+  tab.click("Mirror")
+  expect not tab.is_visible("This spring") and readout_at(tab, 0, 4) == "Stream: 8 units at 46°."
+}
+
+test "mirroring in the middle of a drag ends the drag" {
+  set_time_limit(120s)
+  tab = slowed(open_game())
+  make_slope(tab, "Mine", copy_of: "First Soak")
+  tab.click("Move")
+  point_at(tab, 0, 4)
+  tab.pointer_down()
+  point_at(tab, 0, 3)
+  tab.press_in("Mirror", "enter")
+  tab.pointer_up()
+  expect readout(tab) == "Bare snow." and readout_at(tab, 1, 8) == crag
+}
+
+test "minerals stay where they were laid down" {
+  set_time_limit(120s)
+  tab = slowed(open_game())
+  make_slope(tab, "Mine", copy_of: "First Soak")
+  tab.click("Carve")
+  click_at(tab, 2, 8)
+  wait(2s)
+  tab.click("Shape")
+  tab.click("Mirror")
+  wait(2s)
+  minerals = json.parse(tab.stored(:local, "minerals") else "")
+  crusts = minerals.at("by_slope").at(saved(tab).current).json()
+  for column in [8, 0] { expect crusts.contains("\"level\":2,\"column\":{column}") }
+}
+
+test "a tab that missed another's save mirrors what was saved" {
+  set_time_limit(120s)
+  tab = slowed(open_game())
+  make_slope(tab, "Mine", copy_of: "First Soak")
+  tab.click("Carve")
+  click_at(tab, 6, 0)
+  theirs = tab.stored(:unsent, "progress")
+  tab.click("Undo")
+  tab.click("Shape")
+  tab.store(:unsent, "progress", theirs, is_heard: false)
+  tab.click("Mirror")
+  expect readout_at(tab, 6, 8) == dry_pool and readout_at(tab, 1, 8) == crag
+  expect tab.is_disabled("Undo")
+}
+
+fn shaping_by_touch(width: Int) -> BrowserTab {
+  tab = open_blank_tab()
+  tab.add_touch_screen()
+  tab.visit("/")
+  tab.set_frame_rate(1)
+  tab.resize(width, 800)
+  make_slope(tab, "Mine", copy_of: "First Soak")
+  tab
+}
+
+test "Mirror works by touch or keys, and is in the help" {
+  set_time_limit(120s)
+  tab = shaping_by_touch(390)
+  tab.tap("Mirror")
+  expect readout_at(tab, 1, 8) == crag
+  tab.focus("Remove")
+  tab.press("tab")
+  for (key, column) in [("enter", 0), ("space", 8)] {
+    tab.press(key)
+    expect readout_at(tab, 1, column) == crag
+  }
+
+  tab.click("How it works")
+  expect tab.has_text(css(".help"), "“Mirror”, in Shape, flips the slope")
+}
+
+// Buttons are larger on a touch screen.
+test "Mirror fits in the one row of tools, on a phone or a tablet" {
+  set_time_limit(120s)
+  tab = shaping_by_touch(390)
+  for width in [390, 360, 900, 1180, 1220] {
+    tab.resize(width, 800)
+    (first, last) = (tab.bounding_box("Spring"), tab.bounding_box("Redo"))
+    mirror = tab.bounding_box("Mirror")
+    expect (mirror.y, mirror.height) == (first.y, first.height) and last.y < first.y + first.height
+    expect first.x >= tab.bounding_box(css(".stage")).x and last.x + last.width <= F64(width)
+  }
+}
