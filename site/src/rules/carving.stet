@@ -18,6 +18,9 @@ pub Carving is Json
 pub fn Carving.new(spot: Spot, cut: Cut) -> Carving { Carving { spot, cut } }
 
 pub fn Carving.mirrored(self) -> Carving {
+  claim result.spot == @spot.mirrored()
+  claim result.cut.across == -@cut.across and (result.cut == :pool) == (@cut == :pool)
+
   cut: Cut = match @cut {
     :left_spillway => :right_spillway
     :right_spillway => :left_spillway

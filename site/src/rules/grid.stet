@@ -17,7 +17,11 @@ pub fn Spot.moved(self, down: Int, right: Int) -> Spot? {
   Spot(try Level.of(@level + down), try Column.of(@column + right))
 }
 
-pub fn Spot.mirrored(self) -> Spot { Spot(@level, column_count - 1 - @column) }
+pub fn Spot.mirrored(self) -> Spot {
+  claim result.level == @level and result.column + @column == 8
+
+  Spot(@level, column_count - 1 - @column)
+}
 
 // A stretch of one ledge, with both of its ends.
 pub data Span { level: Level, first: Column, last: Column } where first <= last

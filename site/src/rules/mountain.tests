@@ -1,6 +1,7 @@
 import ./carving { Carving, Cut }
 import ./outcome { Outcome }
-import ./own { OwnId }
+import ./own { OwnId, OwnSlope }
+import ./shape { Shape }
 
 // Each word is a level, a column, and the first letter of a cut.
 const solutions: List<Text> = [
@@ -26,6 +27,15 @@ test "each slope starts with nobody content, and can be solved in its par" {
   expect Outcome(slope, []).content_count() == 0
   expect carvings.size == slope.par and carvings.all(carving => slope.allows(carving))
   expect Outcome(slope, carvings).is_solved()
+}
+
+test "a solved copy keeps its par when it's mirrored, but for the two that lean left" {
+  at = each(0..slopes.size)
+  var own = OwnSlope.made("Mine", Shape.of_slope(slopes[at]))
+  own.offer(solutions[at].words().list().map(read_carving))
+  leans_left = slopes[at].name is "A Fair Share" | "The Whole Troop"
+  expect own.par() == slopes[at].par
+  expect own.mirrored().par() == if leans_left { none } else { slopes[at].par }
 }
 
 test "nothing shares a spot or a name, and each mother's child is there" {

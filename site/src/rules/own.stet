@@ -60,3 +60,25 @@ pub fn OwnSlope.offer(edit self, carvings: [Carving]) {
   if @is_received or (@par() is some(par) and par <= carvings.size) { return }
   if solves(carvings, @shape) { @solution = carvings }
 }
+
+// Odd units and ties go left whichever way a slope faces, so its par has to be tried again. If the
+// water runs down the middle, the carvings that set it may solve the slope just as they were.
+pub fn OwnSlope.mirrored(self) -> OwnSlope {
+  claim result.name == @name and result.shape == @shape.mirrored() and not result.is_received
+  claim result.par()
+    == if @solution is some(carvings)
+        and (solves(carvings, result.shape)
+          or solves(carvings.map(Carving.mirrored), result.shape)) {
+            @par()
+          } else {
+            none
+          }
+
+  var mirrored = OwnSlope.made(@name, @shape.mirrored())
+  if @solution is some(carvings) {
+    mirrored.offer(carvings)
+    mirrored.offer(carvings.map(Carving.mirrored))
+  }
+
+  mirrored
+}

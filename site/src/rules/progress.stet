@@ -4,7 +4,7 @@ import ./carving { Carving, has_no_repeats }
 import ./own { Name, OwnId, OwnSlope, solves }
 import ./mountain { slopes }
 import ./outcome { Outcome }
-import ./shape { Flaw }
+import ./shape { Flaw, mirrors_back, mirrors_safely }
 import ./shaping { Step, after_step }
 import ./slope { Slope }
 
@@ -46,6 +46,13 @@ pub fn Progress.carvings_on(self, slope: Slope) -> List<Carving> {
       == (slope.allows(carving)
         and @works.get(slope.id()) is some(saved)
         and saved.carvings.has(carving))
+  }
+
+  // A save that has no such fault keeps its order too.
+  claim if @works.get(slope.id()) is some(saved)
+      and has_no_repeats(saved.carvings)
+      and (every carving in saved.carvings { slope.allows(carving) }) {
+    result == saved.carvings
   }
 
   work = @works.get(slope.id()) else return []
@@ -185,24 +192,63 @@ pub fn Progress.reshape(edit self, id: OwnId, step: Step) fails Flaw {
 
 // Flips a slope that the player made, and its carvings. Returns false if that costs it its par.
 pub fn Progress.mirror(edit self, id: OwnId) -> Bool {
+  claim differs_only_on(id, self, old self) and @current == old @current
+  claim if (old @own).get(id)?.is_received != false { identical(self, old self) }
+
+  // No carving is lost.
+  claim if (old @own).get(id) is some(before) and not before.is_received {
+    @own.get(id) is some(after)
+      and (after.name, after.shape, after.is_received)
+        == (before.name, before.shape.mirrored(), false)
+      and @carvings_on(after.to_slope(id))
+        == (old self).carvings_on(before.to_slope(id)).map(Carving.mirrored)
+  }
+
+  // What's showing now sets the par if it beats the one that's kept.
+  claim if (old @own).get(id) is some(before) and not before.is_received {
+    (kept, carvings) = (before.mirrored(), @works.get(id)?.carvings else [])
+    is_best =
+      solves(carvings, kept.shape) and not (kept.par() is some(par) and par <= carvings.size)
+    @own.get(id)?.solution == if is_best { some(carvings) } else { kept.solution }
+  }
+
+  claim result
+    == if (old @own).get(id)?.par() is some(was) { @own.get(id)?.par() is some(par) and par <= was }
+
   own = @own.get(id) else return true
   if own.is_received { return true }
   carvings = @carvings_on(own.to_slope(id)).map(Carving.mirrored)
-  var mirrored = OwnSlope.made(own.name, own.shape.mirrored())
-
-  // Odd units and ties go left whichever way a slope faces, so its par has to be tried again. If
-  // the water runs down the middle, the carvings may solve it just as they were.
-  if own.solution is some(solution) {
-    mirrored.offer(solution)
-    mirrored.offer(solution.map(Carving.mirrored))
-  }
-
+  var mirrored = own.mirrored()
   mirrored.offer(carvings)
+  proof mirrors_safely(own.shape)
+  prove has_no_repeats(carvings)
+  prove every carving in carvings { mirrored.to_slope(id).allows(carving) }
   keeps_par =
     own.par() is none or (mirrored.par() is some(par) and own.par() is some(was) and par <= was)
   @works[id] = Work { carvings, best: mirrored.solution?.size }
   @own[id] = mirrored
   keeps_par
+}
+
+// Nothing calls this. It's here for its claim: mirroring twice gives back the shape and carvings.
+pub fn Progress.mirror_twice(edit self, id: OwnId) {
+  claim if (old @own).get(id) is some(before) {
+    @own.get(id) is some(after)
+      and after.shape == before.shape
+      and @carvings_on(after.to_slope(id)) == (old self).carvings_on(before.to_slope(id))
+  }
+
+  own = @own.get(id) else return
+  carvings = @carvings_on(own.to_slope(id))
+  proof mirrors_back(own.shape, carvings)
+  if own.is_received { return }
+  _ = @mirror(id)
+  halfway = @carvings_on(@own[id].to_slope(id))
+  prove halfway == carvings.map(Carving.mirrored)
+  prove halfway.map(Carving.mirrored) == carvings
+  _ = @mirror(id)
+  last = @carvings_on(@own[id].to_slope(id))
+  prove last == halfway.map(Carving.mirrored)
 }
 
 // What Undo and Redo bring back. `own` is none on the eight.

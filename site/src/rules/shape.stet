@@ -1,4 +1,5 @@
 // The springs, monkeys and crags that a player lays out, and the rules that they have to keep.
+import ./carving { Carving }
 import ./flow { Spring }
 import ./grid { Spot }
 import ./monkey { Monkey, rank }
@@ -35,11 +36,34 @@ pub fn Shape.to_slope(self) -> Slope {
 }
 
 pub fn Shape.mirrored(self) -> Shape {
+  claim result.springs.size == @springs.size and every at, spring in @springs {
+    result.springs[at] == Spring { ..spring, spot: spring.spot.mirrored() }
+  }
+
+  claim result.monkeys.size == @monkeys.size and every at, monkey in @monkeys {
+    result.monkeys[at] == Monkey { ..monkey, home: monkey.home.mirrored() }
+  }
+
+  claim result.crags == @crags.map(crag => crag.mirrored())
+
   Shape {
     springs: @springs.map(spring => Spring { ..spring, spot: spring.spot.mirrored() }),
     monkeys: @monkeys.map(monkey => Monkey { ..monkey, home: monkey.home.mirrored() }),
     crags: @crags.map(Spot.mirrored),
   }
+}
+
+// Mirroring can't break a rule of shaping, or leave a carving where it isn't allowed.
+pub proof fn mirrors_safely(shape: Shape) {
+  claim if is_lawful(shape) { is_lawful(shape.mirrored()) }
+  claim every carving: Carving {
+    shape.mirrored().to_slope().allows(carving.mirrored()) == shape.to_slope().allows(carving)
+  }
+}
+
+pub proof fn mirrors_back(shape: Shape, carvings: [Carving]) {
+  claim shape.mirrored().mirrored() == shape
+  claim carvings.map(Carving.mirrored).map(Carving.mirrored) == carvings
 }
 
 // What's wrong with a shape, or with a change to one.
