@@ -71,3 +71,80 @@ that these parts are only tested.
 - `Progress.carve` wipes the best score. The claim on scores is on `record`, which `carve` calls.
 - `solves` turns down any solution of ten carvings or more. The claims on par call it too.
 - `Stroke.change` never fills in a carving that's gone over again.
+
+## 2027-01-08, at efc00b3
+
+A second review of the same code, which looked where the first didn't. The first one's bugs are
+still open, and aren't repeated here.
+
+### Bugs, worst first
+
+**1. A double click on a dialog's button also carves or shapes the slope behind it.** That can
+change another slope, or cost a par. The two clicks were about 0.2 seconds apart.
+
+- Input: solve First Soak with pools at (4,4) and (4,5). Make a slope, press "Delete this slope",
+  and double-click "Delete".
+- Right answer: First Soak shows, with its two pools. README.md says that deleting one slope leaves
+  every other's carvings as they were, and the ticket for making slopes had that under "Must hold".
+- What it did: at 1280×800, First Soak gained a pool at (3,4), and fell from "3 of 3 content" to
+  "1 of 3". The pool was still there after a reload. Where there was a pool at (3,4) already, it was
+  filled in. It's the same at 1366×650 and 1920×950, and a double tap at 390×800 carves (1,7).
+- Second input, at 1280×800: copy First Soak, solve it for par 2, and press Start over. Go to Shape,
+  press Share, and double-click "Done".
+- Right answer: the dialog closes, and the slope keeps its shape and par 2.
+- What it did: it placed a spring, and showed "no par yet", with no notice. Undo mends that, but
+  after a reload the par was gone, and Share said to solve the slope first. "Cancel" in Rename
+  costs the par in the same way, and "Make it" gives a slope from bare snow a spring.
+
+**2. Minerals that couldn't be saved aren't tried again, and are lost.** It takes just one tab.
+
+- Input: on First Soak, carve a pool at (2,4), and wait 14 seconds for its band of Rust. Carve
+  (2,5), and fill localStorage before the next layer is due. Wait 16 seconds, by when both pools'
+  bands of Coral have stopped growing. Make room, wait 30 seconds, go to slope 2, and reload.
+- Right answer: both pools' Coral is saved soon after there's room. README.md says "If a save fails,
+  the page says so and keeps trying", and allows for losing minerals only in a crash.
+- What it did: the save still had only the Rust at (2,4), before the reload and after it. "Your
+  changes couldn't be saved on this device." stayed up for all of the 40 seconds that there was
+  room, even once the change of slope had been saved.
+
+**3. The mountain vanishes when the browser's graphics restart,** as they do if a driver is reset.
+
+- Input: open the page in Chromium with accelerated canvases (`--use-angle=swiftshader
+  --enable-unsafe-swiftshader --ignore-gpu-blocklist --enable-gpu-rasterization`), and send it
+  DevTools' `Browser.crashGpuProcess`. All four canvases get `contextlost` and `contextrestored`.
+- Right answer: the same picture as before, since the browser has given the canvases back.
+- What it did: the sky, the ledges and the river were gone, so the springs, crags and monkeys hung
+  on plain dark blue. The water's key lost its colors too. Both were still blank after 15 seconds
+  and a change of slope. Resizing the window brought back the mountain, but not the key. No work
+  was lost.
+
+### For the owner to decide
+
+- **A save that's cut short loses every slope that the player has made.** With three made slopes,
+  cutting off its last 20 characters left none, with the notice. README.md says so, and a ticket
+  allowed it, but that was before players could make slopes. The text is set aside, and nothing on
+  the page gets it back.
+- **A made slope is lost if only its `is_received` is damaged,** as by changing `false` to `0`. The
+  notice shows. README.md gives only a bad name or shape as a cause, and both could be read.
+- **A made slope can be solved and still have no par.** Change "pool" to "poll" in its saved
+  `solution`, while carvings that solve it are showing. The page says both "Everyone is warm." and
+  "no par yet", and Share says to solve it first.
+
+### What was tried, and held
+
+All of it was on the built page in Chromium.
+
+- About 1,600 random steps shared between two windows, one by mouse and one by touch at 390 wide:
+  carving, shaping, typing settings, undoing, making, deleting and reloading. The windows agreed
+  after each step, no other slope changed, and nothing threw.
+- Storage that's blocked altogether. A link still opens, play and Undo work, and the page warns.
+- Leaving the page and coming Back after another tab has saved. A link pasted into an open tab, and
+  then Back and Forward. One link in three tabs at once, and a link on top of an old release's save.
+- A crash with three tabs reopened at once, and a crash just after deleting a slope.
+- Saves that are empty, `null` or `[]`, or have huge numbers. Damage nine times over, of which each
+  text was set aside. Undo just after damage, and after dismissing the notice.
+- Names that are invisible or right to left, or hold a NUL or half an emoji, through a reload and a
+  link. Shortcuts after the focused button has been disabled or removed.
+- Twelve window sizes from 320×568 to 1920×950, with phones on their sides, in Shape and when
+  solved. No control covered a spot or ran off the side, though some run off at 280 wide. With 53
+  carvings on a phone, the labels could all be read and covered no face.
