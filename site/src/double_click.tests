@@ -1,6 +1,11 @@
-import test_tabs { BrowserTab, css, open_blank_tab, wait }
-import ./helpers { drag, make_slope, readout_at, title }
-import ./scene/layout { Point }
+import json
+import test_tabs { BrowserTab, css, open_blank_tab, role, wait }
+import ./helpers { click_at, drag, make_slope, pixel_of, readout_at, slope_canvas, title }
+import ./rules/mountain { slopes }
+import ./rules/own { OwnSlope }
+import ./rules/progress { Progress }
+import ./rules/shape { Shape }
+import ./scene/layout { Point, place }
 
 with test_tabs
 
@@ -86,4 +91,85 @@ test "a double click on Done, Cancel or Make it places no spring" {
   tab.type("Name", "Bare")
   press_twice(tab, :desktop, "Make it")
   expect title(tab)[0] == "Bare" and springs_saved(tab) == 2 and tab.is_disabled("Undo")
+}
+
+// In a window of this size, the button that closes it is over a spot that can be carved.
+table Cover | closer: Str       | width: Int | height: Int {
+  making    | "Cancel"          | 1280       | 800
+  renaming  | "Rename"          | 390        | 800
+  sharing   | "Done"            | 1280       | 800
+  deleting  | "Cancel"          | 390        | 800
+  menu      | "Old Made, par 3" | 390        | 800
+  toast     | "Dismiss"         | 390        | 560
+  warning   | "Dismiss"         | 390        | 560
+}
+
+fn cover_slope(tab: BrowserTab, cover: Cover) {
+  tab.resize(cover.width, cover.height)
+  match cover {
+    :making => tab.click("Make a slope")
+    :renaming => tab.click("Rename this slope")
+    :sharing => tab.click("Share")
+    :deleting => tab.click("Delete this slope")
+    :menu => tab.click("Your slopes")
+    :toast => tab.visit("/#mangled")
+    :warning => {
+      tab.set_storage_full(true)
+      click_at(tab, 6, 0)
+    }
+  }
+}
+
+// The last of its six slopes is showing, and is solved. A fall can be carved even at a stone.
+fn open_with_slopes(device: Device) -> BrowserTab {
+  tab = open_on(device)
+  var progress = Progress {}
+  for at, name in ["A", "B", "C", "D", "E", "Old"] {
+    expect progress.add("own-{at}", OwnSlope.made(name, Shape.of_slope(slopes[0])))
+  }
+
+  tab.store(:unsent, "progress", json.encode(progress))
+  drag(tab, (2, 3), (2, 5))
+  tab.click("Fall")
+  tab
+}
+
+// The first press closes something, and the next two stray a little, as a finger's do. A second
+// after the first, a press there carves as usual.
+fn expect_just_a_fresh_press_carves(tab: BrowserTab, device: Device, point: Point, target: Str) {
+  before = title(tab)
+  press(tab, device, point, target: target)
+  expect title(tab) == before
+  for stray in [4.0, -9.0] {
+    wait(200ms)
+    press(tab, device, point.moved(stray, stray))
+    expect title(tab) == before
+  }
+
+  wait(600ms)
+  press(tab, device, point)
+  expect title(tab) != before
+  tab.press("ctrl+z")
+}
+
+test "whatever lies over the slope, a double click that closes it changes nothing there" {
+  set_time_limit(240s)
+  device = each(Device.all)
+  tab = open_with_slopes(device)
+  for cover in Cover.all {
+    cover_slope(tab, cover)
+    expect_just_a_fresh_press_carves(tab, device, middle_of(tab, cover.closer), cover.closer)
+  }
+}
+
+test "nor does a double click that closes a dialog or a menu from beside it" {
+  set_time_limit(240s)
+  device = each(Device.all)
+  tab = open_with_slopes(device)
+  for (cover, target) in [(Cover.renaming, role(:dialog)), (Cover.menu, css("main"))] {
+    cover_slope(tab, cover)
+    box = tab.bounding_box(slope_canvas())
+    point = pixel_of(tab, place(6, 8)).moved(box.x, box.y)
+    expect_just_a_fresh_press_carves(tab, device, point, target)
+  }
 }
