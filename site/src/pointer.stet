@@ -1,4 +1,5 @@
 // Carving and shaping with a mouse or a finger.
+import ./double_click
 import ./game
 import ./scene/layout { Camera, Point, aim_nearest, is_on_slope }
 import ./workbench
@@ -7,6 +8,7 @@ import ./workbench
 var dragger = 0
 
 pub fn press(event: PointerEvent) {
+  if not double_click.is_fresh(event.client_x, event.client_y, event.time_stamp) { return }
   if event.button != 0 or game.is_dragging { return }
   @dragger = event.id
   move(event)

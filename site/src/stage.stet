@@ -1,6 +1,7 @@
 // The picture is three canvases, one over another: the backdrop, the slope and the air.
 import browser
 import ./deposits
+import ./double_click
 import ./game
 import ./keyboard
 import ./motion
@@ -102,7 +103,7 @@ fn paint_names(pen: Pen) {
 }
 
 pub view Stage() {
-  <div class="picture">
+  <div class="picture" on.mount={double_click.watch_clicks()}>
     <canvas
       id="backdrop"
       width="0"
