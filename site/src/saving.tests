@@ -1,5 +1,9 @@
-import test_tabs { BrowserTab, wait }
-import ./helpers { click_at, open_game, readout_at, title }
+import json
+import random
+import test_tabs { BrowserTab, css, wait }
+import ./helpers { click_at, drag, listed, make_slope, open_game, readout_at, title, visit_own }
+import ./rules/grid { Spot }
+import ./rules/progress { Progress }
 
 with test_tabs
 
@@ -53,4 +57,75 @@ test "when both tabs' saves have failed, both are saved once there's room" {
   for tab in [first, second] { tab.set_storage_full(false) }
   wait(20s)
   expect_pools([first, second], [0, 2, 6])
+}
+
+fn saved(tab: BrowserTab) -> Progress {
+  json.decode<Progress>(tab.stored(:unsent, "progress") else "")
+}
+
+// These are all on slopes that both tabs have, and none undoes another.
+type Deed = carve | score | make | shape | rename
+
+// `number` is 0 for one tab and 1 for the other, and keeps their work apart.
+fn do_deed(tab: BrowserTab, number: Int, deed: Deed) {
+  match deed {
+    :carve => {
+      tab.click("Thin Water")
+      click_at(tab, 6, 3 + number)
+    }
+    :score => {
+      // The second tab's pool would spoil the first's score, if that were worked out afresh.
+      tab.click(css("nav button", text: "1"))
+      if number == 0 {
+        for _ in 0..2 { drag(tab, (4, 4), (4, 5)) }
+      } else {
+        click_at(tab, 3, 4)
+      }
+    }
+    :make => make_slope(tab, "New {number}")
+    :shape => {
+      visit_own(tab, 1)
+      tab.click("Shape")
+      tab.click("Crag")
+      click_at(tab, 6, 7 + number)
+    }
+    :rename => {
+      visit_own(tab, 1 + number)
+      tab.click("Rename this slope")
+      tab.type("Name", "Renamed {number}")
+      tab.click("Rename")
+    }
+  }
+}
+
+test "whatever two tabs do while storage fills and empties, all of it is saved in the end" {
+  set_time_limit(240s)
+  var dice = random.new(each(1, 2, 3))
+  first = open_slowly()
+  for name in ["One", "Two"] { make_slope(first, name) }
+  tabs = [first, open_slowly()]
+  var deeds = [0, 1].flat_map(number => Deed.all.map(deed => (number, deed)))
+  dice.shuffle(edit deeds)
+
+  // The score is set before the first tab can hear of the pool that would spoil it.
+  deeds.sort_by(it => it != (0, Deed.score))
+  for (number, deed) in deeds {
+    // A small save can fit where a larger one doesn't, so the second tab sometimes has room.
+    for tab in tabs { tab.set_storage_full(number == 0 or dice.below(2) == 0) }
+    do_deed(tabs[number], number, deed)
+    for tab in tabs { tab.set_storage_full(true) }
+    wait(1s * dice.below(4))
+  }
+
+  for tab in tabs { tab.set_storage_full(false) }
+  wait(10s)
+  all = saved(first)
+  names = all.own.values().map(own => own.name)
+  expect names.sorted() == ["New 0", "New 1", "Renamed 0", "Renamed 1"]
+  expect Set.of(all.own.values()[0].shape.crags) == Set.of([Spot(6, 7), Spot(6, 8)])
+  expect Set.of(all.works["Thin Water"].carvings.map(it => it.spot))
+    == Set.of([Spot(6, 3), Spot(6, 4)])
+  expect all.works["First Soak"].carvings.map(it => it.spot) == [Spot(3, 4)]
+  expect all.works["First Soak"].best == 2
+  expect title(tabs[0]) == title(tabs[1]) and listed(tabs[0]) == listed(tabs[1])
 }
