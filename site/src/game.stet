@@ -3,7 +3,9 @@ import page
 import storage
 import extra/undo
 import widgets/toasts
+import ./retry { keep_trying }
 import ./rules/carving { Carving }
+import ./rules/edits { Deed, Edit, Reply, Unsaved }
 import ./rules/mountain { slopes }
 import ./rules/outcome { Outcome }
 import ./rules/own { Name, OwnId, OwnSlope }
@@ -32,6 +34,10 @@ live salvaged = storage.slot(
 // After a failed save the damaged text is still there, but `saved` has something newer in memory.
 live is_damaged = @saved.is_unreadable and not @saved.has_failed
 
+// What `saved` has only in memory, since it couldn't be saved, and the text that it was added to.
+var unsaved = Unsaved()
+var edited_text: Text? = none
+
 var history = undo.History<Snapshot>.new()
 
 pub var tool = Tool.pool
@@ -48,7 +54,7 @@ pub live slope = @progress.slope(@progress.current) else slopes[0]
 pub live own: OwnSlope? = @progress.own.get(@slope.id())
 
 live carvings = @progress.carvings_on(@slope)
-live snapshot = Snapshot { own: @own, carvings: @carvings }
+live snapshot = @progress.snapshot(@slope.id())
 
 pub live is_shaping = @shaped_id == @slope.id()
 pub live is_dragging = @drag_start is not none
@@ -82,7 +88,7 @@ pub fn next_unsolved(number: Int) -> Text? {
 pub fn visit(id: Str) {
   if id == @slope.id() { return }
   leave_slope()
-  save(it => it.current = id)
+  _ = save(id, :visit)
 }
 
 fn leave_slope() {
@@ -101,8 +107,7 @@ fn new_id() -> OwnId { "own-{page.uuid()}" }
 
 // Returns false if there's no room for another.
 pub fn make(name: Name, shape: Shape) -> Bool {
-  id = new_id()
-  if not save(it => it.add(id, OwnSlope.made(name, shape))) { return false }
+  if save(new_id(), :add(OwnSlope.made(name, shape))) == :no_room { return false }
   leave_slope()
   set_shaping(true)
   true
@@ -110,17 +115,17 @@ pub fn make(name: Name, shape: Shape) -> Bool {
 
 // Returns false if it's new, and there's no room for it.
 pub fn receive(sent: OwnSlope) -> Bool {
-  (id, showing) = (new_id(), @slope.id())
-  is_shown = save(it => it.receive(id, sent))
+  showing = @slope.id()
+  is_shown = save(new_id(), :add(sent)) != :no_room
   if @slope.id() != showing { leave_slope() }
   is_shown
 }
 
-pub fn rename(id: Str, name: Name) { save(it => it.rename(id, name)) }
+pub fn rename(id: Str, name: Name) { _ = save(id, :rename(name)) }
 
 pub fn delete(id: OwnId) {
   if id == @slope.id() { leave_slope() }
-  save(it => it.delete(id))
+  _ = save(id, :delete)
 }
 
 // The history is of one slope as this tab left it, and would do harm anywhere else.
@@ -150,23 +155,22 @@ fn carve(next: [Carving]) {
   cancel_stroke()
   if next == @carvings { return }
   @history.record(@snapshot)
-  (id, seen) = (@slope.id(), @carvings)
-  save(it => it.carve(id, seen, next))
+  _ = save(@slope.id(), :carve(next))
 }
 
 pub fn reshape(step: Step) {
-  (id, shape) = (@slope.id(), @own?.shape else return)
+  shape = @own?.shape else return
   if after_step(shape, step) == shape { return }
   @history.record(@snapshot)
-  save(it => it.reshape(id, step))
+  if save(@slope.id(), :reshape(step)) is :refused(flaw) { fail flaw }
 }
 
 // Returns false if it costs the slope its par.
 pub fn mirror() -> Bool {
-  (id, shape) = (@slope.id(), @own?.shape else return true)
+  shape = @own?.shape else return true
   if shape.mirrored() == shape and @carvings.map(Carving.mirrored) == @carvings { return true }
   @history.record(@snapshot)
-  save(it => it.mirror(id))
+  save(@slope.id(), :mirror) != :cost_par
 }
 
 pub fn step_back() {
@@ -182,16 +186,35 @@ pub fn step_forward() {
 
 fn restore(wanted: Snapshot) {
   cancel_stroke()
-  (id, seen) = (@slope.id(), @snapshot)
-  save(it => it.restore(id, seen, wanted))
+  _ = save(@slope.id(), :restore(wanted))
 }
 
-fn save<R: Owned, E>(make_change: pure fn(edit Progress) -> R fails E) -> R fails E {
+fn save(id: Str, deed: Deed) -> Reply {
+  made = Edit { id, seen: @progress.snapshot(id), deed }
+  catch_up()
+
   // This tab may not have heard of the damage yet.
   @saved.read_again()
   @salvaged.read_again()
   if @is_damaged { @saved.set(@salvaged.value) }
-  @saved.change(make_change)
+  reply = @saved.change(it => made.apply_to(edit it))
+  if @saved.has_failed and reply is :done | :cost_par { @unsaved.add(made) }
+  reply
+}
+
+// Tries a failed save again. Until that works, `saved` doesn't take in what other tabs have saved.
+fn catch_up() {
+  text = Storage.get(:unsent, "progress")
+  if @saved.has_failed and text == @edited_text {
+    @saved.set(@saved.value)
+  } else if @saved.has_failed {
+    forget_steps()
+    theirs = if text is some(found) { read_save(found) } else { none }
+    @saved.set(@unsaved.added_to(theirs else @older_save.value, @saved.value))
+  }
+
+  @edited_text = text
+  if not @saved.has_failed { @unsaved = Unsaved() }
 }
 
 task report_lost_work {
@@ -199,15 +222,11 @@ task report_lost_work {
 
   notice = "Some of your saved work couldn't be read."
   _ = await toasts.show_with_button(notice, "OK", kind: :warning, duration: 0s)
-  save(it => it.has_lost_work = false)
+  _ = save(@slope.id(), :dismiss_notice)
 }
 
-// A save that failed stays in memory, and goes with the next one. The player may not make another.
 task retry_saving {
   run while @saved.has_failed
 
-  loop {
-    await sleep(5s)
-    save(_ => {})
-  }
+  await keep_trying(() => catch_up())
 }

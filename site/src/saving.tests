@@ -7,6 +7,8 @@ import ./rules/progress { Progress }
 
 with test_tabs
 
+const warning = "Your changes couldn't be saved on this device."
+
 fn open_slowly() -> BrowserTab {
   tab = open_game()
   tab.set_frame_rate(1)
@@ -128,4 +130,37 @@ test "whatever two tabs do while storage fills and empties, all of it is saved i
   expect all.works["First Soak"].carvings.map(it => it.spot) == [Spot(3, 4)]
   expect all.works["First Soak"].best == 2
   expect title(tabs[0]) == title(tabs[1]) and listed(tabs[0]) == listed(tabs[1])
+}
+
+test "catching up with another tab's save ends Undo, and a later failure is warned of afresh" {
+  set_time_limit(120s)
+  (first, second) = (open_slowly(), open_slowly())
+  first.set_storage_full(true)
+  click_at(first, 6, 2)
+  first.click("Dismiss")
+  first.set_storage_full(false)
+  click_at(second, 6, 6)
+  wait(5s)
+  expect title(first)[1] == "2 carvings, par 2" and first.is_disabled("Undo")
+  first.set_storage_full(true)
+  click_at(first, 6, 3)
+  expect first.is_visible(warning)
+  first.set_storage_full(false)
+  wait(5s)
+  expect title(second)[1] == "3 carvings, par 2" and not first.is_visible(warning)
+}
+
+test "unsaved work is added to what can be read of a save that's damaged meanwhile" {
+  set_time_limit(120s)
+  tab = open_slowly()
+  for column in [0, 1] { click_at(tab, 6, column) }
+  damaged = (tab.stored(:unsent, "progress") else "").replace(`"column":1`, `"column":9`)
+  tab.set_storage_full(true)
+  click_at(tab, 6, 2)
+  tab.set_storage_full(false)
+  tab.store(:unsent, "progress", damaged)
+  wait(5s)
+  expect tab.is_visible("Some of your saved work couldn't be read.")
+  expect tab.stored(:unsent, "progress.unread") == damaged
+  expect_pools([tab], [0, 2])
 }

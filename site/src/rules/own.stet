@@ -32,6 +32,11 @@ pub fn OwnSlope.made(take name: Name, take shape: Shape) -> OwnSlope {
 
 pub fn OwnSlope.par(self) -> Int? { @solution?.size }
 
+// No par at all is the worst.
+pub spec fn OwnSlope.is_as_good_as(self, other: OwnSlope) -> Bool {
+  if other.par() is some(theirs) { @par() is some(par) and par <= theirs }
+}
+
 pub fn OwnSlope.to_slope(self, id: Str) -> Slope {
   // Whatever par the page shows, a player can reach it on the slope that the page shows.
   claim if result.par is some(par) {

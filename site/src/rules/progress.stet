@@ -254,6 +254,10 @@ pub fn Progress.mirror_twice(edit self, id: OwnId) {
 // What Undo and Redo bring back. `own` is none on the eight.
 pub data Snapshot { own: OwnSlope?, carvings: List<Carving> }
 
+pub fn Progress.snapshot(self, id: Str) -> Snapshot {
+  Snapshot { own: @own.get(id), carvings: @slope(id).map(slope => @carvings_on(slope)) else [] }
+}
+
 // Undoes or redoes a step. Only one that changed the shape brings back a par.
 pub fn Progress.restore(edit self, id: Str, seen: Snapshot, wanted: Snapshot) {
   claim differs_only_on(id, self, old self)
@@ -265,6 +269,33 @@ pub fn Progress.restore(edit self, id: Str, seen: Snapshot, wanted: Snapshot) {
   }
 
   @carve(id, seen.carvings, wanted.carvings)
+}
+
+// Takes in a score from another tab's version of a slope, and the par too if the player made it.
+pub fn Progress.keep_score(edit self, id: Str, best: Size?, version: read OwnSlope?) {
+  claim differs_only_on(id, self, old self)
+  claim @works.get(id)?.carvings == (old @works).get(id)?.carvings
+
+  // The better of the two stands.
+  claim if (old @own).get(id)?.is_received != false and (old @works).get(id) is some(work) {
+    @works.get(id)?.best
+      == if best is some(ours) and not (work.best is some(it) and it <= ours) { best } else { work.best }
+  }
+
+  claim if (old @own).get(id) is some(before) {
+    @own.get(id) is some(after)
+      and after.shape == before.shape
+      and after.is_as_good_as(before)
+      and if version is some(ours) and ours.shape == before.shape and not before.is_received {
+        after.is_as_good_as(ours)
+      }
+  }
+
+  if edit @own.get(id) is some(own) and not own.is_received {
+    if version is some(other) and other.shape == own.shape { own.offer(other.solution else return) }
+  } else if best is some(fewest) and edit @works.get(id) is some(work) {
+    work.best = min(fewest, work.best else fewest)
+  }
 }
 
 // Adds a slope and shows it. Returns false if there's no room.

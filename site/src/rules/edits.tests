@@ -1,0 +1,170 @@
+import random
+import ./grid { Spot }
+import ./mountain { slopes }
+import ./progress { Work }
+import ./shape { Shape }
+
+const soak = "First Soak"
+const mine = "own-1"
+
+fn pool(level: Int, column: Int) -> Carving { Carving(Spot(level, column), :pool) }
+
+const solution: List<Carving> = [pool(4, 4), pool(4, 5)]
+const soak_copy = OwnSlope.made("Mine", Shape.of_slope(slopes[0]))
+const from_link = OwnSlope { ..soak_copy, solution, is_received: true }
+
+// A tab that can't save.
+data Tab { progress: Progress, unsaved: Unsaved = Unsaved() }
+
+fn Tab.play(edit self, id: Str, deed: Deed) {
+  made = Edit { id, seen: @progress.snapshot(id), deed }
+  if made.apply_to(edit @progress) is :done | :cost_par { @unsaved.add(made) }
+}
+
+fn Tab.added_to(self, other: Tab) -> Progress { @unsaved.added_to(other.progress, @progress) }
+
+fn two_tabs(slope_count: Int = 1) -> (Tab, Tab) {
+  var progress = Progress {}
+  for number in 1..=slope_count { expect progress.add("own-{number}", soak_copy) }
+  (Tab { progress }, Tab { progress })
+}
+
+test "a score or a par stands, though the other tab's carvings would have spoiled it" {
+  id = each(soak, mine)
+  var (ours, theirs) = two_tabs()
+  ours.play(id, :carve(solution))
+  ours.play(id, :carve([pool(6, 0)]))
+  theirs.play(id, :carve([pool(3, 4)]))
+  both = ours.added_to(theirs)
+  expect Set.of(both.snapshot(id).carvings) == Set.of([pool(3, 4), pool(6, 0)])
+  expect if id == soak { both.works[id].best == 2 } else { both.own[id].par() == 2 }
+}
+
+test "a pool that's carved and filled in, or undone, doesn't fill in the other tab's" {
+  var (ours, theirs) = two_tabs()
+  bare = ours.progress.snapshot(soak)
+  ours.play(soak, :carve([pool(6, 0)]))
+  ours.play(mine, :visit)
+  ours.play(soak, :visit)
+  ours.play(soak, each(Deed.carve([]), Deed.restore(bare)))
+  theirs.play(soak, :carve([pool(6, 0)]))
+  expect ours.added_to(theirs).snapshot(soak).carvings == [pool(6, 0)]
+}
+
+test "a change of shape that was undone costs the other tab nothing, and one that's redone is kept" {
+  var (ours, theirs) = two_tabs()
+  before = ours.progress.snapshot(mine)
+  ours.play(mine, :reshape(:place(Spot(4, 4), :crag)))
+  after = ours.progress.snapshot(mine)
+  ours.play(mine, :restore(before))
+  theirs.play(mine, :reshape(:place(Spot(6, 8), :crag)))
+  theirs.play(mine, :carve(solution))
+  expect ours.added_to(theirs).snapshot(mine) == theirs.progress.snapshot(mine)
+  ours.play(mine, :restore(after))
+  expect ours.added_to(theirs).own[mine].shape.crags
+    == soak_copy.shape.crags + [Spot(6, 8), Spot(4, 4)]
+}
+
+test "where both tabs put a piece on one spot, the saved one stays, whatever became of the other" {
+  var (ours, theirs) = two_tabs()
+  spot = Spot(6, 8)
+  ours.play(mine, :reshape(:place(spot, :spring(3, 20))))
+  steps: List<Step> = [:remove(spot), :move(spot, Spot(6, 0)), :change(spot, :spring(4, 20))]
+  ours.play(mine, :reshape(each(steps)))
+  theirs.play(mine, :reshape(:place(spot, :spring(9, 90))))
+  expect ours.added_to(theirs) == theirs.progress
+}
+
+test "if each tab adds the fiftieth slope, both are kept" {
+  var (ours, theirs) = two_tabs(slope_count: 49)
+  ours.play("own-ours", :add(each(soak_copy, from_link)))
+  ours.play("own-ours", :carve(solution))
+  theirs.play("own-theirs", :add(soak_copy))
+  both = ours.added_to(theirs)
+  expect both.own.keys()[49..] == ["own-theirs", "own-ours"]
+  expect both.snapshot("own-ours") == ours.progress.snapshot("own-ours")
+}
+
+test "a link that both tabs opened is one slope with the work of both, unless one deleted it" {
+  var (ours, theirs) = two_tabs()
+  ours.play("own-ours", :add(from_link))
+  ours.play("own-ours", :carve(solution))
+  theirs.play("own-theirs", :add(from_link))
+  theirs.play("own-theirs", :carve([pool(3, 4)]))
+  both = ours.added_to(theirs)
+  expect both.own.keys() == [mine, "own-theirs"] and both.current == "own-theirs"
+  expect both.works["own-theirs"] == Work { carvings: solution + [pool(3, 4)], best: 2 }
+  ours.play("own-ours", :delete)
+  expect ours.added_to(theirs).snapshot("own-theirs").carvings.has(pool(3, 4))
+}
+
+test "a slope that either tab deleted stays deleted" {
+  var (ours, theirs) = two_tabs()
+  ours.play(mine, :carve(solution))
+  theirs.play(mine, :delete)
+  for both in [ours.added_to(theirs), theirs.added_to(ours)] {
+    expect both.own.is_empty() and both.works.is_empty()
+  }
+}
+
+// Takes steps of every kind on one of the eight, and on the slopes whose ids end in `suffix`.
+fn Tab.play_at_random(edit self, edit dice: random.Rng, suffix: Str) {
+  var history = List<Snapshot>(), id: Text = soak
+  for number in 0..dice.below(25) {
+    (seen, spot) = (@progress.snapshot(id), Spot(3 + dice.below(3), 3 + dice.below(3)))
+    is_own = seen.own is not none
+    match dice.below(12) {
+      0 | 1 => {
+        ids = @progress.own.keys().filter(it => it.ends_with(suffix))
+        (id, history) =
+          (if ids.get(dice.below(ids.size + 1)) is some(own) { "{own}" } else { soak }, [])
+        @play(id, :visit)
+      }
+      2 => {
+        (id, history) = ("own-{number}-{suffix}", [])
+        @play(id, :add(soak_copy))
+      }
+      3 if is_own => @play(id, if dice.below(3) == 0 { :delete } else { :rename("{number}") })
+      4 => @play(id, :restore(history.pop() else continue))
+      else => {
+        history.push(seen)
+        steps: List<Deed> = [:mirror, :reshape(:place(spot, :crag)), :reshape(:remove(spot))]
+        if is_own and dice.below(3) == 0 {
+          @play(id, steps[dice.below(3)])
+        } else {
+          added = Carving(spot, :pool)
+          kept = seen.carvings.filter(it => it != added)
+          @play(id, :carve(if kept == seen.carvings { kept + [added] } else { kept }))
+        }
+      }
+    }
+  }
+}
+
+fn best_on(progress: Progress, id: Str) -> Int { progress.works.get(id)?.best else Int.max_value() }
+
+test "whatever two tabs do, each keeps its own slopes, and a shared one has the work of both" (
+  seed: u32,
+) {
+  set_time_limit(120s)
+  var dice = random.new(seed)
+  var (ours, theirs) = two_tabs(slope_count: 2)
+  ours.play_at_random(edit dice, "1")
+  theirs.play_at_random(edit dice, "2")
+  both = ours.added_to(theirs)
+  for (tab, suffix) in [(ours, "1"), (theirs, "2")] {
+    ids = tab.progress.own.keys().filter(it => it.ends_with(suffix))
+    expect both.own.keys().filter(it => it.ends_with(suffix)) == ids
+    for id in ids {
+      (kept, made) = (both.snapshot(id), tab.progress.snapshot(id))
+      expect Set.of(kept.carvings) == Set.of(made.carvings)
+      expect kept.own?.name == made.own?.name and kept.own?.shape == made.own?.shape
+      expect kept.own?.par() == made.own?.par()
+    }
+
+    expect best_on(both, soak) <= best_on(tab.progress, soak)
+  }
+
+  expect Set.of(both.snapshot(soak).carvings)
+    == Set.of(ours.progress.snapshot(soak).carvings + theirs.progress.snapshot(soak).carvings)
+}
