@@ -170,3 +170,27 @@ test "an unreadable crust or entry in the minerals' save costs only itself" {
   expect saved_layers(tab, Spot(6, 0), slope_name: "Thin Water") == 6
   expect tab.stored(:local, "minerals.unread") == damaged
 }
+
+const warning = "Your changes couldn't be saved on this device."
+
+fn saved_bands(tab: BrowserTab, spot: Spot) -> List<(Str, Int)> {
+  found = json.decode<Deposits>(tab.stored(:local, "minerals") else "")
+  bands_at(found.crusts_on("First Soak"), spot)
+    .map(band => (band.mineral.label, Int(band.thickness)))
+}
+
+test "bands that finished growing while storage was full are saved once there's room" {
+  set_time_limit(120s)
+  tab = open_game()
+  tab.set_frame_rate(1)
+  click_at(tab, 2, 4)
+  wait(14s)
+  click_at(tab, 2, 5)
+  tab.set_storage_full(true)
+  wait(16s)
+  expect tab.is_visible(warning) and saved_bands(tab, Spot(2, 4)) == [("Rust", 8)]
+  tab.set_storage_full(false)
+  wait(10s)
+  expect saved_bands(tab, Spot(2, 4)) == [("Rust", 8), ("Coral", 8)]
+  expect saved_bands(tab, Spot(2, 5)) == [("Coral", 8)] and not tab.is_visible(warning)
+}
