@@ -1,5 +1,5 @@
 import test_tabs { BrowserTab, css, wait }
-import ./helpers { click_at, color_at, open_game, point_at, slope_canvas }
+import ./helpers { click_at, color_at, delete_slope, make_slope, open_game, point_at, slope_canvas }
 import ./rules/grid { Spot }
 import ./rules/minerals { Band, bands_at }
 import ./scene/layout { place }
@@ -193,4 +193,47 @@ test "bands that finished growing while storage was full are saved once there's 
   wait(10s)
   expect saved_bands(tab, Spot(2, 4)) == [("Rust", 8), ("Coral", 8)]
   expect saved_bands(tab, Spot(2, 5)) == [("Coral", 8)] and not tab.is_visible(warning)
+}
+
+// Gives "Mine" some minerals, and then with storage full, deletes it and lays three layers at
+// (2,4).
+fn fail_to_save_minerals(tab: BrowserTab) -> Deposits {
+  make_slope(tab, "Mine", copy_of: "First Soak")
+  tab.click("Carve")
+  click_at(tab, 2, 4)
+  wait(2s)
+  last_saved = json.decode<Deposits>(tab.stored(:local, "minerals") else "")
+  tab.set_storage_full(true)
+  delete_slope(tab)
+  click_at(tab, 2, 4)
+  wait(5s)
+
+  // No more layers will come along to save those.
+  tab.click("Start over")
+  last_saved
+}
+
+test "every unsaved change to the minerals is saved, and costs another tab none of its own" {
+  set_time_limit(240s)
+  tab = open_game()
+  tab.set_frame_rate(1)
+  var theirs = fail_to_save_minerals(tab)
+  tab.set_storage_full(false)
+
+  // Another tab may have saved some layers in the same pool, and in others.
+  layers = each(0, 1, 5)
+  if layers > 0 {
+    bands: List<Band> = [Band { mineral: :rust, thickness: layers }]
+    for id in ["First Soak", "Thin Water"] {
+      theirs.by_slope[id] = [Spot(2, 4), Spot(6, 0)].map(spot => Crust { spot, bands })
+    }
+
+    tab.store(:local, "minerals", json.encode(theirs))
+  }
+
+  wait(10s)
+  expect saved_layers(tab, Spot(2, 4)) == max(layers, 3) and not tab.is_visible(warning)
+  expect saved_layers(tab, Spot(6, 0)) == layers
+  expect saved_layers(tab, Spot(2, 4), slope_name: "Thin Water") == layers
+  expect not (tab.stored(:local, "minerals") else "").contains("own-")
 }

@@ -130,6 +130,7 @@ test "whatever two tabs do while storage fills and empties, all of it is saved i
   expect all.works["First Soak"].carvings.map(it => it.spot) == [Spot(3, 4)]
   expect all.works["First Soak"].best == 2
   expect title(tabs[0]) == title(tabs[1]) and listed(tabs[0]) == listed(tabs[1])
+  for tab in tabs { expect not tab.is_visible(warning) }
 }
 
 test "catching up with another tab's save ends Undo, and a later failure is warned of afresh" {
