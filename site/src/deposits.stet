@@ -2,7 +2,8 @@
 import json { Json }
 import storage
 import ./game
-import ./rules/minerals { Crust, deposit }
+import ./retry { keep_trying }
+import ./rules/minerals { Crust, deposit, merge_crusts }
 import ./rules/salvage { members, parse_loosely, readable_items }
 import ./rules/seating { Bath }
 
@@ -12,6 +13,15 @@ data Deposits { by_slope: Map<Text, List<Crust>> = Map() }
 Deposits is Json
 
 fn Deposits.crusts_on(self, id: Str) -> List<Crust> { @by_slope.get(id) else [] }
+
+// Adds the changes from `base` to `ours`. A slope that either tab has deleted stays deleted.
+fn Deposits.take_in(edit self, base: Deposits, ours: Deposits) {
+  @by_slope.retain((id, _) => ours.by_slope.has(id) or not base.by_slope.has(id))
+  for id, grown in ours.by_slope {
+    if base.by_slope.has(id) and not @by_slope.has(id) { continue }
+    @by_slope[id] = merge_crusts(base.crusts_on(id), grown, @crusts_on(id))
+  }
+}
 
 // Gives none if there's nothing wrong with the save, or nothing to be had from it.
 fn salvage_deposits(text: Str) -> Deposits? {
@@ -30,6 +40,9 @@ live salvaged = storage.slot("minerals", Deposits {}, from_text: salvage_deposit
 
 // They're saved apart from the carvings, so that a new layer doesn't clear another tab's Undo.
 live saved = storage.slot("minerals", @salvaged.value)
+
+// The saved text that `saved` has changes to, if it couldn't save them.
+var edited_text: Text? = none
 
 // A pool that's filled in keeps its crust under the snow, so Undo brings back its colors too.
 pub live crusts = @saved.value.crusts_on(game.slope.id())
@@ -52,11 +65,33 @@ fn add_layer(id: Str) {
   if grown == seen { return }
 
   // If another window has saved layers that this one hasn't heard of, those stand instead.
-  @saved.change(it => if it.crusts_on(id) == seen { it.by_slope[id] = copy grown })
+  save(it => if it.crusts_on(id) == seen { it.by_slope[id] = copy grown })
 }
 
-pub fn forget(id: Str) {
-  @saved.change(it => it.by_slope.retain((other, _) => other != id))
+pub fn forget(id: Str) { save(it => it.by_slope.retain((other, _) => other != id)) }
+
+fn save(make_change: pure fn(edit Deposits)) {
+  if not @saved.has_failed { @edited_text = Storage.get(:local, "minerals") }
+  @saved.change(make_change)
+}
+
+task retry_saving {
+  run while @saved.has_failed
+
+  await keep_trying(() => catch_up())
+}
+
+// Tries a failed save again. Until that works, `saved` doesn't take in what other tabs have saved.
+fn catch_up() {
+  text = Storage.get(:local, "minerals")
+  var newest = read_deposits(text else @edited_text else "")
+  newest.take_in(read_deposits(@edited_text else ""), @saved.value)
+  @edited_text = text
+  @saved.set(newest)
+}
+
+fn read_deposits(text: Str) -> Deposits {
+  json.try_decode<Deposits>(text) else salvage_deposits(text) else Deposits {}
 }
 
 fn deposit_if_visible(edit grown: List<Crust>, baths: [Bath]) {

@@ -205,12 +205,13 @@ fn save(id: Str, deed: Deed) -> Reply {
 // Tries a failed save again. Until that works, `saved` doesn't take in what other tabs have saved.
 fn catch_up() {
   text = Storage.get(:unsent, "progress")
-  if @saved.has_failed and text == @edited_text {
-    @saved.set(@saved.value)
-  } else if @saved.has_failed {
-    forget_steps()
-    theirs = if text is some(found) { read_save(found) } else { none }
-    @saved.set(@unsaved.added_to(theirs else @older_save.value, @saved.value))
+  if @saved.has_failed {
+    if text != @edited_text and text is some(newer) and read_save(newer) is some(theirs) {
+      forget_steps()
+      @saved.set(@unsaved.added_to(theirs, @saved.value))
+    } else {
+      @saved.set(@saved.value)
+    }
   }
 
   @edited_text = text

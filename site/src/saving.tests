@@ -165,3 +165,23 @@ test "unsaved work is added to what can be read of a save that's damaged meanwhi
   expect tab.stored(:unsent, "progress.unread") == damaged
   expect_pools([tab], [0, 2])
 }
+
+test "if room is made by removing the save itself, a tab that couldn't save writes all that it has" {
+  set_time_limit(120s)
+  tab = open_slowly()
+  click_at(tab, 6, 1)
+  click_at(tab, 2, 4)
+  wait(2s)
+  tab.set_storage_full(true)
+  click_at(tab, 2, 4)
+  click_at(tab, 6, 4)
+  wait(2s)
+  click_at(tab, 6, 4)
+  click_at(tab, 6, 0)
+  tab.set_storage_full(false)
+  tab.store(:unsent, "progress", none)
+  tab.store(:local, "minerals", none)
+  wait(10s)
+  expect (tab.stored(:local, "minerals") else "").contains("rust")
+  expect_pools([tab], [0, 1])
+}

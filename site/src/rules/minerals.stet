@@ -110,6 +110,47 @@ fn coat(edit crusts: List<Crust>, spot: Spot, mineral: Mineral) {
   crusts[at].add(mineral)
 }
 
+// Two tabs each added layers to `base`. They aren't added up, since more windows add no more.
+pub fn merge_crusts(base: [Crust], ours: [Crust], theirs: [Crust]) -> List<Crust> {
+  claim every spot: Spot {
+    (was, our, their) = (bands_at(base, spot), bands_at(ours, spot), bands_at(theirs, spot))
+    bands_at(result, spot) == merge_bands(was, our, their)
+  }
+
+  var merged = List<Crust>()
+  both = ours + theirs
+  for at, crust in both {
+    invariant every done in merged {
+      done.bands == merge_bands(
+        bands_at(base, done.spot),
+        bands_at(ours, done.spot),
+        bands_at(theirs, done.spot),
+      )
+    }
+
+    invariant every done in both[..at] { merged.any(it => it.spot == done.spot) }
+
+    spot = crust.spot
+    bands = merge_bands(bands_at(base, spot), bands_at(ours, spot), bands_at(theirs, spot))
+    if not merged.any(it => it.spot == spot) { merged.push(Crust { spot, bands }) }
+  }
+
+  merged
+}
+
+fn merge_bands(base: [Band], ours: [Band], theirs: [Band]) -> List<Band> {
+  // What only one tab added is never lost.
+  claim if theirs == base { result == ours }
+  claim if ours == base { result == theirs }
+
+  claim result == ours or result == theirs
+  claim if ours != base and theirs != base { depth(result) == max(depth(ours), depth(theirs)) }
+
+  if theirs == base or (ours != base and depth(ours) > depth(theirs)) { ours } else { theirs }
+}
+
+fn depth(bands: [Band]) -> Int { bands.sum(band => Int(band.thickness)) }
+
 pub fn bands_at(crusts: [Crust], spot: Spot) -> List<Band> {
   crusts.first_where(crust => crust.spot == spot)?.bands else []
 }

@@ -279,7 +279,11 @@ pub fn Progress.keep_score(edit self, id: Str, best: Size?, version: read OwnSlo
   // The better of the two stands.
   claim if (old @own).get(id)?.is_received != false and (old @works).get(id) is some(work) {
     @works.get(id)?.best
-      == if best is some(ours) and not (work.best is some(it) and it <= ours) { best } else { work.best }
+      == if best is some(ours) and not (work.best is some(it) and it <= ours) {
+        best
+      } else {
+        work.best
+      }
   }
 
   claim if (old @own).get(id) is some(before) {
