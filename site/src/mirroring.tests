@@ -150,9 +150,8 @@ test "bare snow has nothing to mirror, but the carvings round a middle spring do
   }
 }
 
-test "the page says when mirroring costs a slope its par, and Undo brings it back" {
-  set_time_limit(120s)
-  tab = slowed(open_game())
+// It's left in Shape, solved in 3 by carvings that need the odd unit.
+fn make_fork(tab: BrowserTab) {
   make_slope(tab, "Fork")
   place_spring(tab, (0, 2), "9", "46")
   place_monkey(tab, (6, 4), "Elder", 43)
@@ -162,11 +161,58 @@ test "the page says when mirroring costs a slope its par, and Undo brings it bac
   tab.click("Pool")
   click_at(tab, 1, 1)
   tab.click("Shape")
+}
+
+fn start_over(tab: BrowserTab) {
+  for button in ["Carve", "Start over", "Shape"] { tab.click(button) }
+}
+
+test "the page says when mirroring costs a slope its par, and Undo brings it back" {
+  set_time_limit(120s)
+  tab = slowed(open_game())
+  make_fork(tab)
   tab.click("Mirror")
   expect moods(tab) == ["Waiting on the rim. 40.8° is too cold."]
   expect title(tab)[1] == "3 carvings, no par yet" and tab.is_visible(par_lost)
   tab.click("Undo")
   expect moods(tab) == ["Blissful at 41.8°."] and title(tab)[1] == "3 carvings, par 3"
+  expect not tab.is_visible(par_lost)
+}
+
+test "each way round keeps its own par, through a reload, until the shape changes otherwise" {
+  set_time_limit(240s)
+  tab = slowed(open_game())
+  make_fork(tab)
+  start_over(tab)
+  tab.click("Mirror")
+  tab.click("Share")
+  expect title(tab)[1] == "0 carvings, no par yet" and tab.copied() is none
+  tab.reload()
+  tab.set_frame_rate(1)
+  tab.click("Shape")
+  tab.click("Mirror")
+  expect title(tab)[1] == "0 carvings, par 3" and not tab.is_visible(par_lost)
+  friend = open_tab(share(tab), browser: "friend")
+  expect title(friend) == ["Fork", "0 carvings, par 3"]
+  friend.close()
+
+  tab.click("Mirror")
+  tab.click("Carve")
+  for (level, column) in [(6, 0), (6, 1), (6, 2), (1, 6)] { click_at(tab, level, column) }
+  expect moods(tab) == ["Blissful at 42.6°."] and title(tab)[1] == "4 carvings, par 4"
+  tab.click("Shape")
+  for par in [3, 4] {
+    tab.click("Mirror")
+    expect title(tab)[1] == "4 carvings, par {par}"
+  }
+
+  start_over(tab)
+  tab.click("Crag")
+  click_at(tab, 3, 0)
+  for _ in 0..3 {
+    expect title(tab)[1] == "0 carvings, no par yet"
+    tab.click("Mirror")
+  }
 }
 
 test "mirroring lets go of a piece, even if another lands where it was" {
