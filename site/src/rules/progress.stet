@@ -230,12 +230,17 @@ pub fn Progress.mirror(edit self, id: OwnId) -> Bool {
   keeps_par
 }
 
-// Nothing calls this. It's here for its claim: mirroring twice gives back the shape and carvings.
+// Nothing calls this. It's here for its claims: mirroring twice gives back the shape and carvings,
+// and never leaves a worse par.
 pub fn Progress.mirror_twice(edit self, id: OwnId) {
   claim if (old @own).get(id) is some(before) {
     @own.get(id) is some(after)
       and after.shape == before.shape
       and @carvings_on(after.to_slope(id)) == (old self).carvings_on(before.to_slope(id))
+  }
+
+  claim if (old @own).get(id) is some(before) {
+    @own.get(id) is some(after) and after.is_as_good_as(before)
   }
 
   own = @own.get(id) else return

@@ -323,3 +323,45 @@ test "through any session, par is the fewest since the last change of shape, and
     expect theirs.par == fewest and Outcome(theirs, carvings) == outcome
   }
 }
+
+// The fewest of `tries` that solve the slope.
+fn fewest_of(slope: Slope, tries: [List<Carving>?]) -> List<Carving>? {
+  tries
+    .filter_map(it => copy it)
+    .filter(it => it.all(one => slope.allows(one)) and Outcome(slope, it).is_solved())
+    .min_by(it => it.size)
+}
+
+test "through any session on a slope that needs its odd unit, each way round keeps its best par" (
+  seed: u32,
+) {
+  set_time_limit(120s)
+  var dice = random.new(seed), progress = with_spring_at(2, 9)
+  var (this_way, other_way): (List<Carving>?, List<Carving>?) = (none, none)
+  for _ in 0..30 {
+    column = progress.own["own-1"].shape.springs[0].spot.column
+    match dice.below(10) {
+      0 | 1 | 2 => {
+        _ = progress.mirror("own-1")
+        tries = [other_way, this_way, this_way.map(it => it.map(flipped))]
+        (this_way, other_way) = (fewest_of(own_slope(progress), tries), this_way)
+      }
+      3 => {
+        // This gives the same shape as Mirror would, apart from the crag.
+        progress.reshape("own-1", :move(Spot(0, column), Spot(0, 8 - column)))
+        (this_way, other_way) = (none, none)
+      }
+      4 => progress.rename("own-1", "Fork")
+      else => {
+        dry = List.filled_by(dice.below(4), at => pool(3 + at, 0))
+        choices = [[], fork_at(column) + [pool(1, column - 1)], dry + [pool(1, column)]]
+        play_own(edit progress, choices[dice.below(3)])
+      }
+    }
+
+    this_way = fewest_of(own_slope(progress), [this_way, snapshot(progress).carvings])
+    progress = read_save(json.encode(progress)) else panic("it's a good save")
+    fewest: Int? = this_way?.size
+    expect own_slope(progress).par == fewest and not progress.has_lost_work
+  }
+}
