@@ -39,6 +39,7 @@ var unsaved = Unsaved()
 var edited_text: Text? = none
 
 var history = undo.History<Snapshot>.new()
+var is_flipped = false
 
 pub var tool = Tool.pool
 pub var aim: Aim? = none
@@ -54,7 +55,7 @@ pub live slope = @progress.slope(@progress.current) else slopes[0]
 pub live own: OwnSlope? = @progress.own.get(@slope.id())
 
 live carvings = @progress.carvings_on(@slope)
-live snapshot = @progress.snapshot(@slope.id())
+live snapshot = snapshot_of(@slope.id())
 
 pub live is_shaping = @shaped_id == @slope.id()
 pub live is_dragging = @drag_start is not none
@@ -78,6 +79,8 @@ pub live shown = if @is_dragging and @planned is some(change) {
 pub live outcome = Outcome(@slope, @shown)
 
 pub live is_won = @outcome.is_solved() and not @is_dragging
+
+fn snapshot_of(id: Str) -> Snapshot { Snapshot { ..@progress.snapshot(id), is_flipped: @is_flipped } }
 
 // After the last slope, this goes round to any that were skipped.
 pub fn next_unsolved(number: Int) -> Text? {
@@ -170,7 +173,9 @@ pub fn mirror() -> Bool {
   shape = @own?.shape else return true
   if shape.mirrored() == shape and @carvings.map(Carving.mirrored) == @carvings { return true }
   @history.record(@snapshot)
-  save(@slope.id(), :mirror) != :cost_par
+  reply = save(@slope.id(), :mirror)
+  @is_flipped = not @is_flipped
+  reply != :cost_par
 }
 
 pub fn step_back() {
@@ -187,10 +192,11 @@ pub fn step_forward() {
 fn restore(wanted: Snapshot) {
   cancel_stroke()
   _ = save(@slope.id(), :restore(wanted))
+  @is_flipped = wanted.is_flipped
 }
 
 fn save(id: Str, deed: Deed) -> Reply {
-  made = Edit { id, seen: @progress.snapshot(id), deed }
+  made = Edit { id, seen: snapshot_of(id), deed }
   catch_up()
 
   // This tab may not have heard of the damage yet.

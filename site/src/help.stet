@@ -114,7 +114,8 @@ view AboutMaking() {
       </li>
       <li>
         "“Mirror”, in Shape, flips the slope and its carvings left to right, and keeps the par. "
-        "Odd units and ties still go left, so a par that depends on them can be lost."
+        "Odd units and ties still go left, so a par that depends on them may not hold the other "
+        "way round. Mirroring back restores it."
       </li>
     </ul>
   </section>

@@ -67,7 +67,10 @@ fn mirror_bend_and_back(tab: BrowserTab) {
   expect_bend(tab, as_mirrored)
   tab.click("Shape")
   tab.click("Mirror")
-  expect saved(tab) == first
+
+  // All that's new is the par that it had when it was mirrored.
+  var last = saved(tab)
+  expect last.own[last.current].other_way.take()?.size == 3 and last == first
 }
 
 fn mirror_bend_with_its_par_filled_in(tab: BrowserTab) {
@@ -212,6 +215,47 @@ test "each way round keeps its own par, through a reload, until the shape change
   for _ in 0..3 {
     expect title(tab)[1] == "0 carvings, no par yet"
     tab.click("Mirror")
+  }
+}
+
+test "the notice of a lost par says how to restore it, and goes as soon as it may be untrue" {
+  set_time_limit(240s)
+  tab = slowed(open_game())
+  make_fork(tab)
+  tab.click("Mirror")
+  expect tab.has_text(css("main"), "Mirroring back restores the par.")
+  tab.click("Mirror")
+  expect title(tab)[1] == "3 carvings, par 3" and not tab.is_visible(par_lost)
+  tab.click("Mirror")
+  expect tab.is_visible(par_lost)
+
+  // The click places a crag, or solves the slope this way round, or is on another slope.
+  tab.click(each("Crag", "Carve", "First Soak"))
+  click_at(tab, 1, 5)
+  expect not tab.is_visible(par_lost)
+}
+
+test "undoing a Mirror keeps a par that was set that way round, but redoing a move gains none" {
+  set_time_limit(240s)
+  tab = slowed(open_game())
+  make_fork(tab)
+  start_over(tab)
+  tab.click("Mirror")
+  tab.click("Carve")
+  for (level, column) in [(6, 0), (6, 1), (6, 2), (1, 6)] { click_at(tab, level, column) }
+  for _ in 0..5 { tab.click("Undo") }
+  tab.click("Shape")
+  for par in [4, 3] {
+    tab.click("Mirror")
+    expect title(tab)[1] == "0 carvings, par {par}"
+  }
+
+  // This move gives the same shape as Mirror does.
+  tab.click("Move")
+  drag(tab, (0, 2), (0, 6))
+  for (button, par) in [("Undo", "par 3"), ("Redo", "no par yet"), ("Mirror", "no par yet")] {
+    tab.click(button)
+    expect title(tab)[1] == "0 carvings, {par}"
   }
 }
 

@@ -86,7 +86,7 @@ pub table standing_label(standing: Standing) -> Str {
 pub const no_room = "You have 50 slopes already. Delete one to make room."
 
 pub const par_lost = "The carvings that set your par don't solve the slope this way round, since "
-  + "odd units and ties still go left. Undo brings the par back."
+  + "odd units and ties still go left. Mirroring back restores the par."
 
 pub fn describe_par(par: Int?) -> Text { par.map(it => "par {it}") else "no par yet" }
 

@@ -113,7 +113,20 @@ pub fn choose_tool(chosen: ShapeTool) {
 
 pub fn mirror() {
   let_go()
-  if not game.mirror() { toasts.show(par_lost, kind: :warning, duration: 15s) }
+  if not game.mirror() { report_lost_par() }
+}
+
+live par_now = (game.slope.id(), @shape, game.slope.par)
+
+// The notice goes as soon as it may have stopped being true.
+action report_lost_par() {
+  restart if running
+
+  reported = @par_now
+  await race(
+    () => _ = await toasts.show_with_button(par_lost, "OK", kind: :warning, duration: 15s),
+    () => await until @par_now != reported,
+  )
 }
 
 // Ends a click or a drag, whether the player is shaping or carving.

@@ -94,7 +94,7 @@ fn Replay.new_id(self, id: Str) -> Text { @new_ids.get(id) else id }
 fn Replay.take_in(edit self, made: Edit) {
   // Deleting this tab's copy of a link's slope mustn't delete the other's.
   id = if made.deed == :delete { made.id } else { @new_id(made.id) }
-  here = @progress.snapshot(id)
+  here = Snapshot { ..@progress.snapshot(id), is_flipped: made.seen.is_flipped }
   @stand_ins[(id, copy made.seen)] = copy here
   match made.deed {
     :add(own) => {

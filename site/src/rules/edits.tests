@@ -1,8 +1,12 @@
 import random
+import ./carving { Cut }
+import ./flow { Spring }
 import ./grid { Spot }
+import ./monkey { Monkey }
 import ./mountain { slopes }
 import ./progress { Work }
 import ./shape { Shape }
+import ./water { Water }
 
 const soak = "First Soak"
 const mine = "own-1"
@@ -38,6 +42,20 @@ test "a score or a par stands, though the other tab's carvings would have spoile
   both = ours.added_to(theirs)
   expect Set.of(both.snapshot(id).carvings) == Set.of([pool(3, 4), pool(6, 0)])
   expect if id == soak { both.works[id].best == 2 } else { both.own[id].par() == 2 }
+}
+
+test "a par stands though the other tab has mirrored the slope, and doesn't hold that way round" {
+  spring = Spring { spot: Spot(0, 2), water: Water { units: 9, temperature: 460 } }
+  fork = Shape { springs: [spring], monkeys: [Monkey("Goro", :elder, 430, Spot(6, 4))], crags: [] }
+  var progress = Progress {}
+  expect progress.add(mine, OwnSlope.made("Fork", fork))
+  var (ours, theirs) = (Tab { progress }, Tab { progress })
+  spillways = [Cut.left_spillway, Cut.right_spillway].map(cut => Carving(spring.spot, cut))
+  ours.play(mine, :carve(spillways + [pool(1, 1)]))
+  ours.play(mine, :carve([]))
+  theirs.play(mine, :mirror)
+  var both = ours.added_to(theirs)
+  expect both.own[mine].par() is none and both.mirror(mine) and both.own[mine].par() == 3
 }
 
 test "a pool that's carved and filled in, or undone, doesn't fill in the other tab's" {

@@ -130,6 +130,7 @@ pub fn Progress.carve(edit self, id: Str, seen: [Carving], wanted: [Carving]) {
     is_best =
       solves(carved, before.shape) and not (before.par() is some(par) and par <= carved.size)
     after.shape == before.shape
+      and after.other_way == before.other_way
       and after.solution
         == if is_best and not before.is_received { some(carved) } else { before.solution }
   }
@@ -164,6 +165,7 @@ pub fn Progress.reshape(edit self, id: OwnId, step: Step) fails Flaw {
   }
 
   // A new shape keeps just the carvings that it allows, and has a par only if those solve it.
+  // It has none the other way round.
   claim if @own.get(id) is some(after) and after.shape != (old @own).get(id)?.shape {
     @works.get(id) is some(work) and every carving: Carving {
       work.carvings.has(carving)
@@ -175,6 +177,7 @@ pub fn Progress.reshape(edit self, id: OwnId, step: Step) fails Flaw {
 
   claim if @own.get(id) is some(after) and after.shape != (old @own).get(id)?.shape {
     @works.get(id) is some(work)
+      and after.other_way is none
       and after.solution
         == if solves(work.carvings, after.shape) { some(work.carvings) } else { none }
   }
@@ -212,6 +215,15 @@ pub fn Progress.mirror(edit self, id: OwnId) -> Bool {
     @own.get(id)?.solution == if is_best { some(carvings) } else { kept.solution }
   }
 
+  // The par that it had is put by, and the one that was put by comes back, unless it's been beaten.
+  claim if (old @own).get(id) is some(before) and not before.is_received {
+    @own.get(id) is some(after)
+      and after.other_way == before.solution
+      and if before.other_way is some(carvings) and solves(carvings, after.shape) {
+        after.par() is some(par) and par <= carvings.size
+      }
+  }
+
   claim result
     == if (old @own).get(id)?.par() is some(was) { @own.get(id)?.par() is some(par) and par <= was }
 
@@ -247,17 +259,22 @@ pub fn Progress.mirror_twice(edit self, id: OwnId) {
   carvings = @carvings_on(own.to_slope(id))
   proof mirrors_back(own.shape, carvings)
   if own.is_received { return }
+  spec first = own
   _ = @mirror(id)
   halfway = @carvings_on(@own[id].to_slope(id))
   prove halfway == carvings.map(Carving.mirrored)
   prove halfway.map(Carving.mirrored) == carvings
+  prove @own[id].other_way == first.solution
   _ = @mirror(id)
+  prove @own[id].shape == first.shape
+  prove if first.solution is some(solution) { solves(solution, @own[id].shape) }
   last = @carvings_on(@own[id].to_slope(id))
   prove last == halfway.map(Carving.mirrored)
 }
 
-// What Undo and Redo bring back. `own` is none on the eight.
-pub data Snapshot { own: OwnSlope?, carvings: List<Carving> }
+// What Undo and Redo bring back. `own` is none on the eight. Each Mirror turns `is_flipped` over,
+// which tells it from a move that gives the same shape.
+pub data Snapshot { own: OwnSlope?, carvings: List<Carving>, is_flipped: Bool = false }
 
 pub fn Progress.snapshot(self, id: Str) -> Snapshot {
   Snapshot { own: @own.get(id), carvings: @slope(id).map(slope => @carvings_on(slope)) else [] }
@@ -270,6 +287,13 @@ pub fn Progress.restore(edit self, id: Str, seen: Snapshot, wanted: Snapshot) {
   if wanted.own is some(earlier) and earlier.shape != seen.own?.shape {
     // If another tab has shaped or deleted the slope since, its work stands.
     if @own.get(id)?.shape != seen.own?.shape { return }
+
+    // Mirroring back keeps whatever par has been set either way round since.
+    if wanted.is_flipped != seen.is_flipped {
+      _ = @mirror(id)
+      return
+    }
+
     if edit @own.get(id) is some(own) { own = OwnSlope { ..earlier, name: own.name } }
   }
 
@@ -301,7 +325,7 @@ pub fn Progress.keep_score(edit self, id: Str, best: Size?, version: read OwnSlo
   }
 
   if edit @own.get(id) is some(own) and not own.is_received {
-    if version is some(other) and other.shape == own.shape { own.offer(other.solution else return) }
+    if version is some(other) { own.keep_pars_of(other) }
   } else if best is some(fewest) and edit @works.get(id) is some(work) {
     work.best = min(fewest, work.best else fewest)
   }

@@ -273,35 +273,41 @@ fn flipped(carving: Carving) -> Carving {
   Carving(opposite(carving.spot), cut else panic("each cut has an opposite"))
 }
 
-// The player's view of a made slope. `best` is worked out here, apart from the code.
-data Seen { snapshot: Snapshot, best: List<Carving>? }
+// The player's view of a made slope. The best each way round is worked out apart from the code.
+data Seen { snapshot: Snapshot, best: List<Carving>?, other_way: List<Carving>? }
 
 test "through any session, par is the fewest since the last change of shape, and is shared" (
   seed: u32,
 ) {
   set_time_limit(120s)
   var dice = random.new(seed), progress = with_copy_of_first_soak()
-  var best: List<Carving>? = none, history = List<Seen>()
+  var best: List<Carving>? = none, other_way: List<Carving>? = none
+  var history = List<Seen>(), is_flipped = false
   play(edit progress, [pool(4, 4), pool(4, 5)])
   for _ in 0..40 {
-    before = Seen { snapshot: snapshot(progress), best }
+    before = Seen { snapshot: Snapshot { ..snapshot(progress), is_flipped }, best, other_way }
     spot = Spot(3 + dice.below(3), 3 + dice.below(3))
     is_undo = dice.below(5) == 0
     if is_undo {
       earlier = history.pop() else continue
       progress.restore("own-1", before.snapshot, earlier.snapshot)
       expect snapshot(progress).carvings == earlier.snapshot.carvings
-      if earlier.snapshot.own?.shape != before.snapshot.own?.shape { best = earlier.best }
+      if earlier.snapshot.is_flipped != is_flipped {
+        (best, other_way) = turned_round(own_slope(progress), best, other_way)
+        is_flipped = not is_flipped
+      } else if earlier.snapshot.own?.shape != before.snapshot.own?.shape {
+        (best, other_way) = (earlier.best, earlier.other_way)
+      }
     } else if dice.below(8) == 0 {
       _ = progress.mirror("own-1")
-      slope = own_slope(progress)
-      tries: List<List<Carving>> = if best is some(it) { [it, it.map(flipped)] } else { [] }
-      best =
-        tries.first_where(it => it.all(one => slope.allows(one)) and Outcome(slope, it).is_solved())
+      (best, other_way) = turned_round(own_slope(progress), best, other_way)
+      is_flipped = not is_flipped
     } else if dice.below(4) == 0 {
       steps: List<Step> = [:place(spot, :crag), :remove(spot), :change(Spot(0, 4), :spring(8, 51))]
       progress.reshape("own-1", steps[dice.below(3)]) catch _ { continue }
-      if snapshot(progress).own?.shape != before.snapshot.own?.shape { best = none }
+      if snapshot(progress).own?.shape != before.snapshot.own?.shape {
+        (best, other_way) = (none, none)
+      }
     } else {
       (carvings, added) = (before.snapshot.carvings, Carving(spot, :pool))
       kept = carvings.filter(it => it != added)
@@ -332,6 +338,15 @@ fn fewest_of(slope: Slope, tries: [List<Carving>?]) -> List<Carving>? {
     .min_by(it => it.size)
 }
 
+// The best this way round and the other, once Mirror has given `slope`.
+fn turned_round(
+  slope: Slope,
+  best: List<Carving>?,
+  other_way: List<Carving>?,
+) -> (List<Carving>?, List<Carving>?) {
+  (fewest_of(slope, [other_way, best, best.map(it => it.map(flipped))]), best)
+}
+
 test "through any session on a slope that needs its odd unit, each way round keeps its best par" (
   seed: u32,
 ) {
@@ -343,8 +358,7 @@ test "through any session on a slope that needs its odd unit, each way round kee
     match dice.below(10) {
       0 | 1 | 2 => {
         _ = progress.mirror("own-1")
-        tries = [other_way, this_way, this_way.map(it => it.map(flipped))]
-        (this_way, other_way) = (fewest_of(own_slope(progress), tries), this_way)
+        (this_way, other_way) = turned_round(own_slope(progress), this_way, other_way)
       }
       3 => {
         // This gives the same shape as Mirror would, apart from the crag.

@@ -36,13 +36,20 @@ pub fn salvage(text: Str) -> Progress? {
 
 data WithoutPar is Json { name: Name, shape: Shape, is_received: Bool }
 
-// A slope that the player made can do without its par, but one that was received can't.
+// A slope that the player made can do without either of its pars, but one that was received can't.
 fn salvage_own(entry: json.Node) -> OwnSlope? {
   entry.decode<OwnSlope>() catch _ {
     rest = entry.decode<WithoutPar>() catch _ { return none }
     if rest.is_received or rest.shape.flaw() is not none { return none }
-    OwnSlope.made(rest.name, rest.shape)
+    var own = OwnSlope.made(rest.name, rest.shape)
+    own.other_way = carvings_in(entry.at("other_way"))
+    if carvings_in(entry.at("solution")) is some(solution) { own.offer(solution) }
+    own
   }
+}
+
+fn carvings_in(list: json.Node) -> List<Carving>? {
+  list.decode<List<Carving>>() catch _ { return none }
 }
 
 fn salvage_work(entry: json.Node, edit work: Work) {

@@ -181,3 +181,13 @@ test "a par that isn't backed up costs a made slope its par, and a received one 
   expect found.own.has("own-1") == not is_received and found.own.get("own-1")?.par() is none
   expect found.works.has("own-1") == not is_received
 }
+
+test "damage to a made slope's par one way round leaves its par the other way round" {
+  var whole = save_with_two(false)
+  expect whole.mirror("own-1")
+  var kept = copy whole.own["own-1"]
+  name = each("solution", "other_way")
+  if name == "solution" { kept.solution = none } else { kept.other_way = none }
+  found = read_damaged(whole, "\"{name}\":", "\"{name}\":7,\"was\":")
+  expect found?.own.get("own-1") == kept and found?.has_lost_work == true
+}
