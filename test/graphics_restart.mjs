@@ -1,6 +1,6 @@
 #!/usr/bin/env node
 // Crashes Chromium's GPU process under the built page, which a page test can't do, and checks that
-// the picture comes back by itself.
+// every canvas comes back by itself. With reduced motion, each should be just as it was.
 import { spawn } from "node:child_process";
 import fs from "node:fs";
 import http from "node:http";
@@ -8,7 +8,6 @@ import os from "node:os";
 import path from "node:path";
 import { setTimeout as sleep } from "node:timers/promises";
 
-const canvases = "#backdrop, .water-key canvas";
 const types = { ".html": "text/html", ".js": "text/javascript", ".css": "text/css" };
 
 const server = http.createServer((request, response) => {
@@ -70,8 +69,8 @@ async function becomesTrue(condition) {
 
 // This runs in the page. It reads a small copy, since Chromium stops accelerating a canvas that's
 // read often.
-function thumbnails(selector) {
-  return [...document.querySelectorAll(selector)].map((canvas) => {
+function thumbnails() {
+  return [...document.querySelectorAll("canvas")].map((canvas) => {
     const pen = new OffscreenCanvas(32, 32).getContext("2d", { willReadFrequently: true });
     if (canvas.width > 0) pen.drawImage(canvas, 0, 0, 32, 32);
     return { name: canvas.id || canvas.ariaLabel, pixels: [...pen.getImageData(0, 0, 32, 32).data] };
@@ -84,7 +83,7 @@ async function check() {
   const { sessionId } = await send("Target.attachToTarget", { targetId, flatten: true });
   const inPage = async (expression) =>
     (await send("Runtime.evaluate", { expression, returnByValue: true }, sessionId)).result.value;
-  const look = () => inPage(`(${thumbnails})(${JSON.stringify(canvases)})`);
+  const look = () => inPage(`(${thumbnails})()`);
 
   let before = [];
   const isPainted = await becomesTrue(async () => {
@@ -95,7 +94,7 @@ async function check() {
   if (!isPainted) throw new Error("The page was never painted.");
 
   await inPage(`window.restored = 0;
-    for (const canvas of document.querySelectorAll(${JSON.stringify(canvases)})) {
+    for (const canvas of document.querySelectorAll("canvas")) {
       canvas.addEventListener("contextrestored", () => restored++);
     }`);
   await send("Browser.crashGpuProcess");
