@@ -80,7 +80,9 @@ pub live outcome = Outcome(@slope, @shown)
 
 pub live is_won = @outcome.is_solved() and not @is_dragging
 
-fn snapshot_of(id: Str) -> Snapshot { Snapshot { ..@progress.snapshot(id), is_flipped: @is_flipped } }
+fn snapshot_of(id: Str) -> Snapshot {
+  Snapshot { ..@progress.snapshot(id), is_flipped: @is_flipped }
+}
 
 // After the last slope, this goes round to any that were skipped.
 pub fn next_unsolved(number: Int) -> Text? {

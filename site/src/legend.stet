@@ -20,6 +20,12 @@ fn paint_scale(element: HTMLCanvasElement) {
   }
 }
 
+// It comes back blank when the browser's graphics restart.
+fn keep_scale_painted(element: HTMLCanvasElement) {
+  paint_scale(element)
+  element.on_contextrestored(_ => paint_scale(element))
+}
+
 pub view WaterKey() {
   <figure class="water-key">
     <figcaption><b>"Water"</b> " shows how warm it is now."</figcaption>
@@ -28,7 +34,7 @@ pub view WaterKey() {
       height="1"
       role="img"
       aria-label="From blue when cold, through green at about 40°, to orange when scalding"
-      on.mount={paint_scale(element)}
+      on.mount={keep_scale_painted(element)}
     ></canvas>
     <div class="marks">
       for mark in marks {

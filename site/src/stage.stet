@@ -20,6 +20,9 @@ import ./workbench
 
 fn keep_backdrop_painted(element: HTMLCanvasElement) {
   pen = element.get_context("2d") else return
+
+  // It comes back blank when the browser's graphics restart. With no width, it's fitted afresh.
+  element.on_contextrestored(_ => element.width = 0)
   loop {
     camera = camera_for(element)
     if fit(pen, camera) { paint_backdrop(pen, camera) }
