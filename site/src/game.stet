@@ -38,7 +38,7 @@ live is_damaged = @saved.is_unreadable and not @saved.has_failed
 var unsaved = Unsaved()
 var edited_text: Text? = none
 
-var history = undo.History<Snapshot>.new()
+var history = undo.History<Snapshot>.new(max_steps: 1000)
 var is_flipped = false
 
 pub var tool = Tool.pool

@@ -191,3 +191,44 @@ test "damage to a made slope's par one way round leaves its par the other way ro
   found = read_damaged(whole, "\"{name}\":", "\"{name}\":7,\"was\":")
   expect found?.own.get("own-1") == kept and found?.has_lost_work == true
 }
+
+test "a slope of either kind is lost if its mark of being received can't be read" {
+  var whole = save_with_two(each(false, true))
+  bad = each(`"is_received":0,"was":`, `"is_recieved":`)
+  found = read_damaged(whole, `"is_received":`, bad)
+  whole.delete("own-1")
+  expect found == Progress { ..whole, has_lost_work: true }
+}
+
+test "a misspelled name silently costs what's under it, unless that can't be done without" {
+  whole = save_with_two(false)
+  (name, is_noticed) = each(
+    ("current", false),
+    ("works", false),
+    ("own", false),
+    ("First Soak", false),
+    ("carvings", false),
+    ("best", false),
+    ("solution", false),
+    ("cut", true),
+    ("name", true),
+    ("shape", true),
+    ("crags", true),
+  )
+  found = read_save(json.encode(whole).replace("\"{name}\":", "\"{name}x\":"))
+  expect found != whole and found?.has_lost_work == is_noticed
+}
+
+test "a received slope is lost if the name of its par is misspelled" {
+  var whole = save_with_two(true)
+  found = read_damaged(whole, `"solution":`, `"solutiom":`)
+  whole.delete("own-1")
+  expect found == Progress { ..whole, has_lost_work: true }
+}
+
+test "a made slope's damaged par is set again only by the next change, even if it's solved" {
+  var found = read_damaged(save_with_two(false), `"pool"`, `"poll"`) else panic("it can be read")
+  expect found.own["own-1"].par() is none and found.works["own-1"].carvings == solution
+  found.carve("own-1", solution, solution + [Carving(Spot(6, 0), :pool)])
+  expect found.own["own-1"].par() == 3
+}
