@@ -115,11 +115,6 @@ fn Replay.take_in(edit self, made: Edit) {
 
 // A step mustn't move, change or remove a piece of the other tab's in place of this one's.
 fn meets_same_piece(step: Step, seen: Snapshot, here: Snapshot) -> Bool {
-  match step {
-    :place(_, _) => true
-    :move(spot, _) | :change(spot, _) | :remove(spot) => piece_at(
-      seen.own?.shape else bare_snow,
-      spot,
-    ) == piece_at(here.own?.shape else bare_snow, spot)
-  }
+  (:move(spot, _) | :change(spot, _) | :remove(spot)) = step else return true
+  piece_at(seen.own?.shape else bare_snow, spot) == piece_at(here.own?.shape else bare_snow, spot)
 }
