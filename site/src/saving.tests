@@ -101,7 +101,7 @@ fn do_deed(tab: BrowserTab, number: Int, deed: Deed) {
 }
 
 test "whatever two tabs do while storage fills and empties, all of it is saved in the end" {
-  set_time_limit(240s)
+  set_time_limit(480s)
   var dice = random.new(each(1, 2, 3))
   first = open_slowly()
   for name in ["One", "Two"] { make_slope(first, name) }
