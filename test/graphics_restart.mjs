@@ -35,9 +35,14 @@ const chromium = spawn(
     "--enable-gpu-rasterization",
     "--force-prefers-reduced-motion",
   ],
-  { stdio: ["ignore", "ignore", "ignore", "pipe", "pipe"] },
+  { stdio: ["ignore", "ignore", "pipe", "pipe", "pipe"] },
 );
 const exited = new Promise((resolve) => chromium.on("exit", resolve));
+
+// Chromium's helpers outlive it for a moment, and still write to the profile. They all share its
+// stderr, so that closes only when the last of them has gone.
+chromium.stderr.resume();
+const allExited = new Promise((resolve) => chromium.on("close", resolve));
 const watchdog = setTimeout(() => chromium.kill(), 150_000);
 
 // DevTools' messages are JSON, and each ends with a NUL.
@@ -117,9 +122,10 @@ async function check() {
 try {
   await check();
 } finally {
+  // Chromium quits when its DevTools pipe is closed.
+  chromium.stdio[3].destroy();
+  await allExited;
   clearTimeout(watchdog);
-  chromium.kill();
-  await exited;
   server.close();
-  fs.rmSync(profile, { recursive: true, force: true, maxRetries: 10 });
+  fs.rmSync(profile, { recursive: true, force: true });
 }
