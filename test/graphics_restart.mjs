@@ -78,7 +78,13 @@ function thumbnails() {
   return [...document.querySelectorAll("canvas")].map((canvas) => {
     const pen = new OffscreenCanvas(32, 32).getContext("2d", { willReadFrequently: true });
     if (canvas.width > 0) pen.drawImage(canvas, 0, 0, 32, 32);
-    return { name: canvas.id || canvas.ariaLabel, pixels: [...pen.getImageData(0, 0, 32, 32).data] };
+    const { data } = pen.getImageData(0, 0, 32, 32);
+
+    // Each color counts by its opacity, as it does on the screen. getImageData divides by that,
+    // which makes a large difference out of one step of rounding in a pixel that's nearly clear.
+    const opacity = (at) => data[at | 3] / 255;
+    const pixels = [...data].map((value, at) => (at % 4 < 3 ? value * opacity(at) : value));
+    return { name: canvas.id || canvas.ariaLabel, pixels };
   });
 }
 
@@ -107,7 +113,7 @@ async function check() {
     throw new Error("Chromium didn't lose and restore every canvas.");
   }
 
-  // Edges are smoothed a little differently if the canvas is no longer accelerated.
+  // Colors may be rounded a little differently after the restart.
   let changed = [];
   const isBack = await becomesTrue(async () => {
     const after = await look();
