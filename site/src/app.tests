@@ -111,7 +111,6 @@ test "the page fits a phone, and can be played on one" {
 
 test "random clicks and keys never break the page" {
   set_time_limit(120s)
-  tab = open_game()
-  tab.set_frame_rate(2)
+  tab = open_game(frame_rate: 2)
   tab.run_random_steps(40)
 }

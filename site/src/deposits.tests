@@ -1,4 +1,4 @@
-import test_tabs { BrowserTab, css, wait }
+import test_tabs { BrowserTab, wait }
 import ./helpers { click_at, color_at, delete_slope, make_slope, open_game, point_at, slope_canvas }
 import ./rules/grid { Spot }
 import ./rules/minerals { Band, bands_at }
@@ -16,8 +16,7 @@ fn saved_layers(tab: BrowserTab, spot: Spot, slope_name: Str = "First Soak") -> 
 }
 
 test "a pool's wall shows its old temperature below its new one, even after a reload" {
-  tab = open_game()
-  tab.set_frame_rate(2)
+  tab = open_game(frame_rate: 2)
   click_at(tab, 2, 4)
   wait(13s)
   click_at(tab, 2, 5)
@@ -43,8 +42,7 @@ test "a drag that hasn't been let go leaves no minerals" {
 }
 
 test "a long drag holds back one layer until it's let go, and the rest aren't made up" {
-  tab = open_game()
-  tab.set_frame_rate(1)
+  tab = open_game(frame_rate: 1)
   click_at(tab, 2, 4)
   point_at(tab, 6, 0)
   tab.pointer_down()
@@ -56,8 +54,7 @@ test "a long drag holds back one layer until it's let go, and the rest aren't ma
 }
 
 test "a wet pool gains a layer every second and a half, and a dry one gains none" {
-  tab = open_game()
-  tab.set_frame_rate(2)
+  tab = open_game(frame_rate: 2)
   click_at(tab, 6, 0)
   click_at(tab, 2, 4)
   wait(4400ms)
@@ -80,8 +77,7 @@ test "no minerals are laid down while the page is hidden, or made up for afterwa
 }
 
 test "only the slope that's showing gathers minerals" {
-  tab = open_game()
-  tab.set_frame_rate(2)
+  tab = open_game(frame_rate: 2)
   click_at(tab, 2, 4)
   wait(2s)
   tab.click("Scald and Snowmelt")
@@ -93,12 +89,11 @@ test "only the slope that's showing gathers minerals" {
 }
 
 test "minerals gather no faster when several windows show the slope" {
-  first = open_game()
-  first.set_frame_rate(2)
+  first = open_game(frame_rate: 2)
   click_at(first, 2, 4)
   for _ in 0..2 {
     wait(500ms)
-    open_game().set_frame_rate(2)
+    _ = open_game(frame_rate: 2)
   }
 
   wait(4s)
@@ -106,8 +101,7 @@ test "minerals gather no faster when several windows show the slope" {
 }
 
 test "a tab that missed another's layers adds to them, and doesn't wear them away" {
-  tab = open_game()
-  tab.set_frame_rate(2)
+  tab = open_game(frame_rate: 2)
   click_at(tab, 2, 4)
   wait(2s)
   var newer = Deposits {}
@@ -142,8 +136,7 @@ fn carry_on(tab: BrowserTab, activity: Activity) {
 test "minerals keep their pace whatever else the player does on the slope" {
   set_time_limit(120s)
   activity = each(Activity.all)
-  tab = open_game()
-  tab.set_frame_rate(1)
+  tab = open_game(frame_rate: 1)
   click_at(tab, 2, 4)
   var elapsed = 0ms
   for pause in [700ms, 700ms, 1400ms, 700ms, 1400ms] {
@@ -181,8 +174,7 @@ fn saved_bands(tab: BrowserTab, spot: Spot) -> List<(Str, Int)> {
 
 test "bands that finished growing while storage was full are saved once there's room" {
   set_time_limit(120s)
-  tab = open_game()
-  tab.set_frame_rate(1)
+  tab = open_game(frame_rate: 1)
   click_at(tab, 2, 4)
   wait(14s)
   click_at(tab, 2, 5)
@@ -215,8 +207,7 @@ fn fail_to_save_minerals(tab: BrowserTab) -> Deposits {
 
 test "every unsaved change to the minerals is saved, and costs another tab none of its own" {
   set_time_limit(240s)
-  tab = open_game()
-  tab.set_frame_rate(1)
+  tab = open_game(frame_rate: 1)
   var theirs = fail_to_save_minerals(tab)
   tab.set_storage_full(false)
 

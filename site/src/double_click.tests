@@ -1,6 +1,8 @@
 import json
-import test_tabs { BrowserTab, css, open_blank_tab, role, wait }
-import ./helpers { click_at, drag, make_slope, pixel_of, readout_at, slope_canvas, title }
+import test_tabs { BrowserTab, css, role, wait }
+import ./helpers {
+  click_at, drag, make_slope, open_game, pixel_of, readout_at, saved, slope_canvas, title,
+}
 import ./rules/mountain { slopes }
 import ./rules/own { OwnSlope }
 import ./rules/progress { Progress }
@@ -9,18 +11,9 @@ import ./scene/layout { Point, place }
 
 with test_tabs
 
-table Device | width: Int {
-  desktop    | 1280
-  phone      | 390
-}
-
-fn open_on(device: Device) -> BrowserTab {
-  tab = open_blank_tab()
-  if device == :phone { tab.add_touch_screen() }
-  tab.visit("/")
-  tab.set_frame_rate(2)
-  tab.resize(device.width, 800)
-  tab
+table Device | width: Int | has_touch: Bool {
+  desktop    | 1280       | false
+  phone      | 390        | true
 }
 
 fn middle_of(tab: BrowserTab, target: Str) -> Point {
@@ -31,7 +24,7 @@ fn middle_of(tab: BrowserTab, target: Str) -> Point {
 // Clicks or taps a point of the window, which is somewhere in `target`.
 fn press(tab: BrowserTab, device: Device, point: Point, target: Str = css("main")) {
   box = tab.bounding_box(target)
-  if device == :phone {
+  if device.has_touch {
     tab.finger_down(target, point.x - box.x, point.y - box.y)
     tab.finger_up()
   } else {
@@ -51,7 +44,7 @@ fn press_twice(tab: BrowserTab, device: Device, target: Str) {
 test "a double click on Delete leaves slope 1 alone, and a click a second later carves" {
   set_time_limit(120s)
   device = each(Device.all)
-  tab = open_on(device)
+  tab = open_game(frame_rate: 2, has_touch: device.has_touch, width: device.width)
   drag(tab, (4, 4), (4, 5))
   make_slope(tab, "Mine")
   tab.click("Delete this slope")
@@ -69,13 +62,9 @@ test "a double click on Delete leaves slope 1 alone, and a click a second later 
   }
 }
 
-fn springs_saved(tab: BrowserTab) -> Int {
-  (tab.stored(:unsent, "progress") else "").split_text(`"units"`).list().size - 1
-}
-
 test "a double click on Done, Cancel or Make it places no spring" {
   set_time_limit(120s)
-  tab = open_on(:desktop)
+  tab = open_game(frame_rate: 2, width: Device.desktop.width)
   make_slope(tab, "Mine", copy_of: "First Soak")
   tab.click("Carve")
   drag(tab, (4, 4), (4, 5))
@@ -84,13 +73,15 @@ test "a double click on Done, Cancel or Make it places no spring" {
   for (opener, closer) in [("Share", "Done"), ("Rename this slope", "Cancel")] {
     tab.click(opener)
     press_twice(tab, :desktop, closer)
-    expect title(tab)[1] == "0 carvings, par 2" and springs_saved(tab) == 2
+    expect title(tab)[1] == "0 carvings, par 2"
+    expect saved(tab).own.values().map(own => own.shape.springs.size) == [2]
   }
 
   tab.click("Make a slope")
   tab.type("Name", "Bare")
   press_twice(tab, :desktop, "Make it")
-  expect title(tab)[0] == "Bare" and springs_saved(tab) == 2 and tab.is_disabled("Undo")
+  expect title(tab)[0] == "Bare" and tab.is_disabled("Undo")
+  expect saved(tab).own.values().map(own => own.shape.springs.size) == [2, 0]
 }
 
 // In a window of this size, the button that closes it is over a spot that can be carved.
@@ -122,7 +113,7 @@ fn cover_slope(tab: BrowserTab, cover: Cover) {
 
 // The last of its six slopes is showing, and is solved. A fall can be carved even at a stone.
 fn open_with_slopes(device: Device) -> BrowserTab {
-  tab = open_on(device)
+  tab = open_game(frame_rate: 2, has_touch: device.has_touch, width: device.width)
   var progress = Progress {}
   for at, name in ["A", "B", "C", "D", "E", "Old"] {
     expect progress.add("own-{at}", OwnSlope.made(name, Shape.of_slope(slopes[0])))

@@ -1,22 +1,17 @@
 import json
 import test_tabs { BrowserTab, css, open_blank_tab, wait }
-import ./helpers { click_at, moods, open_game }
-import ./rules/grid { Spot }
+import ./helpers { click_at, moods, open_game, saved }
 import ./rules/progress { Work }
+import ./rules/samples { pool }
 
 with test_tabs
 
-fn pools(columns: [Int]) -> List<Carving> { columns.map(column => Carving(Spot(6, column), :pool)) }
+fn pools(columns: [Int]) -> List<Carving> { columns.map(column => pool(6, column)) }
 
 fn save_with(carvings: [Carving]) -> Text {
   var written = Progress {}
   written.works["First Soak"] = Work { carvings }
   json.encode(written)
-}
-
-fn saved_carvings(tab: BrowserTab) -> Set<Carving> {
-  text = tab.stored(:unsent, "progress") else return Set()
-  Set.of(json.decode<Progress>(text).carvings_on(slopes[0]))
 }
 
 test "a tab that missed another's save keeps what was carved and filled in there" {
@@ -31,7 +26,7 @@ test "a tab that missed another's save keeps what was carved and filled in there
     ("Start over", pools([4, 5])),
   )
   if step == "Carve" { click_at(tab, 6, 8) } else { tab.click(step) }
-  expect saved_carvings(tab) == Set.of(left)
+  expect Set.of(saved(tab).carvings_on(slopes[0])) == Set.of(left)
   expect tab.is_visible("{left.size} carvings, par 2")
 }
 
@@ -40,7 +35,7 @@ test "carvings and scores are saved where they outlast a crash" {
   tab = open_game()
   click_at(tab, 5, 3)
   click_at(tab, 5, 4)
-  work = json.decode<Progress>(tab.stored(:unsent, "progress") else "\{}").works.get("First Soak")
+  work = saved(tab).works.get("First Soak")
   expect work?.carvings.size == 2 and work?.best == 2
 }
 
@@ -50,7 +45,7 @@ test "a save in the ordinary area is carried over, and doesn't come back after s
   tab.visit("/")
   expect tab.is_visible("2 carvings, par 2")
   tab.click("Thin Water")
-  expect saved_carvings(tab) == Set.of(pools([0, 1]))
+  expect Set.of(saved(tab).carvings_on(slopes[0])) == Set.of(pools([0, 1]))
   tab.click("First Soak")
   tab.click("Start over")
   tab.reload()
@@ -58,8 +53,7 @@ test "a save in the ordinary area is carried over, and doesn't come back after s
 }
 
 test "work that couldn't be saved is saved once there's room, with no second warning" {
-  tab = open_game()
-  tab.set_frame_rate(1)
+  tab = open_game(frame_rate: 1)
   click_at(tab, 6, 0)
   tab.set_storage_full(true)
   step = each("Carve", "Undo", "Start over", "Thin Water")

@@ -1,16 +1,32 @@
+// Steps and questions that the page tests share. A spot is a level and a column.
 import json
-import test_tabs { BrowserTab, css, open_tab, role, wait }
+import test_tabs { BrowserTab, css, open_blank_tab, role, wait }
+import ./rules/carving { Carving }
 import ./rules/mountain { slopes }
 import ./rules/own { OwnSlope }
 import ./rules/progress { Progress }
+import ./rules/samples { fork, fork_solution }
 import ./rules/shape { Shape }
 import ./scene/layout { Camera, Point, place }
 
-// A low frame rate makes the long waits quick.
-pub fn open_game() -> BrowserTab {
-  tab = open_tab("/")
-  tab.set_frame_rate(10)
+// A low frame rate makes the long waits quick. Tabs share their storage if they share a `browser`.
+pub fn open_game(
+  address: Str = "/",
+  browser: Str = "tab",
+  frame_rate: Int = 10,
+  has_touch: Bool = false,
+  width: Int? = none,
+) -> BrowserTab {
+  tab = open_blank_tab(browser: browser)
+  if has_touch { tab.add_touch_screen() }
+  tab.visit(address)
+  tab.set_frame_rate(frame_rate)
+  if width is some(pixels) { tab.resize(pixels, 800) }
   tab
+}
+
+pub fn saved(tab: BrowserTab) -> Progress {
+  json.decode<Progress>(tab.stored(:unsent, "progress") else panic("nothing has been saved"))
 }
 
 pub fn slope_canvas() -> Text { css("#slope") }
@@ -43,6 +59,19 @@ pub fn drag(tab: BrowserTab, from: (Int, Int), to: (Int, Int)) {
 
 pub fn click_at(tab: BrowserTab, level: Int, column: Int) {
   drag(tab, (level, column), (level, column))
+}
+
+// Chooses the carving's tool, and then clicks for a pool or drags down for a channel.
+pub fn carve(tab: BrowserTab, carving: Carving) {
+  (level, column) = (carving.spot.level, carving.spot.column)
+  tab.click(match carving.cut {
+    :pool => "Pool"
+    :fall => "Fall"
+    :left_spillway | :right_spillway => "Spillway"
+  })
+
+  down = if carving.cut == :pool { 0 } else { 1 }
+  drag(tab, (level, column), (level + down, column + carving.cut.across))
 }
 
 pub fn readout(tab: BrowserTab) -> Text { tab.texts(css(".readout")).join("") }
@@ -102,6 +131,18 @@ pub fn make_tub(tab: BrowserTab) {
   place_spring(tab, (0, 4), "10", "46")
   place_monkey(tab, (3, 1), "Elder", 42)
   place_monkey(tab, (3, 7), "Elder", 41)
+}
+
+// It's left in Shape, solved in 3 by carvings that need the odd unit.
+pub fn make_fork(tab: BrowserTab) {
+  (spring, elder) = (fork().springs[0], fork().monkeys[0])
+  make_slope(tab, "Fork")
+  (units, degrees) = (spring.water.units, spring.water.temperature / 10)
+  place_spring(tab, (spring.spot.level, spring.spot.column), "{units}", "{degrees}")
+  place_monkey(tab, (elder.home.level, elder.home.column), "Elder", elder.favorite / 10)
+  tab.click("Carve")
+  for carving in fork_solution() { carve(tab, carving) }
+  tab.click("Shape")
 }
 
 // Gives the link without its site, as a tab takes it.

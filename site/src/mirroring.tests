@@ -1,10 +1,9 @@
 import json
-import test_tabs { BrowserTab, css, open_blank_tab, open_tab, wait }
+import test_tabs { BrowserTab, css, wait }
 import ./helpers {
-  click_at, drag, listed, make_slope, moods, open_game, place_monkey, place_spring, point_at,
-  readout, readout_at, share, title,
+  click_at, drag, listed, make_fork, make_slope, moods, open_game, place_monkey, place_spring,
+  point_at, readout, readout_at, saved, share, title,
 }
-import ./rules/progress { Progress }
 import ./words { par_lost }
 
 with test_tabs
@@ -12,15 +11,6 @@ with test_tabs
 const crag = "No monkey can get past here."
 const dry_pool = "A dry pool. No water reaches it."
 const bend_spring = "Stream: 10 units at 46°."
-
-fn slowed(tab: BrowserTab) -> BrowserTab {
-  tab.set_frame_rate(1)
-  copy tab
-}
-
-fn saved(tab: BrowserTab) -> Progress {
-  json.decode<Progress>(tab.stored(:unsent, "progress") else "")
-}
 
 // It's left in Carve, solved in 3.
 fn make_bend(tab: BrowserTab) {
@@ -88,13 +78,13 @@ fn mirror_bend_with_its_par_filled_in(tab: BrowserTab) {
 
 test "Bend keeps its par through mirroring, and a link from before and one from after both open" {
   set_time_limit(240s)
-  maker = slowed(open_game())
+  maker = open_game(frame_rate: 1)
   make_bend(maker)
   first_link = share(maker)
   mirror_bend_and_back(maker)
   mirror_bend_with_its_par_filled_in(maker)
 
-  friend = slowed(open_tab(share(maker), browser: "friend"))
+  friend = open_game(address: share(maker), browser: "friend", frame_rate: 1)
   expect title(friend) == ["Bend", "0 carvings, par 1"] and not friend.is_visible("Mirror")
   click_at(friend, 1, 6)
   expect moods(friend)[0] == "Blissful at 42.8°." and friend.is_visible("Received, solved in par")
@@ -110,7 +100,7 @@ test "Bend keeps its par through mirroring, and a link from before and one from 
 
 test "a copy of Three Generations is mirrored and solved, and slope 3 stays as it was" {
   set_time_limit(120s)
-  tab = slowed(open_game())
+  tab = open_game(frame_rate: 1)
   tab.click("Three Generations")
   click_at(tab, 6, 0)
   troop = tab.texts(css(".troop li"))
@@ -137,7 +127,7 @@ test "a copy of Three Generations is mirrored and solved, and slope 3 stays as i
 
 test "bare snow has nothing to mirror, but the carvings round a middle spring do" {
   set_time_limit(120s)
-  tab = slowed(open_game())
+  tab = open_game(frame_rate: 1)
   make_slope(tab, "Middle")
   tab.click("Mirror")
   expect tab.is_disabled("Undo")
@@ -153,26 +143,13 @@ test "bare snow has nothing to mirror, but the carvings round a middle spring do
   }
 }
 
-// It's left in Shape, solved in 3 by carvings that need the odd unit.
-fn make_fork(tab: BrowserTab) {
-  make_slope(tab, "Fork")
-  place_spring(tab, (0, 2), "9", "46")
-  place_monkey(tab, (6, 4), "Elder", 43)
-  tab.click("Carve")
-  tab.click("Spillway")
-  for column in [1, 3] { drag(tab, (0, 2), (1, column)) }
-  tab.click("Pool")
-  click_at(tab, 1, 1)
-  tab.click("Shape")
-}
-
 fn start_over(tab: BrowserTab) {
   for button in ["Carve", "Start over", "Shape"] { tab.click(button) }
 }
 
 test "the page says when mirroring costs a slope its par, and Undo brings it back" {
   set_time_limit(120s)
-  tab = slowed(open_game())
+  tab = open_game(frame_rate: 1)
   make_fork(tab)
   tab.click("Mirror")
   expect moods(tab) == ["Waiting on the rim. 40.8° is too cold."]
@@ -184,7 +161,7 @@ test "the page says when mirroring costs a slope its par, and Undo brings it bac
 
 test "each way round keeps its own par, through a reload, until the shape changes otherwise" {
   set_time_limit(240s)
-  tab = slowed(open_game())
+  tab = open_game(frame_rate: 1)
   make_fork(tab)
   start_over(tab)
   tab.click("Mirror")
@@ -195,7 +172,7 @@ test "each way round keeps its own par, through a reload, until the shape change
   tab.click("Shape")
   tab.click("Mirror")
   expect title(tab)[1] == "0 carvings, par 3" and not tab.is_visible(par_lost)
-  friend = open_tab(share(tab), browser: "friend")
+  friend = open_game(address: share(tab), browser: "friend")
   expect title(friend) == ["Fork", "0 carvings, par 3"]
   friend.close()
 
@@ -220,7 +197,7 @@ test "each way round keeps its own par, through a reload, until the shape change
 
 test "the notice of a lost par says how to restore it, and goes as soon as it may be untrue" {
   set_time_limit(240s)
-  tab = slowed(open_game())
+  tab = open_game(frame_rate: 1)
   make_fork(tab)
   tab.click("Mirror")
   expect tab.has_text(css("main"), "Mirroring back restores the par.")
@@ -237,7 +214,7 @@ test "the notice of a lost par says how to restore it, and goes as soon as it ma
 
 test "undoing a Mirror keeps a par that was set that way round, but redoing a move gains none" {
   set_time_limit(240s)
-  tab = slowed(open_game())
+  tab = open_game(frame_rate: 1)
   make_fork(tab)
   start_over(tab)
   tab.click("Mirror")
@@ -261,7 +238,7 @@ test "undoing a Mirror keeps a par that was set that way round, but redoing a mo
 
 test "mirroring lets go of a piece, even if another lands where it was" {
   set_time_limit(120s)
-  tab = slowed(open_game())
+  tab = open_game(frame_rate: 1)
   make_slope(tab, "Mine", copy_of: "First Soak")
   tab.click("Move")
   click_at(tab, 0, 4)
@@ -278,7 +255,7 @@ test "mirroring lets go of a piece, even if another lands where it was" {
 
 test "mirroring in the middle of a drag ends the drag" {
   set_time_limit(120s)
-  tab = slowed(open_game())
+  tab = open_game(frame_rate: 1)
   make_slope(tab, "Mine", copy_of: "First Soak")
   tab.click("Move")
   point_at(tab, 0, 4)
@@ -291,7 +268,7 @@ test "mirroring in the middle of a drag ends the drag" {
 
 test "minerals stay where they were laid down" {
   set_time_limit(120s)
-  tab = slowed(open_game())
+  tab = open_game(frame_rate: 1)
   make_slope(tab, "Mine", copy_of: "First Soak")
   tab.click("Carve")
   click_at(tab, 2, 8)
@@ -306,7 +283,7 @@ test "minerals stay where they were laid down" {
 
 test "a tab that missed another's save mirrors what was saved" {
   set_time_limit(120s)
-  tab = slowed(open_game())
+  tab = open_game(frame_rate: 1)
   make_slope(tab, "Mine", copy_of: "First Soak")
   tab.click("Carve")
   click_at(tab, 6, 0)
@@ -319,19 +296,10 @@ test "a tab that missed another's save mirrors what was saved" {
   expect tab.is_disabled("Undo")
 }
 
-fn shaping_by_touch(width: Int) -> BrowserTab {
-  tab = open_blank_tab()
-  tab.add_touch_screen()
-  tab.visit("/")
-  tab.set_frame_rate(1)
-  tab.resize(width, 800)
-  make_slope(tab, "Mine", copy_of: "First Soak")
-  tab
-}
-
 test "Mirror works by touch or keys, and is in the help" {
   set_time_limit(120s)
-  tab = shaping_by_touch(390)
+  tab = open_game(frame_rate: 1, has_touch: true, width: 390)
+  make_slope(tab, "Mine", copy_of: "First Soak")
   tab.tap("Mirror")
   expect readout_at(tab, 1, 8) == crag
   tab.focus("Remove")
@@ -348,7 +316,8 @@ test "Mirror works by touch or keys, and is in the help" {
 // Buttons are larger on a touch screen.
 test "Mirror fits in the one row of tools, on a phone or a tablet" {
   set_time_limit(120s)
-  tab = shaping_by_touch(390)
+  tab = open_game(frame_rate: 1, has_touch: true, width: 390)
+  make_slope(tab, "Mine", copy_of: "First Soak")
   for width in [390, 360, 900, 1180, 1220] {
     tab.resize(width, 800)
     (first, last) = (tab.bounding_box("Spring"), tab.bounding_box("Redo"))

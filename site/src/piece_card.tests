@@ -1,4 +1,4 @@
-import test_tabs { BrowserTab, css, open_blank_tab }
+import test_tabs { BrowserTab, css }
 import ./helpers {
   click_at, make_slope, moods, open_game, pixel_of, place_monkey, place_spring, readout,
   slope_canvas, title,
@@ -45,8 +45,7 @@ test "a mother needs a child, who stays until she's removed, and an elder is lis
 
 test "a copy of the whole troop refuses what's over the limits, and leaves slope 8 as it was" {
   set_time_limit(120s)
-  tab = open_game()
-  tab.set_frame_rate(2)
+  tab = open_game(frame_rate: 2)
   tab.click("The Whole Troop")
   make_slope(tab, "More", copy_of: "The Whole Troop")
   place_monkey(tab, (2, 3), "Elder", 41)
@@ -114,10 +113,7 @@ test "a monkey's rank, liking and child can be changed, but not the rank of some
 }
 
 test "what's typed for one monkey goes to that one, when a finger taps the next" {
-  tab = open_blank_tab()
-  tab.add_touch_screen()
-  tab.visit("/")
-  tab.set_frame_rate(2)
+  tab = open_game(frame_rate: 2, has_touch: true)
   make_slope(tab, "Mine", copy_of: "First Soak")
   tab.tap("Change")
   for (level, column, likes) in [(2, 2, "30"), (3, 6, "35"), (5, 1, "42")] {

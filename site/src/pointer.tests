@@ -1,4 +1,4 @@
-import test_tabs { open_blank_tab }
+import test_tabs
 import ./helpers {
   click_at, color_at, drag, open_game, pixel_of, point_at, readout, readout_at, slope_canvas,
 }
@@ -67,9 +67,7 @@ test "a drag that's let go beyond the canvas carves up to the edge" {
 }
 
 test "an interrupted touch carves nothing, and a second finger doesn't end it" {
-  tab = open_blank_tab()
-  tab.add_touch_screen()
-  tab.visit("/")
+  tab = open_game(has_touch: true)
   (first, second) = (pixel_of(tab, place(3, 4)), pixel_of(tab, place(6, 0)))
   tab.finger_down(slope_canvas(), first.x, first.y)
   tab.finger_down(slope_canvas(), second.x, second.y, finger: 2)
@@ -110,9 +108,7 @@ test "however a drag is interrupted, it carves nothing, and the next click carve
 }
 
 test "a finger's drag carves when it's lifted" {
-  tab = open_blank_tab()
-  tab.add_touch_screen()
-  tab.visit("/")
+  tab = open_game(has_touch: true)
   (from, to) = (pixel_of(tab, place(6, 0)), pixel_of(tab, place(6, 2)))
   tab.finger_down(slope_canvas(), from.x, from.y)
   tab.finger_move(slope_canvas(), to.x, to.y)

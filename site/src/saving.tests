@@ -1,19 +1,13 @@
-import json
 import random
 import test_tabs { BrowserTab, css, wait }
-import ./helpers { click_at, drag, listed, make_slope, open_game, readout_at, title, visit_own }
+import ./helpers {
+  click_at, drag, listed, make_slope, open_game, readout_at, saved, title, visit_own,
+}
 import ./rules/grid { Spot }
-import ./rules/progress { Progress }
 
 with test_tabs
 
 const warning = "Your changes couldn't be saved on this device."
-
-fn open_slowly() -> BrowserTab {
-  tab = open_game()
-  tab.set_frame_rate(1)
-  tab
-}
 
 // The columns of the lowest level that have a pool.
 fn pools_in(tab: BrowserTab) -> List<Int> {
@@ -34,9 +28,9 @@ fn expect_pools(tabs: [BrowserTab], columns: [Int]) {
 
 test "a tab whose save failed adds its pools to those that another tab has saved since" {
   set_time_limit(120s)
-  first = open_slowly()
+  first = open_game(frame_rate: 1)
   click_at(first, 6, 0)
-  second = open_slowly()
+  second = open_game(frame_rate: 1)
   first.set_storage_full(true)
   click_at(first, 6, 2)
   first.click("Dismiss")
@@ -50,9 +44,9 @@ test "a tab whose save failed adds its pools to those that another tab has saved
 
 test "when both tabs' saves have failed, both are saved once there's room" {
   set_time_limit(120s)
-  first = open_slowly()
+  first = open_game(frame_rate: 1)
   click_at(first, 6, 0)
-  second = open_slowly()
+  second = open_game(frame_rate: 1)
   for tab in [first, second] { tab.set_storage_full(true) }
   click_at(first, 6, 2)
   click_at(second, 6, 6)
@@ -61,16 +55,12 @@ test "when both tabs' saves have failed, both are saved once there's room" {
   expect_pools([first, second], [0, 2, 6])
 }
 
-fn saved(tab: BrowserTab) -> Progress {
-  json.decode<Progress>(tab.stored(:unsent, "progress") else "")
-}
-
 // These are all on slopes that both tabs have, and none undoes another.
-type Deed = carve | score | make | shape | rename
+type Chore = carve | score | make | shape | rename
 
 // `number` is 0 for one tab and 1 for the other, and keeps their work apart.
-fn do_deed(tab: BrowserTab, number: Int, deed: Deed) {
-  match deed {
+fn do_chore(tab: BrowserTab, number: Int, chore: Chore) {
+  match chore {
     :carve => {
       tab.click("Thin Water")
       click_at(tab, 6, 3 + number)
@@ -103,18 +93,18 @@ fn do_deed(tab: BrowserTab, number: Int, deed: Deed) {
 test "whatever two tabs do while storage fills and empties, all of it is saved in the end" {
   set_time_limit(480s)
   var dice = random.new(each(1, 2, 3))
-  first = open_slowly()
+  first = open_game(frame_rate: 1)
   for name in ["One", "Two"] { make_slope(first, name) }
-  tabs = [first, open_slowly()]
-  var deeds = [0, 1].flat_map(number => Deed.all.map(deed => (number, deed)))
-  dice.shuffle(edit deeds)
+  tabs = [first, open_game(frame_rate: 1)]
+  var chores = [0, 1].flat_map(number => Chore.all.map(chore => (number, chore)))
+  dice.shuffle(edit chores)
 
   // The score is set before the first tab can hear of the pool that would spoil it.
-  deeds.sort_by(it => it != (0, Deed.score))
-  for (number, deed) in deeds {
+  chores.sort_by(it => it != (0, Chore.score))
+  for (number, chore) in chores {
     // A small save can fit where a larger one doesn't, so the second tab sometimes has room.
     for tab in tabs { tab.set_storage_full(number == 0 or dice.below(2) == 0) }
-    do_deed(tabs[number], number, deed)
+    do_chore(tabs[number], number, chore)
     for tab in tabs { tab.set_storage_full(true) }
     wait(1s * dice.below(4))
   }
@@ -135,7 +125,7 @@ test "whatever two tabs do while storage fills and empties, all of it is saved i
 
 test "catching up with another tab's save ends Undo, and a later failure is warned of afresh" {
   set_time_limit(120s)
-  (first, second) = (open_slowly(), open_slowly())
+  (first, second) = (open_game(frame_rate: 1), open_game(frame_rate: 1))
   first.set_storage_full(true)
   click_at(first, 6, 2)
   first.click("Dismiss")
@@ -153,7 +143,7 @@ test "catching up with another tab's save ends Undo, and a later failure is warn
 
 test "unsaved work is added to what can be read of a save that's damaged meanwhile" {
   set_time_limit(120s)
-  tab = open_slowly()
+  tab = open_game(frame_rate: 1)
   for column in [0, 1] { click_at(tab, 6, column) }
   damaged = (tab.stored(:unsent, "progress") else "").replace(`"column":1`, `"column":9`)
   tab.set_storage_full(true)
@@ -168,7 +158,7 @@ test "unsaved work is added to what can be read of a save that's damaged meanwhi
 
 test "if room is made by removing the save itself, a tab that couldn't save writes all that it has" {
   set_time_limit(120s)
-  tab = open_slowly()
+  tab = open_game(frame_rate: 1)
   click_at(tab, 6, 1)
   click_at(tab, 2, 4)
   wait(2s)

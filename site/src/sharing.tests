@@ -1,5 +1,5 @@
 import json
-import test_tabs { BrowserTab, css, open_tab, wait }
+import test_tabs { BrowserTab, css, wait }
 import ./helpers {
   click_at, delete_slope, drag, listed, make_slope, make_tub, moods, open_game, readout_at, share,
   store_own_slopes, title, visit_own,
@@ -15,12 +15,6 @@ const cold_spring = "/#gu2Ch6tYV4PfMOVEaE5DVHVig34KwhS-YqEC1tN41YLHQIRtGMgKgt8nR
 
 const shared_stone = "/#gu2Ch6tYWIPfMOVEaE5DVHVig34KwhS-YqEC1tN41YLHQIRtGcwBCoLfJ0R8BABgog"
   + "RGEGwZ3zBQO4LfJ0R8AQMZpAFER29yb8DNxYLfJ0R8AQMZmgFDVW1lwM3FQTQbidbu4Q"
-
-fn open_as_friend(link: Str) -> BrowserTab {
-  tab = open_tab(link, browser: "friend")
-  tab.set_frame_rate(2)
-  tab
-}
 
 // Solves it with a pool at (1,4).
 fn share_tub(maker: BrowserTab) -> Text {
@@ -106,11 +100,10 @@ fn first_soaks_minerals(tab: BrowserTab) -> Text {
 
 test "Tub is made, shared, reshaped, renamed and deleted, and the friend's stays as it was" {
   set_time_limit(240s)
-  maker = open_game()
-  maker.set_frame_rate(2)
+  maker = open_game(frame_rate: 2)
   make_and_solve_tub(maker)
   link = share(maker)
-  friend = open_as_friend(link)
+  friend = open_game(address: link, browser: "friend", frame_rate: 2)
   play_as_friend(friend, link)
   reshape_tub(maker)
   rename_and_delete_tub(maker)
@@ -120,8 +113,7 @@ test "Tub is made, shared, reshaped, renamed and deleted, and the friend's stays
 
 test "a mangled or forged link adds nothing, and the page says so once" {
   set_time_limit(120s)
-  tab = open_game()
-  tab.set_frame_rate(2)
+  tab = open_game(frame_rate: 2)
   link = share_tub(tab)
   saved = tab.stored(:unsent, "progress")
   for bad in [link.first_bytes(link.size - 10), cold_spring, shared_stone, "/#%E0%A4%A"] {
@@ -139,7 +131,7 @@ test "a received slope keeps its par when it's beaten, and shares the link that 
   maker.click("Carve")
   drag(maker, (1, 4), (1, 5))
   link = share(maker)
-  friend = open_as_friend(link)
+  friend = open_game(address: link, browser: "friend", frame_rate: 2)
   click_at(friend, 2, 4)
   expect friend.texts(css(".triumph")) == ["Everyone is warm. You beat par by 1!"]
   expect title(friend)[1] == "1 carving, par 2" and share(friend) == link
@@ -163,7 +155,7 @@ test "a maker who opens their own link gets a second slope, and Undo doesn't fol
 test "with fifty slopes, a new link is refused, but one that was opened before still works" {
   set_time_limit(120s)
   link = share_tub(open_game())
-  friend = open_as_friend("/")
+  friend = open_game(browser: "friend", frame_rate: 2)
   store_own_slopes(friend, 50, "Old")
   friend.visit(link)
   refusal = "You have 50 slopes already. Delete one to make room. Then open the link again."

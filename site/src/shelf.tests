@@ -1,8 +1,7 @@
-import json
 import test_tabs { BrowserTab, css, role, wait }
 import ./helpers {
-  click_at, delete_slope, drag, listed, make_slope, moods, open_game, store_own_slopes, title,
-  visit_own,
+  click_at, delete_slope, drag, listed, make_slope, moods, open_game, saved, store_own_slopes,
+  title, visit_own,
 }
 
 with test_tabs
@@ -60,19 +59,15 @@ test "deleting asks first, and takes just that slope's work and minerals" {
   tab.click("Delete this slope")
   tab.click("Cancel")
   expect listed(tab).size == 2
-  second = game_id(tab)
+  second = saved(tab).current
   expect (tab.stored(:local, "minerals") else "").contains(second)
   delete_slope(tab)
   expect title(tab) == ["First Soak", "0 carvings, par 2"] and tab.is_disabled("Undo")
   visit_own(tab, 1)
   expect listed(tab).size == 1 and title(tab) == ["First Soak", "1 carving, no par yet"]
   for text in [tab.stored(:unsent, "progress") else "", tab.stored(:local, "minerals") else ""] {
-    expect text.contains(game_id(tab)) and not text.contains(second)
+    expect text.contains(saved(tab).current) and not text.contains(second)
   }
-}
-
-fn game_id(tab: BrowserTab) -> Text {
-  json.parse(tab.stored(:unsent, "progress") else "").at("current").text()
 }
 
 test "tabs share the list, and a name that's typed in one never lands on another slope" {
@@ -97,8 +92,7 @@ test "tabs share the list, and a name that's typed in one never lands on another
 
 test "a fifty-first slope is refused, even by a tab that missed the fiftieth" {
   set_time_limit(120s)
-  tab = open_game()
-  tab.set_frame_rate(1)
+  tab = open_game(frame_rate: 1)
   store_own_slopes(tab, 50, "Old", is_heard: each(true, false))
   make_slope(tab, "New")
   expect tab.is_visible("You have 50 slopes already. Delete one to make room.")
@@ -110,8 +104,7 @@ test "a fifty-first slope is refused, even by a tab that missed the fiftieth" {
 
 test "damage to one slope's springs costs only that slope, and the page says so" {
   set_time_limit(120s)
-  tab = open_game()
-  tab.set_frame_rate(2)
+  tab = open_game(frame_rate: 2)
   drag(tab, (4, 4), (4, 5))
   for name in ["One", "Two"] {
     make_slope(tab, name, copy_of: title(tab)[0])
@@ -120,8 +113,8 @@ test "damage to one slope's springs costs only that slope, and the page says so"
   }
 
   click_at(tab, 6, 0)
-  saved = tab.stored(:unsent, "progress") else ""
-  (before, some(rest)) = saved.cut_text(`"springs":[`) else panic("no springs are saved")
+  text = tab.stored(:unsent, "progress") else ""
+  (before, some(rest)) = text.cut_text(`"springs":[`) else panic("no springs are saved")
   tab.store(:unsent, "progress", "{before}\"springs\":7{rest.cut(']').1 else ""}")
   tab.reload()
   expect tab.is_visible("Some of your saved work couldn't be read.")
@@ -141,8 +134,7 @@ fn expect_in_window(tab: BrowserTab, target: Str, width: Int) {
 test "making, shaping and the list of fifty all fit a phone and a narrow desktop" {
   set_time_limit(120s)
   width = each(390, 920)
-  tab = open_game()
-  tab.set_frame_rate(1)
+  tab = open_game(frame_rate: 1)
   tab.resize(width, 800)
   store_own_slopes(tab, 50, "W".repeat(30))
   tab.click("Shape")

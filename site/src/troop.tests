@@ -1,4 +1,4 @@
-import test_tabs { BrowserTab, css, open_blank_tab, wait }
+import test_tabs { BrowserTab, css, wait }
 import ./helpers { click_at, drag, moods, open_game, pixel_of, store_own_slopes }
 import ./rules/mountain { slopes }
 import ./scene/layout { place }
@@ -81,13 +81,9 @@ test "every slope's troop is in view at 1280×800, however its monkeys feel" {
 
 test "with fifty slopes listed, twelve monkeys are in view at 1280×800, whatever the name" {
   set_time_limit(120s)
-  tab = open_blank_tab()
 
   // Buttons are taller for a finger.
-  if each(false, true) { tab.add_touch_screen() }
-  tab.visit("/")
-  tab.resize(1280, 800)
-  tab.set_frame_rate(1)
+  tab = open_game(frame_rate: 1, has_touch: each(false, true), width: 1280)
   store_own_slopes(tab, 50, "W".repeat(30))
   drag(tab, (2, 0), (2, 8))
   drag(tab, (3, 0), (3, 8))

@@ -1,7 +1,7 @@
-import test_tabs { BrowserTab, css, open_blank_tab, wait }
+import test_tabs { BrowserTab }
 import ./helpers {
-  click_at, color_at, drag, make_slope, moods, open_game, pixel_of, point_at, readout, readout_at,
-  slope_canvas, title,
+  click_at, color_at, drag, make_slope, open_game, pixel_of, readout, readout_at, slope_canvas,
+  title,
 }
 import ./scene/layout { place }
 
@@ -50,11 +50,7 @@ test "the water follows a spring that's moved with the keys, unless Escape puts 
 }
 
 test "a finger moves a monkey by a drag or by two taps, and it's drawn on its new stone" {
-  tab = open_blank_tab()
-  tab.add_touch_screen()
-  tab.visit("/")
-  tab.set_frame_rate(10)
-  tab.resize(390, 800)
+  tab = open_game(has_touch: true, width: 390)
   make_slope(tab, "Mine", copy_of: "First Soak")
   tab.tap("Move")
   (from, to) = (pixel_of(tab, place(2, 2)), pixel_of(tab, place(6, 2)))

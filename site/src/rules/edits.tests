@@ -1,17 +1,12 @@
 import random
-import ./carving { Cut }
-import ./flow { Spring }
 import ./grid { Spot }
-import ./monkey { Monkey }
 import ./mountain { slopes }
 import ./progress { Work }
+import ./samples { fork, fork_solution, pool }
 import ./shape { Shape }
-import ./water { Water }
 
 const soak = "First Soak"
 const mine = "own-1"
-
-fn pool(level: Int, column: Int) -> Carving { Carving(Spot(level, column), :pool) }
 
 const solution: List<Carving> = [pool(4, 4), pool(4, 5)]
 const soak_copy = OwnSlope.made("Mine", Shape.of_slope(slopes[0]))
@@ -45,13 +40,10 @@ test "a score or a par stands, though the other tab's carvings would have spoile
 }
 
 test "a par stands though the other tab has mirrored the slope, and doesn't hold that way round" {
-  spring = Spring { spot: Spot(0, 2), water: Water { units: 9, temperature: 460 } }
-  fork = Shape { springs: [spring], monkeys: [Monkey("Goro", :elder, 430, Spot(6, 4))], crags: [] }
   var progress = Progress {}
-  expect progress.add(mine, OwnSlope.made("Fork", fork))
+  expect progress.add(mine, OwnSlope.made("Fork", fork()))
   var (ours, theirs) = (Tab { progress }, Tab { progress })
-  spillways = [Cut.left_spillway, Cut.right_spillway].map(cut => Carving(spring.spot, cut))
-  ours.play(mine, :carve(spillways + [pool(1, 1)]))
+  ours.play(mine, :carve(fork_solution()))
   ours.play(mine, :carve([]))
   theirs.play(mine, :mirror)
   var both = ours.added_to(theirs)

@@ -4,10 +4,10 @@ import random
 import ./carving { Carving, Cut }
 import ./flow { Spring }
 import ./grid { Spot }
-import ./helpers { random_shape }
 import ./monkey { Monkey }
 import ./mountain { slopes }
 import ./outcome { Mood, Outcome }
+import ./samples { random_shape }
 import ./slope { Slope }
 import ./water { Water }
 

@@ -1,4 +1,3 @@
-import ./carving { Cut }
 import ./flow { Spring }
 import ./water { Water }
 

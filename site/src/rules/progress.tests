@@ -3,16 +3,14 @@ import random
 import ./carving { Cut }
 import ./flow { Spring }
 import ./grid { Spot }
-import ./helpers { random_shape }
 import ./link { code_for, read_code }
 import ./monkey { Monkey }
 import ./salvage { read_save }
+import ./samples { fork, fork_solution, fork_spillways, pool, random_shape }
 import ./shape { Shape }
 import ./water { Water }
 
 const first_soak = slopes[0]
-
-fn pool(level: Int, column: Int) -> Carving { Carving(Spot(level, column), :pool) }
 
 fn play(edit progress: Progress, wanted: [Carving]) {
   progress.record(first_soak, progress.carvings_on(first_soak), wanted)
@@ -153,22 +151,13 @@ fn with_made(take shape: Shape) -> Progress {
   progress
 }
 
-// It has a spring at the top, and an elder who likes 43° at the bottom of the middle column.
-fn with_spring_at(column: Int, units: Size) -> Progress {
-  with_made(Shape {
-    springs: [Spring { spot: Spot(0, column), water: Water { units, temperature: 460 } }],
-    monkeys: [Monkey("Goro", :elder, 430, Spot(6, 4))],
-    crags: [Spot(6, 0)],
-  })
-}
-
-// Of nine units, the left spillway gets five. A pool there is 41.8°, and on the right it's 40.8°.
-fn fork_at(column: Int) -> List<Carving> {
-  [Carving(Spot(0, column), :left_spillway), Carving(Spot(0, column), :right_spillway)]
+// The crag keeps a move of the spring from giving just the shape that Mirror does.
+fn with_fork(column: Int = 2, units: Size = 9) -> Progress {
+  with_made(Shape { ..fork(column: column, units: units), crags: [Spot(6, 0)] })
 }
 
 test "a mirrored slope keeps a par that isn't showing, and can be shared at once" {
-  var progress = with_spring_at(2, 10)
+  var progress = with_fork(units: 10)
   play_own(edit progress, [pool(1, 2)])
   play_own(edit progress, [pool(6, 6)])
   expect progress.mirror("own-1")
@@ -177,8 +166,8 @@ test "a mirrored slope keeps a par that isn't showing, and can be shared at once
 }
 
 test "a par that needs the odd unit is lost by mirroring, and Undo brings it back" {
-  var progress = with_spring_at(2, 9)
-  play_own(edit progress, fork_at(2) + [pool(1, 1)])
+  var progress = with_fork()
+  play_own(edit progress, fork_solution())
   before = snapshot(progress)
   expect own_slope(progress).par == 3 and not progress.mirror("own-1")
   expect own_slope(progress).par is none and code_for(progress.own["own-1"]) is none
@@ -188,8 +177,8 @@ test "a par that needs the odd unit is lost by mirroring, and Undo brings it bac
 }
 
 test "a par outlasts mirroring if its carvings solve the slope just as they were" {
-  var progress = with_spring_at(4, 9)
-  play_own(edit progress, fork_at(4) + [pool(1, 3)])
+  var progress = with_fork(column: 4)
+  play_own(edit progress, fork_solution(column: 4))
   expect progress.mirror("own-1") and own_slope(progress).par == 3
   expect not Outcome(own_slope(progress), snapshot(progress).carvings).is_solved()
 }
@@ -199,11 +188,11 @@ test "carvings that solve a slope once it's mirrored set its par, if no fewer ha
     ([], 4, true),
     ([pool(1, 2)], 1, true),
     ([pool(1, 2), pool(3, 0), pool(4, 0), pool(5, 0), pool(5, 8)], 4, true),
-    (fork_at(2) + [pool(1, 1)], 4, false),
+    (fork_solution(), 4, false),
   )
-  var progress = with_spring_at(2, 9)
+  var progress = with_fork()
   play_own(edit progress, earlier)
-  play_own(edit progress, fork_at(2) + [pool(1, 3), pool(5, 8)])
+  play_own(edit progress, fork_spillways() + [pool(1, 3), pool(5, 8)])
   expect not Outcome(own_slope(progress), snapshot(progress).carvings).is_solved()
   expect progress.mirror("own-1") == keeps_par and own_slope(progress).par == par
 }
@@ -227,7 +216,7 @@ test "a par that needs a tie to go left is lost by mirroring" {
 }
 
 test "a slope that was received, or has been deleted, isn't mirrored" {
-  var progress = with_spring_at(2, 10)
+  var progress = with_fork(units: 10)
   play_own(edit progress, [pool(1, 2)])
   expect progress.receive("own-2", OwnSlope { ..progress.own["own-1"], is_received: true })
   progress.carve("own-2", [], [pool(6, 6)])
@@ -351,7 +340,7 @@ test "through any session on a slope that needs its odd unit, each way round kee
   seed: u32,
 ) {
   set_time_limit(120s)
-  var dice = random.new(seed), progress = with_spring_at(2, 9)
+  var dice = random.new(seed), progress = with_fork()
   var (this_way, other_way): (List<Carving>?, List<Carving>?) = (none, none)
   for _ in 0..30 {
     column = progress.own["own-1"].shape.springs[0].spot.column
@@ -368,7 +357,7 @@ test "through any session on a slope that needs its odd unit, each way round kee
       4 => progress.rename("own-1", "Fork")
       else => {
         dry = List.filled_by(dice.below(4), at => pool(3 + at, 0))
-        choices = [[], fork_at(column) + [pool(1, column - 1)], dry + [pool(1, column)]]
+        choices = [[], fork_solution(column: column), dry + [pool(1, column)]]
         play_own(edit progress, choices[dice.below(3)])
       }
     }

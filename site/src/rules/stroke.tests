@@ -1,3 +1,5 @@
+import ./samples { pool }
+
 const craggy = Slope { name: "Test", springs: [], troop: [], crags: [Spot(3, 3)] }
 
 fn change(
@@ -11,8 +13,6 @@ fn change(
     craggy, carvings,
   )
 }
-
-fn pool(level: Int, column: Int) -> Carving { Carving(Spot(level, column), :pool) }
 
 test "a row of pools stays on the level where it began, and skips a crag" {
   expect change(:pool, Spot(3, 4), Spot(4, 2)) == :carve([pool(3, 2), pool(3, 4)])

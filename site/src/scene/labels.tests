@@ -1,8 +1,8 @@
 import random
 import ../rules/carving { Carving, Cut }
 import ../rules/grid { Span, Spot, all_spots }
-import ../rules/helpers { random_shape }
 import ../rules/mountain { slopes }
+import ../rules/samples { random_shape }
 import ../rules/slope { Slope }
 
 // The picture's size in windows that are 1280, 390 and 320 wide.
