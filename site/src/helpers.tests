@@ -106,6 +106,12 @@ pub fn visit_own(tab: BrowserTab, number: Int) {
   tab.click(css("[role=menuitemradio]:nth-of-type({number})"))
 }
 
+pub fn rename_slope(tab: BrowserTab, name: Str) {
+  tab.click("Rename this slope")
+  tab.type("Name", name)
+  tab.click("Rename")
+}
+
 pub fn delete_slope(tab: BrowserTab) {
   tab.click("Delete this slope")
   tab.click("Delete")
@@ -131,6 +137,13 @@ pub fn make_tub(tab: BrowserTab) {
   place_spring(tab, (0, 4), "10", "46")
   place_monkey(tab, (3, 1), "Elder", 42)
   place_monkey(tab, (3, 7), "Elder", 41)
+}
+
+// It's left in Carve, with par 1 and pools at (1,4) and (1,5).
+pub fn make_solved_tub(tab: BrowserTab) {
+  make_tub(tab)
+  tab.click("Carve")
+  for column in [4, 5] { click_at(tab, 1, column) }
 }
 
 // It's left in Shape, solved in 3 by carvings that need the odd unit.

@@ -1,7 +1,7 @@
 import random
 import test_tabs { BrowserTab, css, wait }
 import ./helpers {
-  click_at, drag, listed, make_slope, open_game, readout_at, saved, title, visit_own,
+  click_at, drag, listed, make_slope, open_game, readout_at, rename_slope, saved, title, visit_own,
 }
 import ./rules/grid { Spot }
 
@@ -83,9 +83,7 @@ fn do_chore(tab: BrowserTab, number: Int, chore: Chore) {
     }
     :rename => {
       visit_own(tab, 1 + number)
-      tab.click("Rename this slope")
-      tab.type("Name", "Renamed {number}")
-      tab.click("Rename")
+      rename_slope(tab, "Renamed {number}")
     }
   }
 }

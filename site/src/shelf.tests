@@ -1,7 +1,8 @@
+import json
 import test_tabs { BrowserTab, css, role, wait }
 import ./helpers {
-  click_at, delete_slope, drag, listed, make_slope, moods, open_game, saved, store_own_slopes,
-  title, visit_own,
+  click_at, delete_slope, drag, listed, make_slope, make_tub, moods, open_game, rename_slope, saved,
+  store_own_slopes, title, visit_own,
 }
 
 with test_tabs
@@ -29,6 +30,20 @@ test "a copy has its slope's monkeys, no carvings and no par, and solving it lea
   expect listed(tab) == ["First Soak Made, par 3"]
   tab.click("First Soak, solved in par")
   expect title(tab) == ["First Soak", "2 carvings, par 2"] and tab.is_visible("Next slope")
+}
+
+test "a made slope's par is the fewest carvings that have solved it" {
+  set_time_limit(120s)
+  tab = open_game(frame_rate: 2)
+  make_tub(tab)
+  tab.click("Carve")
+  for column in [5, 4] { click_at(tab, 1, column) }
+  expect moods(tab) == List.filled(2, "Blissful at 40.9°.")
+  expect title(tab)[1] == "2 carvings, par 2"
+  click_at(tab, 1, 5)
+  expect moods(tab)[0] == "Blissful at 42.8°." and title(tab)[1] == "1 carving, par 1"
+  click_at(tab, 1, 5)
+  expect title(tab)[1] == "2 carvings, par 1"
 }
 
 test "a name that's empty, all spaces or too long is refused, in making and in renaming" {
@@ -68,6 +83,30 @@ test "deleting asks first, and takes just that slope's work and minerals" {
   for text in [tab.stored(:unsent, "progress") else "", tab.stored(:local, "minerals") else ""] {
     expect text.contains(saved(tab).current) and not text.contains(second)
   }
+}
+
+fn first_soaks_minerals(tab: BrowserTab) -> Text {
+  json.parse(tab.stored(:local, "minerals") else "").at("by_slope").at("First Soak").json()
+}
+
+test "a slope that's renamed after one of the eight, and then deleted, takes none of that one's" {
+  set_time_limit(120s)
+  tab = open_game(frame_rate: 2)
+  make_slope(tab, "Mine")
+  tab.click("Carve")
+  click_at(tab, 1, 4)
+  tab.click("First Soak")
+  drag(tab, (4, 4), (4, 5))
+  wait(2s)
+  visit_own(tab, 1)
+  rename_slope(tab, "First Soak")
+  tab.reload()
+  expect title(tab) == ["First Soak", "1 carving, no par yet"]
+  minerals = first_soaks_minerals(tab)
+  delete_slope(tab)
+  expect title(tab) == ["First Soak", "2 carvings, par 2"] and listed(tab).is_empty()
+  expect tab.is_visible("First Soak, solved in par")
+  expect first_soaks_minerals(tab) == minerals and minerals.contains("coral")
 }
 
 test "tabs share the list, and a name that's typed in one never lands on another slope" {

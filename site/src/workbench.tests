@@ -1,7 +1,7 @@
 import test_tabs { BrowserTab }
 import ./helpers {
-  click_at, color_at, drag, make_slope, open_game, pixel_of, readout, readout_at, slope_canvas,
-  title,
+  click_at, color_at, drag, make_slope, make_solved_tub, moods, open_game, pixel_of, readout,
+  readout_at, slope_canvas, title,
 }
 import ./scene/layout { place }
 
@@ -77,6 +77,43 @@ test "a step that's refused says why, and leaves nothing to undo" {
   click_at(tab, 6, 0)
   expect readout(tab) == "There's no crag, spring or monkey's stone there."
   expect readout_at(tab, 2, 2) == "Goro sets out from here." and tab.is_disabled("Undo")
+}
+
+test "a change of shape removes the carvings that it refuses, and Undo brings back those and the par" {
+  set_time_limit(120s)
+  tab = open_game(frame_rate: 2)
+  make_solved_tub(tab)
+  tab.click("Shape")
+  tab.click("Crag")
+  click_at(tab, 1, 4)
+  expect title(tab)[1] == "1 carving, no par yet"
+  expect readout_at(tab, 1, 5) == "A dry pool. No water reaches it."
+  tab.click("Undo")
+  expect title(tab)[1] == "2 carvings, par 1"
+}
+
+test "a change of shape starts the par afresh, from the carvings that are showing" {
+  set_time_limit(120s)
+  tab = open_game(frame_rate: 2)
+  make_solved_tub(tab)
+  tab.click("Shape")
+  tab.click("Crag")
+  click_at(tab, 6, 0)
+  expect title(tab)[1] == "2 carvings, par 2" and tab.is_visible("2 of 2 content")
+}
+
+test "a change to a spring's water is a change of shape, and can cost the par" {
+  set_time_limit(120s)
+  tab = open_game(frame_rate: 2)
+  make_solved_tub(tab)
+  click_at(tab, 1, 5)
+  tab.click("Shape")
+  tab.click("Change")
+  click_at(tab, 0, 4)
+  tab.type("Degrees", "60")
+  tab.press("enter")
+  expect moods(tab) == List.filled(2, "Waiting on the rim. 56° is too hot.")
+  expect title(tab)[1] == "1 carving, no par yet"
 }
 
 test "only a slope that the player made can be shaped" {
