@@ -164,3 +164,15 @@ test "nor does a double click that closes a dialog or a menu from beside it" {
     expect_just_a_fresh_press_carves(tab, device, point, target)
   }
 }
+
+test "both clicks of a double click on the slope count, and each is a step to undo" {
+  tab = open_game()
+  click_at(tab, 4, 4)
+  wait(200ms)
+  click_at(tab, 4, 4)
+  expect title(tab)[1] == "0 carvings, par 2"
+  tab.click("Undo")
+  expect readout_at(tab, 4, 4) == "Bath: 8 units at 44.9°, 2 of 2 seats taken."
+  tab.click("Undo")
+  expect title(tab)[1] == "0 carvings, par 2" and tab.is_disabled("Undo")
+}

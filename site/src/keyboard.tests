@@ -1,5 +1,5 @@
-import test_tabs { css, role }
-import ./helpers { click_at, open_game, point_at, readout, slope_canvas }
+import test_tabs { BrowserTab, css, role }
+import ./helpers { click_at, make_slope, open_game, point_at, readout, slope_canvas }
 
 with test_tabs
 
@@ -36,6 +36,26 @@ test "Escape, another tool or Undo gives up a drag, and nothing else" {
   tab.press(each("escape", "3", "ctrl+z"))
   tab.pointer_up()
   expect tab.is_visible("1 carving, par 2")
+}
+
+fn chosen_tool(tab: BrowserTab) -> List<Text> { tab.texts(css(".tool[aria-pressed=true]")) }
+
+test "the numbers choose among the tools that are showing, and Carve and Shape each keep theirs" {
+  tab = open_game()
+  make_slope(tab, "Mine", copy_of: "First Soak")
+  tab.click("Carve")
+  tab.press("3")
+  expect chosen_tool(tab) == ["Fall"]
+  tab.click("Shape")
+  tab.press("6")
+  expect chosen_tool(tab) == ["Remove"]
+  tab.press("7")
+  expect chosen_tool(tab) == ["Remove"] and tab.is_disabled("Undo")
+  tab.click("Carve")
+  tab.press("6")
+  expect chosen_tool(tab) == ["Fall"]
+  tab.click("Shape")
+  expect chosen_tool(tab) == ["Remove"]
 }
 
 test "the help opens and closes" {

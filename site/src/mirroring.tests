@@ -2,7 +2,7 @@ import json
 import test_tabs { BrowserTab, css, wait }
 import ./helpers {
   click_at, drag, listed, make_fork, make_slope, moods, open_game, place_monkey, place_spring,
-  point_at, readout, readout_at, saved, share, title,
+  point_at, readout, readout_at, rename_slope, saved, share, title,
 }
 import ./words { par_lost }
 
@@ -311,6 +311,36 @@ test "redoing a move gains no par, though it gives the same shape as Mirror does
     tab.click(button)
     expect title(tab)[1] == "0 carvings, {par}"
   }
+}
+
+// The steps are Start over, Mirror and a crag. The new name isn't one.
+fn make_forked(tab: BrowserTab) {
+  make_mirrored_fork(tab)
+  tab.click("Crag")
+  click_at(tab, 3, 0)
+  rename_slope(tab, "Forked")
+}
+
+test "Undo goes back through a change of shape, a Mirror and Start over, and leaves the name" {
+  set_time_limit(120s)
+  tab = open_game(frame_rate: 1)
+  make_forked(tab)
+  tab.click("Undo")
+  expect readout_at(tab, 3, 0) == "Bare snow."
+  expect title(tab) == ["Forked", "0 carvings, no par yet"]
+  tab.click("Undo")
+  expect readout_at(tab, 0, 2) == "Stream: 9 units at 46°."
+  expect title(tab) == ["Forked", "0 carvings, par 3"]
+  tab.click("Undo")
+  expect title(tab) == ["Forked", "3 carvings, par 3"]
+}
+
+test "a change of shape that's redone after a Mirror leaves no par the other way round" {
+  set_time_limit(120s)
+  tab = open_game(frame_rate: 1)
+  make_forked(tab)
+  for button in ["Undo", "Undo", "Undo", "Redo", "Redo", "Redo", "Mirror"] { tab.click(button) }
+  expect readout_at(tab, 3, 8) == crag and title(tab) == ["Forked", "0 carvings, no par yet"]
 }
 
 test "mirroring lets go of a piece, even if another lands where it was" {

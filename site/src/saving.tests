@@ -1,7 +1,8 @@
 import random
 import test_tabs { BrowserTab, css, wait }
 import ./helpers {
-  click_at, drag, listed, make_slope, open_game, readout_at, rename_slope, saved, title, visit_own,
+  click_at, delete_slope, drag, listed, make_slope, open_game, readout_at, rename_slope, saved,
+  title, visit_own,
 }
 import ./rules/grid { Spot }
 
@@ -172,4 +173,52 @@ test "if room is made by removing the save itself, a tab that couldn't save writ
   wait(10s)
   expect (tab.stored(:local, "minerals") else "").contains("rust")
   expect_pools([tab], [0, 1])
+}
+
+test "unsaved pools go on their own spots of a slope that another tab has mirrored, if they fit" {
+  set_time_limit(120s)
+  first = open_game(frame_rate: 1)
+  make_slope(first, "Mine", copy_of: "First Soak")
+  first.click("Carve")
+  click_at(first, 6, 0)
+  second = open_game(frame_rate: 1)
+  second.click("Shape")
+  first.set_storage_full(true)
+  for (level, column) in [(6, 2), (2, 6)] { click_at(first, level, column) }
+  expect first.is_visible(warning)
+  first.set_storage_full(false)
+  second.click("Mirror")
+  wait(10s)
+  for tab in [first, second] {
+    expect title(tab)[1] == "2 carvings, no par yet" and pools_in(tab) == [2, 8]
+    expect readout_at(tab, 2, 6).starts_with("Goro sets out from here.")
+  }
+
+  expect not first.is_visible(warning) and first.is_disabled("Undo")
+}
+
+test "unsaved carvings and minerals don't bring back a slope that another tab has deleted" {
+  set_time_limit(120s)
+  first = open_game(frame_rate: 1)
+  make_slope(first, "Mine", copy_of: "First Soak")
+  first.click("Carve")
+  click_at(first, 2, 4)
+  wait(2s)
+  id = saved(first).current
+  expect (first.stored(:local, "minerals") else "").contains(id)
+  second = open_game(frame_rate: 1)
+  first.set_storage_full(true)
+  click_at(first, 2, 5)
+  wait(2s)
+  expect first.is_visible(warning)
+  first.set_storage_full(false)
+  delete_slope(second)
+  wait(10s)
+  for tab in [first, second] {
+    expect title(tab) == ["First Soak", "0 carvings, par 2"] and listed(tab).is_empty()
+    expect not tab.is_visible(warning)
+  }
+
+  expect not saved(first).works.has(id)
+  expect not (first.stored(:local, "minerals") else "").contains(id)
 }

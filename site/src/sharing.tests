@@ -82,6 +82,20 @@ test "a friend's slope stays as it was when its maker reshapes, renames and dele
   expect title(friend) == ["Tub", "1 carving, par 1"] and moods(friend)[0] == "Blissful at 42°."
 }
 
+test "a received slope that's solved over par leads nowhere, and stays solved in the list" {
+  set_time_limit(120s)
+  link = share_tub(open_game(frame_rate: 2))
+  friend = open_game(address: link, browser: "friend", frame_rate: 2)
+  drag(friend, (1, 4), (1, 5))
+  expect moods(friend) == List.filled(2, "Blissful at 40.9°.")
+  expect friend.texts(css(".triumph")) == ["Everyone is warm. Can you do it in 1 carving?"]
+  expect listed(friend) == ["Tub Received, par 1, solved"]
+  friend.click("Start over")
+  expect listed(friend) == ["Tub Received, par 1, solved"]
+  friend.reload()
+  expect listed(friend) == ["Tub Received, par 1, solved"]
+}
+
 test "a received slope keeps its par when it's beaten, and shares the link that it came by" {
   set_time_limit(120s)
   link = share_tub(open_game(frame_rate: 2), par: 2)

@@ -1,5 +1,5 @@
 import test_tabs { css, wait }
-import ./helpers { click_at, drag, moods, open_game, point_at }
+import ./helpers { click_at, drag, moods, open_game, point_at, title }
 
 with test_tabs
 
@@ -100,4 +100,19 @@ test "the next slope is the one after, even if earlier ones were skipped" {
   for (level, column) in [(1, 7), (2, 7), (3, 6), (3, 7), (4, 3)] { click_at(tab, level, column) }
   tab.click("Next slope")
   expect tab.texts(css(".title > h2")) == ["A Fair Share"]
+}
+
+test "after the last slope, the next one is the first that's unsolved" {
+  set_time_limit(120s)
+  tab = open_game(frame_rate: 2)
+  for column in [4, 5] { click_at(tab, 4, column) }
+  tab.click("The Whole Troop")
+  tab.click("Spillway")
+  for column in [3, 5] { drag(tab, (1, 4), (2, column)) }
+  tab.click("Pool")
+  pools = [(2, 2), (2, 3), (3, 2), (3, 3), (3, 4), (4, 3), (5, 2), (5, 3), (5, 7), (6, 2)]
+  for (level, column) in pools { click_at(tab, level, column) }
+  expect title(tab)[1] == "12 carvings, par 12" and tab.is_visible("12 of 12 content")
+  tab.click("Next slope")
+  expect title(tab)[0] == "Scald and Snowmelt"
 }
