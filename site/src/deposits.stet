@@ -1,39 +1,12 @@
 // The minerals on each slope, which build up while it's being watched.
-import json { Json }
 import storage
 import ./game
 import ./retry { keep_trying }
-import ./rules/minerals { Crust, deposit, merge_crusts }
-import ./rules/salvage { members, parse_loosely, readable_items }
+import ./rules/minerals { Crust, Deposits, deposit }
+import ./rules/salvage { read_deposits, salvage_deposits }
 import ./rules/seating { Bath }
 
 const time_per_layer = 1500ms
-
-data Deposits { by_slope: Map<Text, List<Crust>> = Map() }
-Deposits is Json
-
-fn Deposits.crusts_on(self, id: Str) -> List<Crust> { @by_slope.get(id) else [] }
-
-// Adds the changes from `base` to `ours`. A slope that either tab has deleted stays deleted.
-fn Deposits.take_in(edit self, base: Deposits, ours: Deposits) {
-  @by_slope.retain((id, _) => ours.by_slope.has(id) or not base.by_slope.has(id))
-  for id, grown in ours.by_slope {
-    if base.by_slope.has(id) and not @by_slope.has(id) { continue }
-    @by_slope[id] = merge_crusts(base.crusts_on(id), grown, @crusts_on(id))
-  }
-}
-
-// Gives none if there's nothing wrong with the save, or nothing to be had from it.
-fn salvage_deposits(text: Str) -> Deposits? {
-  if json.try_decode<Deposits>(text) is not none { return none }
-  save = try parse_loosely(text)
-  var kept = Deposits {}
-  for entry in members(save.at("by_slope")) {
-    kept.by_slope.get_or_insert(entry.name, []).append(readable_items<Crust>(entry.value))
-  }
-
-  kept
-}
 
 // If the page opens on a damaged save, what can be read of it stands in.
 live salvaged = storage.slot("minerals", Deposits {}, from_text: salvage_deposits)
@@ -88,10 +61,6 @@ fn catch_up() {
   newest.take_in(read_deposits(@edited_text else ""), @saved.value)
   @edited_text = text
   @saved.set(newest)
-}
-
-fn read_deposits(text: Str) -> Deposits {
-  json.try_decode<Deposits>(text) else salvage_deposits(text) else Deposits {}
 }
 
 fn deposit_if_visible(edit grown: List<Crust>, baths: [Bath]) {

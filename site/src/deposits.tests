@@ -1,3 +1,4 @@
+import json
 import test_tabs { BrowserTab, wait }
 import ./helpers { click_at, color_at, delete_slope, make_slope, open_game, point_at, slope_canvas }
 import ./rules/grid { Spot }

@@ -37,6 +37,12 @@ pub Band is Json
 pub data Crust { spot: Spot, bands: List<Band> = [] } where bands.size <= most_bands
 pub Crust is Json
 
+// What's saved of the minerals. Slopes are known by id.
+pub data Deposits { by_slope: Map<Text, List<Crust>> = Map() }
+pub Deposits is Json
+
+pub fn Deposits.crusts_on(self, id: Str) -> List<Crust> { @by_slope.get(id) else [] }
+
 fn Crust.add(edit self, mineral: Mineral) {
   claim @bands.last()?.mineral == mineral and @spot == old @spot
   claim @bands == with_layer(old @bands, mineral)
@@ -110,8 +116,17 @@ fn coat(edit crusts: List<Crust>, spot: Spot, mineral: Mineral) {
   crusts[at].add(mineral)
 }
 
+// Adds the changes from `base` to `ours`. A slope that either tab has deleted stays deleted.
+pub fn Deposits.take_in(edit self, base: Deposits, ours: Deposits) {
+  @by_slope.retain((id, _) => ours.by_slope.has(id) or not base.by_slope.has(id))
+  for id, grown in ours.by_slope {
+    if base.by_slope.has(id) and not @by_slope.has(id) { continue }
+    @by_slope[id] = merge_crusts(base.crusts_on(id), grown, @crusts_on(id))
+  }
+}
+
 // Two tabs each added layers to `base`. They aren't added up, since more windows add no more.
-pub fn merge_crusts(base: [Crust], ours: [Crust], theirs: [Crust]) -> List<Crust> {
+fn merge_crusts(base: [Crust], ours: [Crust], theirs: [Crust]) -> List<Crust> {
   claim every spot: Spot {
     (was, our, their) = (bands_at(base, spot), bands_at(ours, spot), bands_at(theirs, spot))
     bands_at(result, spot) == merge_bands(was, our, their)

@@ -39,3 +39,18 @@ test "each bath leaves its own mineral, and a pool that has run dry keeps what i
   expect bands_at(crusts, Spot(1, 2)) == [Band { mineral: :rust, thickness: 1 }]
   expect bands_at(crusts, Spot(2, 2)) == [Band { mineral: :moss, thickness: 2 }]
 }
+
+fn layers_on(ids: [Text], thickness: Thickness) -> Deposits {
+  crust = Crust { spot: Spot(1, 2), bands: [Band { mineral: :rust, thickness }] }
+  var deposits = Deposits {}
+  for id in ids { deposits.by_slope[id] = [copy crust] }
+  deposits
+}
+
+test "two tabs' minerals keep each slope that either added, and none that either deleted" {
+  base = layers_on(["kept", "we deleted", "they deleted"], 1)
+  ours = layers_on(["kept", "they deleted", "we added"], 2)
+  var theirs = layers_on(["kept", "we deleted", "they added"], 2)
+  theirs.take_in(base, ours)
+  expect theirs == layers_on(["kept", "we added", "they added"], 2)
+}

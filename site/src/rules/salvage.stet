@@ -1,6 +1,7 @@
-// Reading a save that may be damaged.
+// Reading the progress and the minerals from text that may be damaged.
 import json { Json }
 import ./carving { Carving }
+import ./minerals { Crust, Deposits }
 import ./own { Name, OwnId, OwnSlope }
 import ./progress { Progress, Work }
 import ./shape { Shape }
@@ -65,15 +66,31 @@ fn salvage_work(entry: json.Node, edit work: Work) {
   }
 }
 
+pub fn read_deposits(text: Str) -> Deposits {
+  json.try_decode<Deposits>(text) else salvage_deposits(text) else Deposits {}
+}
+
+// Gives none if there's nothing wrong with the save, or nothing to be had from it.
+pub fn salvage_deposits(text: Str) -> Deposits? {
+  if json.try_decode<Deposits>(text) is not none { return none }
+  save = try parse_loosely(text)
+  var kept = Deposits {}
+  for entry in members(save.at("by_slope")) {
+    kept.by_slope.get_or_insert(entry.name, []).append(readable_items<Crust>(entry.value))
+  }
+
+  kept
+}
+
 // A name that's repeated, or a value that's nested too deeply, mustn't spoil the rest.
-pub fn parse_loosely(text: Str) -> json.Doc? {
+fn parse_loosely(text: Str) -> json.Doc? {
   options = json.Options { allow_duplicates: true, keep_deeper_raw: true }
   json.parse_with(text, options) catch _ { return none }
 }
 
-pub fn members(object: json.Node) -> json.Members { object.as_object() else json.no_members }
+fn members(object: json.Node) -> json.Members { object.as_object() else json.no_members }
 
-pub fn readable_items<T: json.Json + Owned>(list: json.Node) -> List<T> {
+fn readable_items<T: json.Json + Owned>(list: json.Node) -> List<T> {
   var kept = List<T>()
   for item in list.as_list() else json.no_items {
     kept.push(item.decode<T>() catch _ { continue })
