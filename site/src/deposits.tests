@@ -2,7 +2,7 @@ import json
 import test_tabs { BrowserTab, wait }
 import ./helpers { click_at, color_at, delete_slope, make_slope, open_game, point_at, slope_canvas }
 import ./rules/grid { Spot }
-import ./rules/minerals { Band, bands_at }
+import ./rules/minerals { Band, Deposits, bands_at }
 import ./scene/layout { place }
 
 with test_tabs

@@ -1,42 +1,19 @@
 // The slope that's being played, and what has been carved in it.
 import page
-import storage
 import extra/undo
 import widgets/toasts
-import ./retry { keep_trying }
 import ./rules/carving { Carving }
-import ./rules/edits { Deed, Edit, Reply, Unsaved }
+import ./rules/edits { Deed, Edit, Reply }
 import ./rules/mountain { slopes }
 import ./rules/outcome { Outcome }
 import ./rules/own { Name, OwnId, OwnSlope }
-import ./rules/progress { Progress, Snapshot }
-import ./rules/salvage { read_save, salvage }
+import ./rules/progress { Snapshot }
 import ./rules/shape { Shape }
 import ./rules/shaping { Step, after_step }
 import ./rules/stroke { Aim, Stroke, Tool }
+import ./saving { progress_save }
 
-// Only :unsent outlasts a crash. Until something is saved there, a save in :local stands in.
-live older_save = storage.slot("progress", Progress {}, from_text: read_save)
-
-live saved =
-  storage.slot("progress", @older_save.value, area: :unsent, on.outside_change: forget_steps())
-
-// This reads the same text when `saved` can't. Only `saved` writes, since it won't replace text
-// that it can't read without setting that aside first.
-live salvaged = storage.slot(
-  "progress",
-  Progress {},
-  from_text: salvage,
-  area: :unsent,
-  on.outside_change: forget_steps(),
-)
-
-// After a failed save the damaged text is still there, but `saved` has something newer in memory.
-live is_damaged = @saved.is_unreadable and not @saved.has_failed
-
-// What `saved` has only in memory, since it couldn't be saved, and the text that it was added to.
-var unsaved = Unsaved()
-var edited_text: Text? = none
+live saved = progress_save(on.outside_change: forget_steps())
 
 var history = undo.History<Snapshot>.new(max_steps: 1000)
 var is_flipped = false
@@ -48,7 +25,7 @@ pub var drag_start: Aim? = none
 // The slope that this tab has switched from Carve to Shape.
 var shaped_id: Text? = none
 
-pub live progress = if @is_damaged { @salvaged.value } else { @saved.value }
+pub live progress = @saved.value
 pub live slope = @progress.slope(@progress.current) else slopes[0]
 
 // This is none on the eight.
@@ -197,34 +174,7 @@ fn restore(wanted: Snapshot) {
   @is_flipped = wanted.is_flipped
 }
 
-fn save(id: Str, deed: Deed) -> Reply {
-  made = Edit { id, seen: snapshot_of(id), deed }
-  catch_up()
-
-  // This tab may not have heard of the damage yet.
-  @saved.read_again()
-  @salvaged.read_again()
-  if @is_damaged { @saved.set(@salvaged.value) }
-  reply = @saved.change(it => made.apply_to(edit it))
-  if @saved.has_failed and reply is :done | :cost_par { @unsaved.add(made) }
-  reply
-}
-
-// Tries a failed save again. Until that works, `saved` doesn't take in what other tabs have saved.
-fn catch_up() {
-  text = Storage.get(:unsent, "progress")
-  if @saved.has_failed {
-    if text != @edited_text and text is some(newer) and read_save(newer) is some(theirs) {
-      forget_steps()
-      @saved.set(@unsaved.added_to(theirs, @saved.value))
-    } else {
-      @saved.set(@saved.value)
-    }
-  }
-
-  @edited_text = text
-  if not @saved.has_failed { @unsaved = Unsaved() }
-}
+fn save(id: Str, deed: Deed) -> Reply { @saved.change(Edit { id, seen: snapshot_of(id), deed }) }
 
 task report_lost_work {
   run while @progress.has_lost_work
@@ -232,10 +182,4 @@ task report_lost_work {
   notice = "Some of your saved work couldn't be read."
   _ = await toasts.show_with_button(notice, "OK", kind: :warning, duration: 0s)
   _ = save(@slope.id(), :dismiss_notice)
-}
-
-task retry_saving {
-  run while @saved.has_failed
-
-  await keep_trying(() => catch_up())
 }

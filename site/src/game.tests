@@ -1,7 +1,7 @@
 import json
 import test_tabs { BrowserTab, css, open_blank_tab, wait }
 import ./helpers { click_at, moods, open_game, saved }
-import ./rules/progress { Work }
+import ./rules/progress { Progress, Work }
 import ./rules/samples { pool }
 
 with test_tabs

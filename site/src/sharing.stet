@@ -7,6 +7,7 @@ import widgets/toasts
 import ./game
 import ./rules/link { code_for, read_code }
 import ./rules/own { OwnSlope }
+import ./saving { wait_for_progress }
 import ./words { no_room }
 
 task open_link {
@@ -15,9 +16,7 @@ task open_link {
   code = router.fragment()
   if code.is_empty() { return }
 
-  // After a crash, the save comes back from the browser's disk a moment after the page opens, and
-  // would replace a slope that had just been added. This finds nothing, but takes its turn there.
-  _ = await Storage.get_file("progress")
+  await wait_for_progress()
   match read_code(code) {
     none => warn("That link isn't a slope that can be played.")
     some(own) => if not game.receive(own) { warn("{no_room} Then open the link again.") }
