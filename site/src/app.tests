@@ -109,6 +109,15 @@ test "the page fits a phone, and can be played on one" {
   expect tab.is_visible("Next slope") and not tab.overflows_horizontally(css("html"))
 }
 
+test "whatever has a tooltip can take the focus, so the keys can show it too" {
+  tab = open_game()
+  click_at(tab, 5, 3)
+  click_at(tab, 5, 4)
+  tab.click("How it works")
+  expect tab.count(css("button[data-tip]")) > 0
+  expect tab.count(css(`:is([data-tip], [title]):not(button, [tabindex="0"])`)) == 0
+}
+
 test "random clicks and keys never break the page" {
   set_time_limit(120s)
   tab = open_game(frame_rate: 2)

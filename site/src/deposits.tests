@@ -1,20 +1,12 @@
-import json
 import test_tabs { BrowserTab, wait }
-import ./helpers { click_at, color_at, delete_slope, make_slope, open_game, point_at, slope_canvas }
+import ./helpers { click_at, color_at, open_game, point_at, saved_layers, slope_canvas }
 import ./rules/grid { Spot }
-import ./rules/minerals { Band, Deposits, bands_at }
 import ./scene/layout { place }
 
 with test_tabs
 
 const rust = "rgb(196 83 63)"
 const coral = "rgb(238 141 90)"
-
-fn saved_layers(tab: BrowserTab, spot: Spot, slope_name: Str = "First Soak") -> Int {
-  text = tab.stored(:local, "minerals") else return 0
-  on_slope = json.decode<Deposits>(text).by_slope.get(slope_name) else return 0
-  bands_at(on_slope, spot).sum(band => band.thickness)
-}
 
 test "a pool's wall shows its old temperature below its new one, even after a reload" {
   tab = open_game(frame_rate: 2)
@@ -101,21 +93,6 @@ test "minerals gather no faster when several windows show the slope" {
   expect saved_layers(first, Spot(2, 4)) == 3
 }
 
-test "a tab that missed another's layers adds to them, and doesn't wear them away" {
-  tab = open_game(frame_rate: 2)
-  click_at(tab, 2, 4)
-  wait(2s)
-  var newer = Deposits {}
-  bands: List<Band> = [Band { mineral: :jade, thickness: 6 }]
-  newer.by_slope["First Soak"] = [
-    Crust { spot: Spot(2, 4), bands },
-    Crust { spot: Spot(6, 0), bands },
-  ]
-  tab.store(:local, "minerals", json.encode(newer), is_heard: false)
-  wait(3s)
-  expect saved_layers(tab, Spot(6, 0)) == 6 and saved_layers(tab, Spot(2, 4)) == 7
-}
-
 type Activity = clicking | refused_clicks | canceled_drags | keys | undoing | changing_tools
 
 fn carry_on(tab: BrowserTab, activity: Activity) {
@@ -146,86 +123,4 @@ test "minerals keep their pace whatever else the player does on the slope" {
     carry_on(tab, activity)
     expect saved_layers(tab, Spot(2, 4)) == elapsed.ms() / 1500
   }
-}
-
-test "an unreadable crust or entry in the minerals' save costs only itself" {
-  tab = open_game()
-  good = `{"spot":{"level":6,"column":0},"bands":[{"mineral":"jade","thickness":6}]}`
-  bad = each(good.replace("jade", "gold"), good.replace(`"column":0`, `"column":9`), "7")
-  damaged = `{"by_slope":{"Little Falls":7,"First Soak":[BAD,GOOD],"Thin Water":[GOOD]}}`
-    .replace("BAD", bad)
-    .replace("GOOD", good)
-  tab.store(:local, "minerals", damaged)
-  tab.reload()
-  tab.set_frame_rate(2)
-  click_at(tab, 2, 4)
-  wait(2s)
-  expect saved_layers(tab, Spot(2, 4)) == 1 and saved_layers(tab, Spot(6, 0)) == 6
-  expect saved_layers(tab, Spot(6, 0), slope_name: "Thin Water") == 6
-  expect tab.stored(:local, "minerals.unread") == damaged
-}
-
-const warning = "Your changes couldn't be saved on this device."
-
-fn saved_bands(tab: BrowserTab, spot: Spot) -> List<(Str, Int)> {
-  found = json.decode<Deposits>(tab.stored(:local, "minerals") else "")
-  bands_at(found.crusts_on("First Soak"), spot)
-    .map(band => (band.mineral.label, Int(band.thickness)))
-}
-
-test "bands that finished growing while storage was full are saved once there's room" {
-  set_time_limit(120s)
-  tab = open_game(frame_rate: 1)
-  click_at(tab, 2, 4)
-  wait(14s)
-  click_at(tab, 2, 5)
-  tab.set_storage_full(true)
-  wait(16s)
-  expect tab.is_visible(warning) and saved_bands(tab, Spot(2, 4)) == [("Rust", 8)]
-  tab.set_storage_full(false)
-  wait(10s)
-  expect saved_bands(tab, Spot(2, 4)) == [("Rust", 8), ("Coral", 8)]
-  expect saved_bands(tab, Spot(2, 5)) == [("Coral", 8)] and not tab.is_visible(warning)
-}
-
-// Gives "Mine" some minerals, and then with storage full, deletes it and lays three layers at
-// (2,4).
-fn fail_to_save_minerals(tab: BrowserTab) -> Deposits {
-  make_slope(tab, "Mine", copy_of: "First Soak")
-  tab.click("Carve")
-  click_at(tab, 2, 4)
-  wait(2s)
-  last_saved = json.decode<Deposits>(tab.stored(:local, "minerals") else "")
-  tab.set_storage_full(true)
-  delete_slope(tab)
-  click_at(tab, 2, 4)
-  wait(5s)
-
-  // No more layers will come along to save those.
-  tab.click("Start over")
-  last_saved
-}
-
-test "every unsaved change to the minerals is saved, and costs another tab none of its own" {
-  set_time_limit(240s)
-  tab = open_game(frame_rate: 1)
-  var theirs = fail_to_save_minerals(tab)
-  tab.set_storage_full(false)
-
-  // Another tab may have saved some layers in the same pool, and in others.
-  layers = each(0, 1, 5)
-  if layers > 0 {
-    bands: List<Band> = [Band { mineral: :rust, thickness: layers }]
-    for id in ["First Soak", "Thin Water"] {
-      theirs.by_slope[id] = [Spot(2, 4), Spot(6, 0)].map(spot => Crust { spot, bands })
-    }
-
-    tab.store(:local, "minerals", json.encode(theirs))
-  }
-
-  wait(10s)
-  expect saved_layers(tab, Spot(2, 4)) == max(layers, 3) and not tab.is_visible(warning)
-  expect saved_layers(tab, Spot(6, 0)) == layers
-  expect saved_layers(tab, Spot(2, 4), slope_name: "Thin Water") == layers
-  expect not (tab.stored(:local, "minerals") else "").contains("own-")
 }

@@ -1,246 +1,64 @@
-import json
-import test_tabs { BrowserTab, css, open_blank_tab, wait }
-import ./helpers { click_at, moods, open_game, saved }
-import ./rules/progress { Progress, Work }
-import ./rules/samples { pool }
+import test_tabs { BrowserTab, wait }
+import ./helpers {
+  click_at, crag, drag, dry_pool, make_fork, moods, open_game, readout_at, rename_slope, title,
+}
 
 with test_tabs
 
-fn pools(columns: [Int]) -> List<Carving> { columns.map(column => pool(6, column)) }
-
-fn save_with(carvings: [Carving]) -> Text {
-  var written = Progress {}
-  written.works["First Soak"] = Work { carvings }
-  json.encode(written)
-}
-
-test "a tab that missed another's save keeps what was carved and filled in there" {
+test "a drag is one step to undo, and so are filling in and starting over" {
   tab = open_game()
-  for column in [0, 1, 2] { click_at(tab, 6, column) }
-
-  // The other tab fills in the first pool, and carves two more.
-  tab.store(:unsent, "progress", save_with(pools([1, 2, 4, 5])), is_heard: false)
-  (step, left) = each(
-    ("Carve", pools([1, 2, 4, 5, 8])),
-    ("Undo", pools([1, 4, 5])),
-    ("Start over", pools([4, 5])),
-  )
-  if step == "Carve" { click_at(tab, 6, 8) } else { tab.click(step) }
-  expect Set.of(saved(tab).carvings_on(slopes[0])) == Set.of(left)
-  expect tab.is_visible("{left.size} carvings, par 2")
-}
-
-// A test can't kill the browser, so this checks for the one area that Stet restores after that.
-test "carvings and scores are saved where they outlast a crash" {
-  tab = open_game()
-  click_at(tab, 5, 3)
-  click_at(tab, 5, 4)
-  work = saved(tab).works.get("First Soak")
-  expect work?.carvings.size == 2 and work?.best == 2
-}
-
-test "a save in the ordinary area is carried over, and doesn't come back after starting over" {
-  tab = open_blank_tab()
-  tab.store(:local, "progress", save_with(pools([0, 1])))
-  tab.visit("/")
-  expect tab.is_visible("2 carvings, par 2")
-  tab.click("Thin Water")
-  expect Set.of(saved(tab).carvings_on(slopes[0])) == Set.of(pools([0, 1]))
-  tab.click("First Soak")
+  drag(tab, (6, 0), (6, 2))
+  tab.click("Fill in")
+  click_at(tab, 6, 0)
   tab.click("Start over")
-  tab.reload()
-  expect tab.is_visible("0 carvings, par 2")
-}
-
-test "work that couldn't be saved is saved once there's room, with no second warning" {
-  tab = open_game(frame_rate: 1)
-  click_at(tab, 6, 0)
-  tab.set_storage_full(true)
-  step = each("Carve", "Undo", "Start over", "Thin Water")
-  if step == "Carve" { click_at(tab, 6, 1) } else { tab.click(step) }
-  title = tab.texts(css(".title"))
-  tab.click("Dismiss")
-  wait(6s)
-  expect not tab.is_visible("Dismiss")
-  tab.set_storage_full(false)
-  wait(5s)
-  tab.reload()
-  expect tab.texts(css(".title")) == title
-}
-
-const notice = "Some of your saved work couldn't be read."
-
-fn carving_json(level: Int, column: Int, cut: Str) -> Text {
-  json.fill(`{"spot": {"level": ?, "column": ?}, "cut": ?}`, level, column, cut)
-}
-
-fn entry_json(carvings: [Text], best: Int) -> Text {
-  "\{\"carvings\":[{carvings.join(",")}],\"best\":{best}}"
-}
-
-fn first_soak_json(extra: [Text] = [], best: Int = 2) -> Text {
-  entry_json([carving_json(4, 4, "pool")] + extra + [carving_json(4, 5, "pool")], best)
-}
-
-// With nothing passed, this is a good save, in which the first two slopes are solved in par.
-fn save_json(first_soak: Text = first_soak_json(), current: Str = `"First Soak"`) -> Text {
-  second = entry_json(
-    [
-      carving_json(0, 2, "right_spillway"),
-      carving_json(1, 3, "right_spillway"),
-      carving_json(0, 7, "left_spillway"),
-      carving_json(1, 6, "left_spillway"),
-      carving_json(2, 4, "pool"),
-      carving_json(2, 5, "pool"),
-    ],
-    6,
-  )
-  works = "\{\"First Soak\":{first_soak},\"Scald and Snowmelt\":{second}}"
-  "\{\"current\":{current},\"works\":{works}}"
-}
-
-fn save_with_tunnel() -> Text {
-  save_json(first_soak_json(extra: [carving_json(3, 3, "tunnel")]))
-}
-
-fn open_save(text: Str) -> BrowserTab {
-  tab = open_game()
-  tab.store(:unsent, "progress", text)
-  tab.reload()
-  tab.set_frame_rate(2)
-  tab
-}
-
-fn expect_second_slope_intact(tab: BrowserTab) {
-  tab.click("Scald and Snowmelt, solved in par")
-  expect tab.is_visible("6 carvings, par 6") and tab.is_visible("3 of 3 content")
-}
-
-test "a first visit has no notice" { expect not open_game().is_visible(notice) }
-
-test "a good save has no notice, even with a carving that's refused or listed twice" {
-  extra: List<Text> = each([], [carving_json(1, 0, "pool")], [carving_json(4, 4, "pool")])
-  tab = open_save(save_json(first_soak_json(extra: extra)))
-  expect tab.is_visible("2 carvings, par 2") and tab.is_visible("First Soak, solved in par")
-  expect not tab.is_visible(notice)
-  expect_second_slope_intact(tab)
-  expect tab.stored(:unsent, "progress.unread") is none
-}
-
-test "an unreadable carving costs only itself, and the damaged text is set aside whole" {
-  bad = each(carving_json(4, 9, "pool"), carving_json(3, 3, "tunnel"))
-  damaged = save_json(first_soak_json(extra: [bad]))
-  tab = open_save(damaged)
-  expect tab.is_visible("2 carvings, par 2") and tab.is_visible("First Soak, solved in par")
-  expect tab.is_visible(notice)
-  tab.click("Dismiss")
-  click_at(tab, 6, 8)
-  tab.reload()
-  expect tab.is_visible("3 carvings, par 2") and not tab.is_visible(notice)
-  expect_second_slope_intact(tab)
-  expect tab.stored(:unsent, "progress.unread") == damaged
-}
-
-test "an unreadable score costs only itself, until the slope is next solved" {
-  tab = open_save(save_json(first_soak_json(best: -1)))
-  expect tab.is_visible("2 carvings, par 2") and tab.is_visible(notice)
-  expect moods(tab) == List.filled(3, "Blissful at 42.4°.")
-  expect tab.texts(css("nav [data-standing=at_par], nav [data-standing=solved]")) == ["2"]
-  for _ in 0..2 { click_at(tab, 4, 5) }
-  expect tab.is_visible("First Soak, solved in par")
-  expect_second_slope_intact(tab)
-}
-
-test "an unreadable entry costs only its slope" {
-  tab = open_save(save_json("7"))
-  expect tab.is_visible("0 carvings, par 2") and tab.is_visible(notice)
-  expect tab.texts(css("nav [data-standing=at_par], nav [data-standing=solved]")) == ["2"]
-  expect_second_slope_intact(tab)
-}
-
-test "if the choice of slope can't be read, the first one shows" {
-  tab = open_save(save_json(current: "7"))
-  expect tab.texts(css(".title > *")) == ["First Soak", "2 carvings, par 2"]
-  expect tab.is_visible(notice)
-  expect_second_slope_intact(tab)
-}
-
-test "text that isn't a save starts a fresh game, and doesn't bring back an older one" {
-  good = save_json()
-  cut_short = good.first_bytes(good.size - 20)
-  tab = open_save(cut_short)
-  if each(false, true) {
-    tab.store(:local, "progress", good)
-    tab.reload()
-  }
-
-  expect tab.is_visible("0 carvings, par 2") and tab.is_visible(notice)
-  expect tab.count(css("nav [data-standing=unsolved]")) == 8
-  tab.click("Dismiss")
-  tab.reload()
-  expect tab.is_visible("0 carvings, par 2") and not tab.is_visible(notice)
-  expect tab.stored(:unsent, "progress.unread") == cut_short
-}
-
-test "the notice outlasts time, carving and reloads, and dismissing it does so in every tab" {
-  tab = open_save(save_with_tunnel())
-  tab.reload()
-  tab.set_frame_rate(1)
-  wait(15s)
-  click_at(tab, 6, 8)
+  expect readout_at(tab, 6, 1) == "Bare snow."
   tab.click("Undo")
-  expect tab.is_visible(notice) and tab.is_visible("2 carvings, par 2")
-  other = open_game()
-  expect other.is_visible(notice)
-  other.click(each("OK", "Dismiss"))
-  wait(1s)
-  expect not tab.is_visible(notice) and not other.is_visible(notice)
-
-  // New damage is reported afresh.
-  tab.store(:unsent, "progress", save_json("7"))
-  expect tab.is_visible(notice)
+  expect readout_at(tab, 6, 1) == dry_pool
+  expect readout_at(tab, 6, 0) == "Bare snow."
+  tab.click("Undo")
+  tab.click("Undo")
+  expect tab.is_disabled("Undo") and tab.is_disabled("Start over")
+  tab.click("Redo")
+  expect readout_at(tab, 6, 0) == dry_pool
 }
 
-test "damage that comes from another tab costs nothing readable, whether or not it's heard" {
-  tab = open_game()
-  click_at(tab, 6, 0)
-  tab.store(:unsent, "progress", save_with_tunnel(), is_heard: each(true, false))
-  click_at(tab, 6, 8)
-  expect tab.is_visible("3 carvings, par 2") and tab.is_visible(notice)
-  expect tab.stored(:unsent, "progress.unread") == save_with_tunnel()
-  expect_second_slope_intact(tab)
+test "Undo can't erase what another tab has carved" {
+  (first, second) = (open_game(), open_game())
+  click_at(first, 6, 0)
+  click_at(second, 6, 2)
+  wait(200ms)
+  expect first.is_visible("2 carvings, par 2") and first.is_disabled("Undo")
+  second.click("The Whole Troop")
+  wait(200ms)
+  expect moods(first).size == 12
 }
 
-test "Undo can't erase what's readable in another tab's damaged save" {
-  tab = open_game()
-  click_at(tab, 6, 0)
-  is_heard = each(true, false)
-  tab.store(:unsent, "progress", save_with_tunnel(), is_heard: is_heard)
-  if not is_heard { click_at(tab, 6, 8) }
-  expect tab.is_visible("First Soak, solved in par") and tab.is_disabled("Undo")
+// Its last steps are Start over, Mirror and a crag. The new name isn't one.
+fn make_forked(tab: BrowserTab) {
+  make_fork(tab)
+  for button in ["Carve", "Start over", "Shape", "Mirror", "Crag"] { tab.click(button) }
+  click_at(tab, 3, 0)
+  rename_slope(tab, "Forked")
 }
 
-test "a damaged save in the ordinary area is salvaged, and left whole where it is" {
-  tab = open_blank_tab()
-  tab.store(:local, "progress", save_with_tunnel())
-  tab.visit("/")
-  expect tab.is_visible("2 carvings, par 2") and tab.is_visible(notice)
-  tab.click("Dismiss")
-  tab.reload()
-  expect tab.is_visible("2 carvings, par 2") and not tab.is_visible(notice)
-  expect tab.stored(:local, "progress") == save_with_tunnel()
+test "Undo goes back through a change of shape, a Mirror and Start over, and leaves the name" {
+  set_time_limit(120s)
+  tab = open_game(frame_rate: 1)
+  make_forked(tab)
+  tab.click("Undo")
+  expect readout_at(tab, 3, 0) == "Bare snow."
+  expect title(tab) == ["Forked", "0 carvings, no par yet"]
+  tab.click("Undo")
+  expect readout_at(tab, 0, 2) == "Stream: 9 units at 46°."
+  expect title(tab) == ["Forked", "0 carvings, par 3"]
+  tab.click("Undo")
+  expect title(tab) == ["Forked", "3 carvings, par 3"]
 }
 
-test "a damaged save stays until there's room to set it aside, and play goes on meanwhile" {
-  tab = open_save(save_with_tunnel())
-  tab.set_storage_full(true)
-  tab.click("OK")
-  for column in [0, 1] { click_at(tab, 3, column) }
-  expect tab.is_visible("4 carvings, par 2") and not tab.is_visible(notice)
-  expect tab.stored(:unsent, "progress") == save_with_tunnel()
-  tab.set_storage_full(false)
-  wait(5s)
-  tab.reload()
-  expect tab.is_visible("4 carvings, par 2") and not tab.is_visible(notice)
-  expect tab.stored(:unsent, "progress.unread") == save_with_tunnel()
+test "a change of shape that's redone after a Mirror leaves no par the other way round" {
+  set_time_limit(120s)
+  tab = open_game(frame_rate: 1)
+  make_forked(tab)
+  for button in ["Undo", "Undo", "Undo", "Redo", "Redo", "Redo", "Mirror"] { tab.click(button) }
+  expect readout_at(tab, 3, 8) == crag and title(tab) == ["Forked", "0 carvings, no par yet"]
 }

@@ -2,12 +2,17 @@
 import json
 import test_tabs { BrowserTab, css, open_blank_tab, role, wait }
 import ./rules/carving { Carving }
+import ./rules/grid { Spot }
+import ./rules/minerals { Deposits, bands_at }
 import ./rules/mountain { slopes }
 import ./rules/own { OwnSlope }
 import ./rules/progress { Progress }
 import ./rules/samples { fork, fork_solution }
 import ./rules/shape { Shape }
 import ./scene/layout { Camera, Point, place }
+
+pub const crag = "No monkey can get past here."
+pub const dry_pool = "A dry pool. No water reaches it."
 
 // A low frame rate makes the long waits quick. Tabs share their storage if they share a `browser`.
 pub fn open_game(
@@ -27,6 +32,14 @@ pub fn open_game(
 
 pub fn saved(tab: BrowserTab) -> Progress {
   json.decode<Progress>(tab.stored(:unsent, "progress") else panic("nothing has been saved"))
+}
+
+pub fn saved_minerals(tab: BrowserTab) -> Deposits {
+  json.decode<Deposits>(tab.stored(:local, "minerals") else return Deposits {})
+}
+
+pub fn saved_layers(tab: BrowserTab, spot: Spot, slope_name: Str = "First Soak") -> Int {
+  bands_at(saved_minerals(tab).crusts_on(slope_name), spot).sum(band => band.thickness)
 }
 
 pub fn slope_canvas() -> Text { css("#slope") }

@@ -1,4 +1,4 @@
-import test_tabs { BrowserTab, css, role }
+import test_tabs { BrowserTab, css }
 import ./helpers { click_at, make_slope, open_game, point_at, readout, slope_canvas }
 
 with test_tabs
@@ -56,42 +56,4 @@ test "the numbers choose among the tools that are showing, and Carve and Shape e
   expect chosen_tool(tab) == ["Fall"]
   tab.click("Shape")
   expect chosen_tool(tab) == ["Remove"]
-}
-
-test "the help opens and closes" {
-  tab = open_game()
-  tab.click("How it works")
-  expect tab.is_visible(role(:dialog, "The rules"))
-  tab.press("escape")
-  expect not tab.is_visible(role(:dialog, "The rules"))
-}
-
-test "the help gives the rules that a player can't guess" {
-  tab = open_game()
-  tab.click("How it works")
-  for rule in [
-    "A monkey on the rim holds its seat, and counts as company.",
-    "Trickles run under crags.",
-    "Of two spillways that cross, that's the one that starts further left.",
-    "A monkey whose stone is in a scalding stream can step off to either bank.",
-  ] {
-    expect tab.has_text(role(:dialog, "The rules"), rule)
-  }
-}
-
-test "the help explains making and sharing" {
-  tab = open_game()
-  tab.click("How it works")
-  for words in ["“Make a slope” starts from", "In Shape, place crags", "“Share” copies a link"] {
-    expect tab.has_text(role(:dialog, "The rules"), words)
-  }
-}
-
-test "whatever has a tooltip can take the focus, so the keys can show it too" {
-  tab = open_game()
-  click_at(tab, 5, 3)
-  click_at(tab, 5, 4)
-  tab.click("How it works")
-  expect tab.count(css("button[data-tip]")) > 0
-  expect tab.count(css(`:is([data-tip], [title]):not(button, [tabindex="0"])`)) == 0
 }

@@ -1,15 +1,14 @@
-import json
+// Mirror, on the page. It spans the workbench, Undo, saving and sharing.
 import test_tabs { BrowserTab, css, wait }
 import ./helpers {
-  click_at, drag, listed, make_fork, make_slope, moods, open_game, place_monkey, place_spring,
-  point_at, readout, readout_at, rename_slope, saved, share, title,
+  click_at, crag, drag, dry_pool, listed, make_fork, make_slope, moods, open_game, place_monkey,
+  place_spring, point_at, readout, readout_at, saved, saved_minerals, share, title,
 }
+import ./rules/grid { Spot }
 import ./words { par_lost }
 
 with test_tabs
 
-const crag = "No monkey can get past here."
-const dry_pool = "A dry pool. No water reaches it."
 const bend_spring = "Stream: 10 units at 46°."
 
 fn mirror(tab: BrowserTab) {
@@ -313,36 +312,6 @@ test "redoing a move gains no par, though it gives the same shape as Mirror does
   }
 }
 
-// The steps are Start over, Mirror and a crag. The new name isn't one.
-fn make_forked(tab: BrowserTab) {
-  make_mirrored_fork(tab)
-  tab.click("Crag")
-  click_at(tab, 3, 0)
-  rename_slope(tab, "Forked")
-}
-
-test "Undo goes back through a change of shape, a Mirror and Start over, and leaves the name" {
-  set_time_limit(120s)
-  tab = open_game(frame_rate: 1)
-  make_forked(tab)
-  tab.click("Undo")
-  expect readout_at(tab, 3, 0) == "Bare snow."
-  expect title(tab) == ["Forked", "0 carvings, no par yet"]
-  tab.click("Undo")
-  expect readout_at(tab, 0, 2) == "Stream: 9 units at 46°."
-  expect title(tab) == ["Forked", "0 carvings, par 3"]
-  tab.click("Undo")
-  expect title(tab) == ["Forked", "3 carvings, par 3"]
-}
-
-test "a change of shape that's redone after a Mirror leaves no par the other way round" {
-  set_time_limit(120s)
-  tab = open_game(frame_rate: 1)
-  make_forked(tab)
-  for button in ["Undo", "Undo", "Undo", "Redo", "Redo", "Redo", "Mirror"] { tab.click(button) }
-  expect readout_at(tab, 3, 8) == crag and title(tab) == ["Forked", "0 carvings, no par yet"]
-}
-
 test "mirroring lets go of a piece, even if another lands where it was" {
   set_time_limit(120s)
   tab = open_game(frame_rate: 1)
@@ -383,56 +352,6 @@ test "minerals stay where they were laid down" {
   tab.click("Shape")
   tab.click("Mirror")
   wait(2s)
-  minerals = json.parse(tab.stored(:local, "minerals") else "")
-  crusts = minerals.at("by_slope").at(saved(tab).current).json()
-  for column in [8, 0] { expect crusts.contains("\"level\":2,\"column\":{column}") }
-}
-
-test "a tab that missed another's save mirrors what was saved" {
-  set_time_limit(120s)
-  tab = open_game(frame_rate: 1)
-  make_slope(tab, "Mine", copy_of: "First Soak")
-  tab.click("Carve")
-  click_at(tab, 6, 0)
-  theirs = tab.stored(:unsent, "progress")
-  tab.click("Undo")
-  tab.click("Shape")
-  tab.store(:unsent, "progress", theirs, is_heard: false)
-  tab.click("Mirror")
-  expect readout_at(tab, 6, 8) == dry_pool and readout_at(tab, 1, 8) == crag
-  expect tab.is_disabled("Undo")
-}
-
-test "Mirror works by touch or keys" {
-  set_time_limit(120s)
-  tab = open_game(frame_rate: 1, has_touch: true, width: 390)
-  make_slope(tab, "Mine", copy_of: "First Soak")
-  tab.tap("Mirror")
-  expect readout_at(tab, 1, 8) == crag
-  tab.focus("Remove")
-  tab.press("tab")
-  for (key, column) in [("enter", 0), ("space", 8)] {
-    tab.press(key)
-    expect readout_at(tab, 1, column) == crag
-  }
-}
-
-test "the help explains Mirror" {
-  tab = open_game()
-  tab.click("How it works")
-  expect tab.has_text(css(".help"), "“Mirror”, in Shape, flips the slope")
-}
-
-// Buttons are larger on a touch screen.
-test "Mirror fits in the one row of tools, on a phone or a tablet" {
-  set_time_limit(120s)
-  tab = open_game(frame_rate: 1, has_touch: true, width: 390)
-  make_slope(tab, "Mine", copy_of: "First Soak")
-  for width in [390, 360, 900, 1180, 1220] {
-    tab.resize(width, 800)
-    (first, last) = (tab.bounding_box("Spring"), tab.bounding_box("Redo"))
-    mirror = tab.bounding_box("Mirror")
-    expect (mirror.y, mirror.height) == (first.y, first.height) and last.y < first.y + first.height
-    expect first.x >= tab.bounding_box(css(".stage")).x and last.x + last.width <= F64(width)
-  }
+  crusts = saved_minerals(tab).crusts_on(saved(tab).current)
+  expect crusts.map(crust => crust.spot) == [Spot(2, 8), Spot(2, 0)]
 }

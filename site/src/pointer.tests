@@ -1,6 +1,7 @@
 import test_tabs
 import ./helpers {
-  click_at, color_at, drag, open_game, pixel_of, point_at, readout, readout_at, slope_canvas,
+  click_at, color_at, drag, dry_pool, open_game, pixel_of, point_at, readout, readout_at,
+  slope_canvas,
 }
 import ./scene/colors { water_color }
 import ./scene/layout { place }
@@ -43,27 +44,10 @@ test "a refused carving says why, and leaves nothing to undo" {
   expect tab.is_disabled("Undo")
 }
 
-test "a drag is one step to undo, and so are filling in and starting over" {
-  tab = open_game()
-  drag(tab, (6, 0), (6, 2))
-  tab.click("Fill in")
-  click_at(tab, 6, 0)
-  tab.click("Start over")
-  expect readout_at(tab, 6, 1) == "Bare snow."
-  tab.click("Undo")
-  expect readout_at(tab, 6, 1) == "A dry pool. No water reaches it."
-  expect readout_at(tab, 6, 0) == "Bare snow."
-  tab.click("Undo")
-  tab.click("Undo")
-  expect tab.is_disabled("Undo") and tab.is_disabled("Start over")
-  tab.click("Redo")
-  expect readout_at(tab, 6, 0) == "A dry pool. No water reaches it."
-}
-
 test "a drag that's let go beyond the canvas carves up to the edge" {
   tab = open_game()
   drag(tab, (6, 1), (6, -3))
-  expect readout_at(tab, 6, 0) == "A dry pool. No water reaches it."
+  expect readout_at(tab, 6, 0) == dry_pool
 }
 
 test "an interrupted touch carves nothing, and a second finger doesn't end it" {

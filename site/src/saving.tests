@@ -1,224 +1,117 @@
-import random
-import test_tabs { BrowserTab, css, wait }
+// Saves that work, in one tab or several. The rest is in saving_retries and saving_damage.
+import json
+import test_tabs { open_blank_tab, wait }
 import ./helpers {
-  click_at, delete_slope, drag, listed, make_slope, open_game, readout_at, rename_slope, saved,
-  title, visit_own,
+  click_at, crag, drag, dry_pool, make_slope, moods, open_game, readout_at, saved, saved_layers,
 }
+import ./rules/carving { Carving }
 import ./rules/grid { Spot }
+import ./rules/minerals { Band, Crust }
+import ./rules/mountain { slopes }
+import ./rules/progress { Work }
+import ./rules/samples { pool }
 
 with test_tabs
 
-const warning = "Your changes couldn't be saved on this device."
+fn pools(columns: [Int]) -> List<Carving> { columns.map(column => pool(6, column)) }
 
-// The columns of the lowest level that have a pool.
-fn pools_in(tab: BrowserTab) -> List<Int> {
-  List.filled_by(9, column => column).filter(column => {
-    described = readout_at(tab, 6, column)
-    described.starts_with("A dry pool") or described.starts_with("Bath")
-  })
+fn save_with(carvings: [Carving]) -> Text {
+  var written = Progress {}
+  written.works["First Soak"] = Work { carvings }
+  json.encode(written)
 }
 
-fn expect_pools(tabs: [BrowserTab], columns: [Int]) {
-  for tab in tabs { expect pools_in(tab) == columns }
-  for tab in tabs {
-    tab.reload()
-    tab.set_frame_rate(1)
-    expect title(tab)[1] == "{columns.size} carvings, par 2"
-  }
-}
-
-test "a tab whose save failed adds its pools to those that another tab has saved since" {
-  set_time_limit(120s)
-  first = open_game(frame_rate: 1)
-  click_at(first, 6, 0)
-  second = open_game(frame_rate: 1)
-  first.set_storage_full(true)
-  click_at(first, 6, 2)
-  first.click("Dismiss")
-  first.set_storage_full(false)
-  click_at(second, 6, 6)
-  wait(20s)
-  click_at(first, 6, 3)
-  wait(1s)
-  expect_pools([first, second], [0, 2, 3, 6])
-}
-
-test "when both tabs' saves have failed, both are saved once there's room" {
-  set_time_limit(120s)
-  first = open_game(frame_rate: 1)
-  click_at(first, 6, 0)
-  second = open_game(frame_rate: 1)
-  for tab in [first, second] { tab.set_storage_full(true) }
-  click_at(first, 6, 2)
-  click_at(second, 6, 6)
-  for tab in [first, second] { tab.set_storage_full(false) }
-  wait(20s)
-  expect_pools([first, second], [0, 2, 6])
-}
-
-// These are all on slopes that both tabs have, and none undoes another.
-type Chore = carve | score | make | shape | rename
-
-// `number` is 0 for one tab and 1 for the other, and keeps their work apart.
-fn do_chore(tab: BrowserTab, number: Int, chore: Chore) {
-  match chore {
-    :carve => {
-      tab.click("Thin Water")
-      click_at(tab, 6, 3 + number)
-    }
-    :score => {
-      // The second tab's pool would spoil the first's score, if that were worked out afresh.
-      tab.click(css("nav button", text: "1"))
-      if number == 0 {
-        for _ in 0..2 { drag(tab, (4, 4), (4, 5)) }
-      } else {
-        click_at(tab, 3, 4)
-      }
-    }
-    :make => make_slope(tab, "New {number}")
-    :shape => {
-      visit_own(tab, 1)
-      tab.click("Shape")
-      tab.click("Crag")
-      click_at(tab, 6, 7 + number)
-    }
-    :rename => {
-      visit_own(tab, 1 + number)
-      rename_slope(tab, "Renamed {number}")
-    }
-  }
-}
-
-test "whatever two tabs do while storage fills and empties, all of it is saved in the end" {
-  set_time_limit(480s)
-  var dice = random.new(each(1, 2, 3))
-  first = open_game(frame_rate: 1)
-  for name in ["One", "Two"] { make_slope(first, name) }
-  tabs = [first, open_game(frame_rate: 1)]
-  var chores = [0, 1].flat_map(number => Chore.all.map(chore => (number, chore)))
-  dice.shuffle(edit chores)
-
-  // The score is set before the first tab can hear of the pool that would spoil it.
-  chores.sort_by(it => it != (0, Chore.score))
-  for (number, chore) in chores {
-    // A small save can fit where a larger one doesn't, so the second tab sometimes has room.
-    for tab in tabs { tab.set_storage_full(number == 0 or dice.below(2) == 0) }
-    do_chore(tabs[number], number, chore)
-    for tab in tabs { tab.set_storage_full(true) }
-    wait(1s * dice.below(4))
-  }
-
-  for tab in tabs { tab.set_storage_full(false) }
-  wait(10s)
-  all = saved(first)
-  names = all.own.values().map(own => own.name)
-  expect names.sorted() == ["New 0", "New 1", "Renamed 0", "Renamed 1"]
-  expect Set.of(all.own.values()[0].shape.crags) == Set.of([Spot(6, 7), Spot(6, 8)])
-  expect Set.of(all.works["Thin Water"].carvings.map(it => it.spot))
-    == Set.of([Spot(6, 3), Spot(6, 4)])
-  expect all.works["First Soak"].carvings.map(it => it.spot) == [Spot(3, 4)]
-  expect all.works["First Soak"].best == 2
-  expect title(tabs[0]) == title(tabs[1]) and listed(tabs[0]) == listed(tabs[1])
-  for tab in tabs { expect not tab.is_visible(warning) }
-}
-
-test "catching up with another tab's save ends Undo, and a later failure is warned of afresh" {
-  set_time_limit(120s)
-  (first, second) = (open_game(frame_rate: 1), open_game(frame_rate: 1))
-  first.set_storage_full(true)
-  click_at(first, 6, 2)
-  first.click("Dismiss")
-  first.set_storage_full(false)
-  click_at(second, 6, 6)
-  wait(5s)
-  expect title(first)[1] == "2 carvings, par 2" and first.is_disabled("Undo")
-  first.set_storage_full(true)
-  click_at(first, 6, 3)
-  expect first.is_visible(warning)
-  first.set_storage_full(false)
-  wait(5s)
-  expect title(second)[1] == "3 carvings, par 2" and not first.is_visible(warning)
-}
-
-test "unsaved work is added to what can be read of a save that's damaged meanwhile" {
-  set_time_limit(120s)
-  tab = open_game(frame_rate: 1)
-  for column in [0, 1] { click_at(tab, 6, column) }
-  damaged = (tab.stored(:unsent, "progress") else "").replace(`"column":1`, `"column":9`)
-  tab.set_storage_full(true)
-  click_at(tab, 6, 2)
-  tab.set_storage_full(false)
-  tab.store(:unsent, "progress", damaged)
-  wait(5s)
-  expect tab.is_visible("Some of your saved work couldn't be read.")
-  expect tab.stored(:unsent, "progress.unread") == damaged
-  expect_pools([tab], [0, 2])
-}
-
-test "if room is made by removing the save itself, a tab that couldn't save writes all that it has" {
-  set_time_limit(120s)
-  tab = open_game(frame_rate: 1)
-  click_at(tab, 6, 1)
-  click_at(tab, 2, 4)
-  wait(2s)
-  tab.set_storage_full(true)
-  click_at(tab, 2, 4)
-  click_at(tab, 6, 4)
-  wait(2s)
-  click_at(tab, 6, 4)
+test "each slope keeps its own carvings through a reload" {
+  tab = open_game()
   click_at(tab, 6, 0)
-  tab.set_storage_full(false)
-  tab.store(:unsent, "progress", none)
-  tab.store(:local, "minerals", none)
-  wait(10s)
-  expect (tab.stored(:local, "minerals") else "").contains("rust")
-  expect_pools([tab], [0, 1])
+  tab.click("The Whole Troop")
+  drag(tab, (2, 2), (2, 4))
+  tab.reload()
+  expect tab.is_visible("3 carvings, par 12") and moods(tab).size == 12
+  tab.click("First Soak")
+  expect tab.is_visible("1 carving, par 2")
 }
 
-test "unsaved pools go on their own spots of a slope that another tab has mirrored, if they fit" {
-  set_time_limit(120s)
-  first = open_game(frame_rate: 1)
-  make_slope(first, "Mine", copy_of: "First Soak")
-  first.click("Carve")
-  click_at(first, 6, 0)
-  second = open_game(frame_rate: 1)
-  second.click("Shape")
-  first.set_storage_full(true)
-  for (level, column) in [(6, 2), (2, 6)] { click_at(first, level, column) }
-  expect first.is_visible(warning)
-  first.set_storage_full(false)
-  second.click("Mirror")
-  wait(10s)
-  for tab in [first, second] {
-    expect title(tab)[1] == "2 carvings, no par yet" and pools_in(tab) == [2, 8]
-    expect readout_at(tab, 2, 6).starts_with("Goro sets out from here.")
-  }
-
-  expect not first.is_visible(warning) and first.is_disabled("Undo")
+// A test can't kill the browser, so this checks for the one area that Stet restores after that.
+test "carvings and scores are saved where they outlast a crash" {
+  tab = open_game()
+  click_at(tab, 5, 3)
+  click_at(tab, 5, 4)
+  work = saved(tab).works.get("First Soak")
+  expect work?.carvings.size == 2 and work?.best == 2
 }
 
-test "unsaved carvings and minerals don't bring back a slope that another tab has deleted" {
-  set_time_limit(120s)
-  first = open_game(frame_rate: 1)
-  make_slope(first, "Mine", copy_of: "First Soak")
-  first.click("Carve")
-  click_at(first, 2, 4)
-  wait(2s)
-  id = saved(first).current
-  expect (first.stored(:local, "minerals") else "").contains(id)
-  second = open_game(frame_rate: 1)
-  first.set_storage_full(true)
-  click_at(first, 2, 5)
-  wait(2s)
-  expect first.is_visible(warning)
-  first.set_storage_full(false)
-  delete_slope(second)
-  wait(10s)
-  for tab in [first, second] {
-    expect title(tab) == ["First Soak", "0 carvings, par 2"] and listed(tab).is_empty()
-    expect not tab.is_visible(warning)
-  }
+test "a save in the ordinary area is carried over, and doesn't come back after starting over" {
+  tab = open_blank_tab()
+  tab.store(:local, "progress", save_with(pools([0, 1])))
+  tab.visit("/")
+  expect tab.is_visible("2 carvings, par 2")
+  tab.click("Thin Water")
+  expect Set.of(saved(tab).carvings_on(slopes[0])) == Set.of(pools([0, 1]))
+  tab.click("First Soak")
+  tab.click("Start over")
+  tab.reload()
+  expect tab.is_visible("0 carvings, par 2")
+}
 
-  expect not saved(first).works.has(id)
-  expect not (first.stored(:local, "minerals") else "").contains(id)
+test "a tab that missed another's save keeps what was carved and filled in there" {
+  tab = open_game()
+  for column in [0, 1, 2] { click_at(tab, 6, column) }
+
+  // The other tab fills in the first pool, and carves two more.
+  tab.store(:unsent, "progress", save_with(pools([1, 2, 4, 5])), is_heard: false)
+  (step, left) = each(
+    ("Carve", pools([1, 2, 4, 5, 8])),
+    ("Undo", pools([1, 4, 5])),
+    ("Start over", pools([4, 5])),
+  )
+  if step == "Carve" { click_at(tab, 6, 8) } else { tab.click(step) }
+  expect Set.of(saved(tab).carvings_on(slopes[0])) == Set.of(left)
+  expect tab.is_visible("{left.size} carvings, par 2")
+}
+
+test "two tabs that shape one slope both count, even if one missed the other's save" {
+  tab = open_game()
+  make_slope(tab, "Mine", copy_of: "First Soak")
+  tab.click("Crag")
+  click_at(tab, 6, 0)
+  theirs = tab.stored(:unsent, "progress")
+  tab.click("Undo")
+  tab.store(:unsent, "progress", theirs, is_heard: false)
+  column = each(0, 1)
+  click_at(tab, 6, column)
+  expect tab.is_disabled("Undo") and tab.is_disabled("Redo")
+
+  expect readout_at(tab, 6, 1) == if column == 1 { crag } else { "Bare snow." }
+  expect readout_at(tab, 6, 0) == crag
+}
+
+test "a tab that missed another's save mirrors what was saved" {
+  set_time_limit(120s)
+  tab = open_game(frame_rate: 1)
+  make_slope(tab, "Mine", copy_of: "First Soak")
+  tab.click("Carve")
+  click_at(tab, 6, 0)
+  theirs = tab.stored(:unsent, "progress")
+  tab.click("Undo")
+  tab.click("Shape")
+  tab.store(:unsent, "progress", theirs, is_heard: false)
+  tab.click("Mirror")
+  expect readout_at(tab, 6, 8) == dry_pool and readout_at(tab, 1, 8) == crag
+  expect tab.is_disabled("Undo")
+}
+
+test "a tab that missed another's layers adds to them, and doesn't wear them away" {
+  tab = open_game(frame_rate: 2)
+  click_at(tab, 2, 4)
+  wait(2s)
+  var newer = Deposits {}
+  bands: List<Band> = [Band { mineral: :jade, thickness: 6 }]
+  newer.by_slope["First Soak"] = [
+    Crust { spot: Spot(2, 4), bands },
+    Crust { spot: Spot(6, 0), bands },
+  ]
+  tab.store(:local, "minerals", json.encode(newer), is_heard: false)
+  wait(3s)
+  expect saved_layers(tab, Spot(6, 0)) == 6 and saved_layers(tab, Spot(2, 4)) == 7
 }

@@ -1,8 +1,7 @@
-import json
 import test_tabs { BrowserTab, css, role, wait }
 import ./helpers {
   click_at, delete_slope, drag, listed, make_slope, make_tub, moods, open_game, rename_slope, saved,
-  store_own_slopes, title, visit_own,
+  saved_minerals, store_own_slopes, title, visit_own,
 }
 
 with test_tabs
@@ -85,10 +84,6 @@ test "deleting asks first, and takes just that slope's work and minerals" {
   }
 }
 
-fn first_soaks_minerals(tab: BrowserTab) -> Text {
-  json.parse(tab.stored(:local, "minerals") else "").at("by_slope").at("First Soak").json()
-}
-
 test "a slope that's renamed after one of the eight, and then deleted, takes none of that one's" {
   set_time_limit(120s)
   tab = open_game(frame_rate: 2)
@@ -102,11 +97,12 @@ test "a slope that's renamed after one of the eight, and then deleted, takes non
   rename_slope(tab, "First Soak")
   tab.reload()
   expect title(tab) == ["First Soak", "1 carving, no par yet"]
-  minerals = first_soaks_minerals(tab)
+  minerals = saved_minerals(tab).crusts_on("First Soak")
   delete_slope(tab)
   expect title(tab) == ["First Soak", "2 carvings, par 2"] and listed(tab).is_empty()
   expect tab.is_visible("First Soak, solved in par")
-  expect first_soaks_minerals(tab) == minerals and minerals.contains("coral")
+  expect saved_minerals(tab).crusts_on("First Soak") == minerals
+  expect minerals.any(crust => crust.bands.any(band => band.mineral == :coral))
 }
 
 test "tabs share the list, and a name that's typed in one never lands on another slope" {
@@ -139,28 +135,6 @@ test "a fifty-first slope is refused, even by a tab that missed the fiftieth" {
   delete_slope(tab)
   make_slope(tab, "New")
   expect listed(tab).size == 50 and title(tab)[0] == "New"
-}
-
-test "damage to one slope's springs costs only that slope, and the page says so" {
-  set_time_limit(120s)
-  tab = open_game(frame_rate: 2)
-  drag(tab, (4, 4), (4, 5))
-  for name in ["One", "Two"] {
-    make_slope(tab, name, copy_of: title(tab)[0])
-    tab.click("Carve")
-    drag(tab, (5, 3), (5, 4))
-  }
-
-  click_at(tab, 6, 0)
-  text = tab.stored(:unsent, "progress") else ""
-  (before, some(rest)) = text.cut_text(`"springs":[`) else panic("no springs are saved")
-  tab.store(:unsent, "progress", "{before}\"springs\":7{rest.cut(']').1 else ""}")
-  tab.reload()
-  expect tab.is_visible("Some of your saved work couldn't be read.")
-  expect listed(tab) == ["Two Made, par 2"] and title(tab) == ["Two", "3 carvings, par 2"]
-  expect tab.is_visible("3 of 3 content")
-  tab.click("First Soak, solved in par")
-  expect title(tab) == ["First Soak", "2 carvings, par 2"]
 }
 
 fn expect_in_window(tab: BrowserTab, target: Str, width: Int) {

@@ -22,6 +22,26 @@ test "the list follows each monkey from shivering to bliss" {
   expect tab.is_visible("3 of 3 content")
 }
 
+test "three generations each get the warmth and the company that they want" {
+  tab = open_game()
+  tab.click("Three Generations")
+  tab.click("Spillway")
+  drag(tab, (0, 5), (2, 3))
+  tab.click("Pool")
+  drag(tab, (6, 2), (6, 4))
+  expect moods(tab) == [
+    "Waiting on the rim. 37.2° is too cold.",
+    "Blissful at 37.2°.",
+    "Waiting on the rim. 37.2° is too hot.",
+    "Waiting on the rim. 37.2° is too hot.",
+  ]
+  tab.click("Undo")
+  drag(tab, (5, 2), (5, 3))
+  expect moods(tab)[0] == "Warm at 40°, but wants no youngsters."
+  click_at(tab, 6, 2)
+  expect tab.is_visible("4 of 4 content") and tab.is_visible("Three Generations, solved in par")
+}
+
 test "all the water reaches the river, even from a bath that can't share it evenly" {
   tab = open_game()
   drag(tab, (4, 0), (4, 8))

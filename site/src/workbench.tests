@@ -1,13 +1,11 @@
 import test_tabs { BrowserTab }
 import ./helpers {
-  click_at, color_at, drag, make_slope, make_solved_tub, moods, open_game, pixel_of, readout,
-  readout_at, slope_canvas, title,
+  click_at, color_at, crag, drag, dry_pool, make_slope, make_solved_tub, moods, open_game, pixel_of,
+  readout, readout_at, slope_canvas, title,
 }
 import ./scene/layout { place }
 
 with test_tabs
-
-const crag = "No monkey can get past here."
 
 fn shaping_first_soak() -> BrowserTab {
   tab = open_game()
@@ -87,7 +85,7 @@ test "a change of shape removes the carvings that it refuses, and Undo brings ba
   tab.click("Crag")
   click_at(tab, 1, 4)
   expect title(tab)[1] == "1 carving, no par yet"
-  expect readout_at(tab, 1, 5) == "A dry pool. No water reaches it."
+  expect readout_at(tab, 1, 5) == dry_pool
   tab.click("Undo")
   expect title(tab)[1] == "2 carvings, par 1"
 }
@@ -122,21 +120,6 @@ test "only a slope that the player made can be shaped" {
   expect not tab.is_visible("Shape") and not tab.is_visible("Crag")
   click_at(tab, 6, 8)
   expect title(tab) == ["Thin Water", "1 carving, par 7"]
-}
-
-test "two tabs that shape one slope both count, even if one missed the other's save" {
-  tab = shaping_first_soak()
-  tab.click("Crag")
-  click_at(tab, 6, 0)
-  theirs = tab.stored(:unsent, "progress")
-  tab.click("Undo")
-  tab.store(:unsent, "progress", theirs, is_heard: false)
-  column = each(0, 1)
-  click_at(tab, 6, column)
-  expect tab.is_disabled("Undo") and tab.is_disabled("Redo")
-
-  expect readout_at(tab, 6, 1) == if column == 1 { crag } else { "Bare snow." }
-  expect readout_at(tab, 6, 0) == crag
 }
 
 test "random clicks and keys never break shaping" {
