@@ -116,7 +116,7 @@ fn open_with_slopes(device: Device) -> BrowserTab {
   tab = open_game(frame_rate: 2, has_touch: device.has_touch, width: device.width)
   var progress = Progress {}
   for at, name in ["A", "B", "C", "D", "E", "Old"] {
-    expect progress.add("own-{at}", OwnSlope.made(name, Shape.of_slope(slopes[0])))
+    expect progress.add("own-{at}", OwnSlope.made(name, Shape.of_slope(slopes[0]))) == :done
   }
 
   tab.store(:unsent, "progress", json.encode(progress))

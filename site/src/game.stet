@@ -3,11 +3,11 @@ import page
 import extra/undo
 import widgets/toasts
 import ./rules/carving { Carving }
-import ./rules/edits { Deed, Edit, Reply }
+import ./rules/edits { Deed, Edit }
 import ./rules/mountain { slopes }
 import ./rules/outcome { Outcome }
 import ./rules/own { Name, OwnId, OwnSlope }
-import ./rules/progress { Snapshot }
+import ./rules/progress { Reply, Snapshot }
 import ./rules/shape { Shape }
 import ./rules/shaping { Step, after_step }
 import ./rules/stroke { Aim, Stroke, Tool }
@@ -87,20 +87,21 @@ pub fn set_shaping(is_on: Bool) {
 // It's random, so that a new slope never finds the minerals of one that was deleted or lost.
 fn new_id() -> OwnId { "own-{page.uuid()}" }
 
-// Returns false if there's no room for another.
-pub fn make(name: Name, shape: Shape) -> Bool {
-  if save(new_id(), :add(OwnSlope.made(name, shape))) == :no_room { return false }
-  leave_slope()
-  set_shaping(true)
-  true
+pub fn make(name: Name, shape: Shape) -> Reply {
+  reply = save(new_id(), :add(OwnSlope.made(name, shape)))
+  if reply.is_done() {
+    leave_slope()
+    set_shaping(true)
+  }
+
+  reply
 }
 
-// Returns false if it's new, and there's no room for it.
-pub fn receive(sent: OwnSlope) -> Bool {
+pub fn receive(sent: OwnSlope) -> Reply {
   showing = @slope.id()
-  is_shown = save(new_id(), :add(sent)) != :no_room
+  reply = save(new_id(), :add(sent))
   if @slope.id() != showing { leave_slope() }
-  is_shown
+  reply
 }
 
 pub fn rename(id: Str, name: Name) { _ = save(id, :rename(name)) }
@@ -147,14 +148,13 @@ pub fn reshape(step: Step) {
   if save(@slope.id(), :reshape(step)) is :refused(flaw) { fail flaw }
 }
 
-// Returns false if it costs the slope its par.
-pub fn mirror() -> Bool {
-  shape = @own?.shape else return true
-  if shape.mirrored() == shape and @carvings.map(Carving.mirrored) == @carvings { return true }
+pub fn mirror() -> Reply {
+  shape = @own?.shape else return :done
+  if shape.mirrored() == shape and @carvings.map(Carving.mirrored) == @carvings { return :done }
   @history.record(@snapshot)
   reply = save(@slope.id(), :mirror)
   @is_flipped = not @is_flipped
-  reply != :cost_par
+  reply
 }
 
 pub fn step_back() {

@@ -186,7 +186,7 @@ pub fn share(tab: BrowserTab) -> Text {
 pub fn store_own_slopes(tab: BrowserTab, count: Int, name: Str, is_heard: Bool = true) {
   var progress = Progress {}
   for number in 0..count {
-    expect progress.add("own-{number}", OwnSlope.made(name, Shape.of_slope(slopes[7])))
+    expect progress.add("own-{number}", OwnSlope.made(name, Shape.of_slope(slopes[7]))) == :done
   }
 
   tab.store(:unsent, "progress", json.encode(progress), is_heard: is_heard)

@@ -10,9 +10,9 @@
 //   something else now, another tab has saved.
 import browser
 import storage
-import ./rules/edits { Edit, Reply, Unsaved }
+import ./rules/edits { Edit, Unsaved }
 import ./rules/minerals { Deposits }
-import ./rules/progress { Progress }
+import ./rules/progress { Progress, Reply }
 import ./rules/salvage { read_deposits, read_save, salvage, salvage_deposits }
 
 // The player's carvings, scores and slopes. They're in :unsent, since only that outlasts a crash.
@@ -50,7 +50,7 @@ pub helper progress_save(on.outside_change) {
     @salvaged.read_again()
     if @is_damaged { @saved.set(@salvaged.value) }
     reply = @saved.change(it => made.apply_to(edit it))
-    if @saved.has_failed and reply is :done | :cost_par { @unsaved.add(made) }
+    if @saved.has_failed and reply.is_done() { @unsaved.add(made) }
     reply
   }
 

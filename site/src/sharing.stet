@@ -19,7 +19,7 @@ task open_link {
   await wait_for_progress()
   match read_code(code) {
     none => warn("That link isn't a slope that can be played.")
-    some(own) => if not game.receive(own) { warn("{no_room} Then open the link again.") }
+    some(own) => if game.receive(own) == :no_room { warn("{no_room} Then open the link again.") }
   }
 
   // If it stayed in the address, a reload would open it again.

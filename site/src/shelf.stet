@@ -64,7 +64,7 @@ view MakeDialog(on.close) {
 
   fn make(name: Name) {
     shape = if @is_copy { game.own?.shape else Shape.of_slope(game.slope) } else { bare_snow }
-    if game.make(name, shape) { on.close() } else { @is_full = true }
+    if game.make(name, shape) == :no_room { @is_full = true } else { on.close() }
   }
 
   <NameDialog title="Make a slope" accept="Make it" on.name={make(value)} on.close={on.close()}>

@@ -113,7 +113,7 @@ pub fn choose_tool(chosen: ShapeTool) {
 
 pub fn mirror() {
   let_go()
-  if not game.mirror() { report_lost_par() }
+  if game.mirror() == :done_but_cost_par { report_lost_par() }
 }
 
 live par_now = (game.slope.id(), @shape, game.slope.par)

@@ -2,8 +2,8 @@
 // again on top of what another tab has saved since.
 import ./carving { Carving }
 import ./own { Name, OwnSlope }
-import ./progress { Progress, Snapshot }
-import ./shape { Flaw, bare_snow }
+import ./progress { Progress, Reply, Snapshot }
+import ./shape { bare_snow }
 import ./shaping { Step, piece_at }
 
 pub type Deed =
@@ -20,20 +20,16 @@ pub type Deed =
 // `seen` is the slope as this tab had it just before.
 pub data Edit { id: Text, seen: Snapshot, deed: Deed }
 
-pub type Reply = done | cost_par | no_room | refused(Flaw)
-
 pub fn Edit.apply_to(self, edit progress: Progress) -> Reply {
   match @deed {
     :visit => progress.current = copy @id
-    :add(own) => {
-      fits = if own.is_received { progress.receive(@id, own) } else { progress.add(@id, own) }
-      if not fits { return :no_room }
-    }
+    :add(own) if own.is_received => return progress.receive(@id, own)
+    :add(own) => return progress.add(@id, own)
     :rename(name) => progress.rename(@id, name)
     :delete => progress.delete(@id)
     :carve(wanted) => progress.carve(@id, @seen.carvings, wanted)
     :reshape(step) => progress.reshape(@id, step) catch flaw { return :refused(flaw) }
-    :mirror => if not progress.mirror(@id) { return :cost_par }
+    :mirror => return progress.mirror(@id)
     :restore(wanted) => progress.restore(@id, @seen, wanted)
     :dismiss_notice => progress.has_lost_work = false
   }

@@ -17,14 +17,14 @@ data Tab { progress: Progress, unsaved: Unsaved = Unsaved() }
 
 fn Tab.play(edit self, id: Str, deed: Deed) {
   made = Edit { id, seen: @progress.snapshot(id), deed }
-  if made.apply_to(edit @progress) is :done | :cost_par { @unsaved.add(made) }
+  if made.apply_to(edit @progress).is_done() { @unsaved.add(made) }
 }
 
 fn Tab.added_to(self, other: Tab) -> Progress { @unsaved.added_to(other.progress, @progress) }
 
 fn two_tabs(slope_count: Int = 1) -> (Tab, Tab) {
   var progress = Progress {}
-  for number in 1..=slope_count { expect progress.add("own-{number}", soak_copy) }
+  for number in 1..=slope_count { expect progress.add("own-{number}", soak_copy) == :done }
   (Tab { progress }, Tab { progress })
 }
 
@@ -41,13 +41,13 @@ test "a score or a par stands, though the other tab's carvings would have spoile
 
 test "a par stands though the other tab has mirrored the slope, and doesn't hold that way round" {
   var progress = Progress {}
-  expect progress.add(mine, OwnSlope.made("Fork", fork()))
+  expect progress.add(mine, OwnSlope.made("Fork", fork())) == :done
   var (ours, theirs) = (Tab { progress }, Tab { progress })
   ours.play(mine, :carve(fork_solution()))
   ours.play(mine, :carve([]))
   theirs.play(mine, :mirror)
   var both = ours.added_to(theirs)
-  expect both.own[mine].par() is none and both.mirror(mine) and both.own[mine].par() == 3
+  expect both.own[mine].par() is none and both.mirror(mine) == :done and both.own[mine].par() == 3
 }
 
 test "a pool that's carved and filled in, or undone, doesn't fill in the other tab's" {

@@ -25,6 +25,11 @@ pub Progress is Json
 
 pub type Standing = unsolved | solved | at_par
 
+// What came of a change. After the last two, nothing has changed.
+pub type Reply = done | done_but_cost_par | no_room | refused(Flaw)
+
+pub fn Reply.is_done(self) -> Bool { self is :done | :done_but_cost_par }
+
 pub const most_own_slopes = 50
 
 pub fn Progress.slope(self, id: Str) -> Slope? {
@@ -193,8 +198,8 @@ pub fn Progress.reshape(edit self, id: OwnId, step: Step) fails Flaw {
   @works[id] = Work { carvings: kept }
 }
 
-// Flips a slope that the player made, and its carvings. Returns false if that costs it its par.
-pub fn Progress.mirror(edit self, id: OwnId) -> Bool {
+// Flips a slope that the player made, and its carvings.
+pub fn Progress.mirror(edit self, id: OwnId) -> Reply {
   claim differs_only_on(id, self, old self) and @current == old @current
   claim if (old @own).get(id)?.is_received != false { identical(self, old self) }
 
@@ -224,11 +229,12 @@ pub fn Progress.mirror(edit self, id: OwnId) -> Bool {
       }
   }
 
-  claim result
+  claim result.is_done()
+  claim (result == :done)
     == if (old @own).get(id)?.par() is some(was) { @own.get(id)?.par() is some(par) and par <= was }
 
-  own = @own.get(id) else return true
-  if own.is_received { return true }
+  own = @own.get(id) else return :done
+  if own.is_received { return :done }
   carvings = @carvings_on(own.to_slope(id)).map(Carving.mirrored)
   var mirrored = own.mirrored()
   mirrored.offer(carvings)
@@ -239,7 +245,7 @@ pub fn Progress.mirror(edit self, id: OwnId) -> Bool {
     own.par() is none or (mirrored.par() is some(par) and own.par() is some(was) and par <= was)
   @works[id] = Work { carvings, best: mirrored.solution?.size }
   @own[id] = mirrored
-  keeps_par
+  if keeps_par { :done } else { :done_but_cost_par }
 }
 
 // Nothing calls this. It's here for its claims: mirroring twice gives back the shape and carvings,
@@ -331,37 +337,36 @@ pub fn Progress.keep_score(edit self, id: Str, best: Size?, version: read OwnSlo
   }
 }
 
-// Adds a slope and shows it. Returns false if there's no room.
-pub fn Progress.add(edit self, id: OwnId, own: OwnSlope) -> Bool {
+// Adds a slope and shows it.
+pub fn Progress.add(edit self, id: OwnId, own: OwnSlope) -> Reply {
   require not @own.has(id) and not @works.has(id)
   claim differs_only_on(id, self, old self)
-  claim result == (old @own.size < 50)
-  claim if result {
+  claim result == if old @own.size < 50 { :done } else { :no_room }
+  claim if result == :done {
     @own.get(id) == own and @current == id and not @works.has(id)
   } else {
     identical(self, old self)
   }
 
-  if @own.size >= most_own_slopes { return false }
+  if @own.size >= most_own_slopes { return :no_room }
   @own[id] = copy own
   @current = copy id
-  true
+  :done
 }
 
-// Shows the slope that the same link added before, or else adds it. Returns false if there's no
-// room.
-pub fn Progress.receive(edit self, id: OwnId, own: OwnSlope) -> Bool {
+// Shows the slope that the same link added before, or else adds it.
+pub fn Progress.receive(edit self, id: OwnId, own: OwnSlope) -> Reply {
   require own.is_received and not @own.has(id) and not @works.has(id)
   spec is_known = any _, other in old @own { other == own }
   claim differs_only_on(id, self, old self)
-  claim result == (is_known or old @own.size < 50)
-  claim if result { @own.get(@current) == own } else { identical(self, old self) }
-  claim @own.has(id) == (result and not is_known) and not @works.has(id)
+  claim result == if is_known or old @own.size < 50 { :done } else { :no_room }
+  claim if result == :done { @own.get(@current) == own } else { identical(self, old self) }
+  claim @own.has(id) == (result == :done and not is_known) and not @works.has(id)
 
   for known, other in @own {
     if other == own {
       @current = copy known
-      return true
+      return :done
     }
   }
 

@@ -37,7 +37,7 @@ test "a slope's standing follows its best solution, and outlasts starting over" 
 
 fn with_copy_of_first_soak() -> Progress {
   var progress = Progress {}
-  expect progress.add("own-1", OwnSlope.made("First Soak", Shape.of_slope(first_soak)))
+  expect progress.add("own-1", OwnSlope.made("First Soak", Shape.of_slope(first_soak))) == :done
   progress
 }
 
@@ -75,10 +75,11 @@ test "a slope that shares a name with one of the eight shares nothing else" {
 test "there's room for fifty, which stay in the order that they came" {
   var progress = Progress {}
   own = OwnSlope.made("Mine", Shape.of_slope(first_soak))
-  for number in 0..50 { expect progress.add("own-{number}", own) }
-  expect not progress.add("own-50", own)
+  for number in 0..50 { expect progress.add("own-{number}", own) == :done }
+  expect progress.add("own-50", own) == :no_room
   progress.delete("own-1")
-  expect progress.add("own-50", own) and progress.own.keys()[..3] == ["own-0", "own-2", "own-3"]
+  expect progress.add("own-50", own) == :done
+    and progress.own.keys()[..3] == ["own-0", "own-2", "own-3"]
 }
 
 test "a name has 1 to 30 characters, not all spaces" {
@@ -147,7 +148,7 @@ test "a tab that missed a change of shape can't undo it, or carve what it refuse
 
 fn with_made(take shape: Shape) -> Progress {
   var progress = Progress {}
-  expect progress.add("own-1", OwnSlope.made("Mine", shape))
+  expect progress.add("own-1", OwnSlope.made("Mine", shape)) == :done
   progress
 }
 
@@ -160,7 +161,7 @@ test "a mirrored slope keeps a par that isn't showing, and can be shared at once
   var progress = with_fork(units: 10)
   play_own(edit progress, [pool(1, 2)])
   play_own(edit progress, [pool(6, 6)])
-  expect progress.mirror("own-1")
+  expect progress.mirror("own-1") == :done
   expect progress.works["own-1"] == Work { carvings: [pool(6, 2)], best: 1 }
   expect read_code(code_for(progress.own["own-1"]) else "")?.solution == [pool(1, 6)]
 }
@@ -169,7 +170,7 @@ test "a par that needs the odd unit is lost by mirroring, and Undo brings it bac
   var progress = with_fork()
   play_own(edit progress, fork_solution())
   before = snapshot(progress)
-  expect own_slope(progress).par == 3 and not progress.mirror("own-1")
+  expect own_slope(progress).par == 3 and progress.mirror("own-1") == :done_but_cost_par
   expect own_slope(progress).par is none and code_for(progress.own["own-1"]) is none
   expect progress.standing(own_slope(progress)) == :unsolved
   progress.restore("own-1", snapshot(progress), before)
@@ -179,22 +180,22 @@ test "a par that needs the odd unit is lost by mirroring, and Undo brings it bac
 test "a par outlasts mirroring if its carvings solve the slope just as they were" {
   var progress = with_fork(column: 4)
   play_own(edit progress, fork_solution(column: 4))
-  expect progress.mirror("own-1") and own_slope(progress).par == 3
+  expect progress.mirror("own-1") == :done and own_slope(progress).par == 3
   expect not Outcome(own_slope(progress), snapshot(progress).carvings).is_solved()
 }
 
 test "carvings that solve a slope once it's mirrored set its par, if no fewer have" {
-  (earlier, par, keeps_par): (List<Carving>, Int, Bool) = each(
-    ([], 4, true),
-    ([pool(1, 2)], 1, true),
-    ([pool(1, 2), pool(3, 0), pool(4, 0), pool(5, 0), pool(5, 8)], 4, true),
-    (fork_solution(), 4, false),
+  (earlier, par, reply): (List<Carving>, Int, Reply) = each(
+    ([], 4, :done),
+    ([pool(1, 2)], 1, :done),
+    ([pool(1, 2), pool(3, 0), pool(4, 0), pool(5, 0), pool(5, 8)], 4, :done),
+    (fork_solution(), 4, :done_but_cost_par),
   )
   var progress = with_fork()
   play_own(edit progress, earlier)
   play_own(edit progress, fork_spillways() + [pool(1, 3), pool(5, 8)])
   expect not Outcome(own_slope(progress), snapshot(progress).carvings).is_solved()
-  expect progress.mirror("own-1") == keeps_par and own_slope(progress).par == par
+  expect progress.mirror("own-1") == reply and own_slope(progress).par == par
 }
 
 test "a par that needs a tie to go left is lost by mirroring" {
@@ -212,16 +213,16 @@ test "a par that needs a tie to go left is lost by mirroring" {
 
   play_own(edit progress, [pool(1, 0), pool(1, 4)])
   expect own_slope(progress).par == 2
-  expect not progress.mirror("own-1") and own_slope(progress).par is none
+  expect progress.mirror("own-1") == :done_but_cost_par and own_slope(progress).par is none
 }
 
 test "a slope that was received, or has been deleted, isn't mirrored" {
   var progress = with_fork(units: 10)
   play_own(edit progress, [pool(1, 2)])
-  expect progress.receive("own-2", OwnSlope { ..progress.own["own-1"], is_received: true })
+  expect progress.receive("own-2", OwnSlope { ..progress.own["own-1"], is_received: true }) == :done
   progress.carve("own-2", [], [pool(6, 6)])
   before = copy progress
-  expect progress.mirror(each("own-2", "own-3")) and progress == before
+  expect progress.mirror(each("own-2", "own-3")) == :done and progress == before
 }
 
 test "any slope is mirrored whole, and mirroring again or undoing gives it back" (
@@ -230,7 +231,7 @@ test "any slope is mirrored whole, and mirroring again or undoing gives it back"
 ) {
   var dice = random.new(seed)
   var progress = with_made(random_shape(edit dice))
-  expect progress.add("own-2", OwnSlope.made("Other", random_shape(edit dice)))
+  expect progress.add("own-2", OwnSlope.made("Other", random_shape(edit dice))) == :done
   play_own(edit progress, wanted)
   (first, slope) = (snapshot(progress), own_slope(progress))
   _ = progress.mirror("own-1")

@@ -136,7 +136,7 @@ fn save_with_two(is_received: Bool) -> Progress {
       shape: Shape.of_slope(slopes[0]),
       solution,
       is_received,
-    })
+    }) == :done
   }
 
   for id in ["own-1", "own-2", "First Soak"] { whole.carve(id, [], solution) }
@@ -184,7 +184,7 @@ test "a par that isn't backed up costs a made slope its par, and a received one 
 
 test "damage to a made slope's par one way round leaves its par the other way round" {
   var whole = save_with_two(false)
-  expect whole.mirror("own-1")
+  expect whole.mirror("own-1") == :done
   var kept = copy whole.own["own-1"]
   name = each("solution", "other_way")
   if name == "solution" { kept.solution = none } else { kept.other_way = none }
