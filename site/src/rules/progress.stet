@@ -8,7 +8,8 @@ import ./shape { Flaw, mirrors_back, mirrors_safely }
 import ./shaping { Step, after_step }
 import ./slope { Slope }
 
-// `best` is the fewest carvings that have pleased the whole troop.
+// `best` is the fewest carvings that have pleased the whole troop. A slope that the player made has
+// its par instead, and any `best` that an earlier release saved for it counts for nothing.
 pub data Work { carvings: List<Carving> = [], best: Size? = none }
 pub Work is Json
 
@@ -38,6 +39,8 @@ pub fn Progress.slope(self, id: Str) -> Slope? {
   if @own.get(id) is some(own) { return own.to_slope(id) }
   slopes.first_where(slope => slope.id() == id)
 }
+
+fn Progress.is_made(self, id: Str) -> Bool { @own.get(id)?.is_received == false }
 
 // Saved text can be edited by hand, so this leaves out whatever couldn't have been carved: what
 // the slope refuses, and a second copy of anything.
@@ -89,10 +92,11 @@ pub fn Progress.record(edit self, slope: Slope, seen: [Carving], wanted: [Carvin
     @works.get(slope.id()) is some(saved) and has_no_repeats(saved.carvings)
   }
 
-  // Only a solved slope sets a score, and a score never gets worse.
+  // Only a solved slope sets a score, and a score never gets worse. A made one has none to set.
   claim @works.get(slope.id()) is some(saved)
     and saved.best
-      == if Outcome(slope, saved.carvings).is_solved()
+      == if @own.get(slope.id())?.is_received != false
+          and Outcome(slope, saved.carvings).is_solved()
           and not (old_best is some(fewest) and fewest <= saved.carvings.size) {
             some(saved.carvings.size)
           } else {
@@ -108,18 +112,17 @@ pub fn Progress.record(edit self, slope: Slope, seen: [Carving], wanted: [Carvin
   newest = @carvings_on(slope)
   carvings = wanted.filter(carving => newest.has(carving) or not seen.has(carving))
     + newest.filter(carving => not wanted.has(carving) and not seen.has(carving))
+  sets_score = not @is_made(slope.id()) and Outcome(slope, carvings).is_solved()
   edit work = @works.get_or_insert(slope.id(), Work {})
   work.carvings = carvings
-  if Outcome(slope, carvings).is_solved() {
-    work.best = min(carvings.size, work.best else carvings.size)
-  }
+  if sets_score { work.best = min(carvings.size, work.best else carvings.size) }
 }
 
 pub fn Progress.standing(self, slope: Slope) -> Standing {
   par = slope.par else return :unsolved
 
   // Its maker's score is its par, which starts afresh with each shape.
-  if @own.get(slope.id())?.is_received == false { return :at_par }
+  if @is_made(slope.id()) { return :at_par }
   best = @works.get(slope.id())?.best else return :unsolved
   if best <= par { :at_par } else { :solved }
 }
@@ -243,7 +246,7 @@ pub fn Progress.mirror(edit self, id: OwnId) -> Reply {
   prove every carving in carvings { mirrored.to_slope(id).allows(carving) }
   keeps_par =
     own.par() is none or (mirrored.par() is some(par) and own.par() is some(was) and par <= was)
-  @works[id] = Work { carvings, best: mirrored.solution?.size }
+  @works[id] = Work { carvings }
   @own[id] = mirrored
   if keeps_par { :done } else { :done_but_cost_par }
 }

@@ -59,6 +59,16 @@ test "a made slope's par is the fewest carvings that have solved it, and outlast
   expect own_slope(progress).par == 2 and own_slope(progress).name == "Mine"
 }
 
+test "a made slope saves no score beside its par, and one from an earlier release is passed over" {
+  var progress = with_copy_of_first_soak()
+  play_own(edit progress, [pool(5, 4), pool(5, 3)])
+  expect progress.works["own-1"].best is none
+  progress.works["own-1"].best = each(1, 9)
+  expect own_slope(progress).par == 2 and progress.standing(own_slope(progress)) == :at_par
+  progress.own["own-1"].solution = none
+  expect progress.standing(own_slope(progress)) == :unsolved
+}
+
 test "a slope that shares a name with one of the eight shares nothing else" {
   var progress = with_copy_of_first_soak()
   play(edit progress, [pool(5, 4), pool(5, 3)])
@@ -162,7 +172,8 @@ test "a mirrored slope keeps a par that isn't showing, and can be shared at once
   play_own(edit progress, [pool(1, 2)])
   play_own(edit progress, [pool(6, 6)])
   expect progress.mirror("own-1") == :done
-  expect progress.works["own-1"] == Work { carvings: [pool(6, 2)], best: 1 }
+  expect progress.works["own-1"] == Work { carvings: [pool(6, 2)] }
+  expect own_slope(progress).par == 1 and progress.standing(own_slope(progress)) == :at_par
   expect read_code(code_for(progress.own["own-1"]) else "")?.solution == [pool(1, 6)]
 }
 
