@@ -1,13 +1,13 @@
 // The slope that's being played, and what has been carved in it.
 import page
-import extra/undo
 import widgets/toasts
 import ./rules/carving { Carving }
 import ./rules/edits { Deed, Edit }
+import ./rules/history { History, Snapshot }
 import ./rules/mountain { slopes }
 import ./rules/outcome { Outcome }
 import ./rules/own { Name, OwnId, OwnSlope }
-import ./rules/progress { Reply, Snapshot }
+import ./rules/progress { Reply }
 import ./rules/shape { Shape }
 import ./rules/shaping { Step, after_step }
 import ./rules/stroke { Aim, Stroke, Tool }
@@ -15,8 +15,7 @@ import ./saving { progress_save }
 
 live saved = progress_save(on.outside_change: forget_steps())
 
-var history = undo.History<Snapshot>.new(max_steps: 1000)
-var is_flipped = false
+var history = History()
 
 pub var tool = Tool.pool
 pub var aim: Aim? = none
@@ -32,7 +31,6 @@ pub live slope = @progress.slope(@progress.current) else slopes[0]
 pub live own: OwnSlope? = @progress.own.get(@slope.id())
 
 live carvings = @progress.carvings_on(@slope)
-live snapshot = snapshot_of(@slope.id())
 
 pub live is_shaping = @shaped_id == @slope.id()
 pub live is_dragging = @drag_start is not none
@@ -56,10 +54,6 @@ pub live shown = if @is_dragging and @planned is some(change) {
 pub live outcome = Outcome(@slope, @shown)
 
 pub live is_won = @outcome.is_solved() and not @is_dragging
-
-fn snapshot_of(id: Str) -> Snapshot {
-  Snapshot { ..@progress.snapshot(id), is_flipped: @is_flipped }
-}
 
 // After the last slope, this goes round to any that were skipped.
 pub fn next_unsolved(number: Int) -> Text? {
@@ -137,44 +131,48 @@ pub fn start_over() { carve([]) }
 fn carve(next: [Carving]) {
   cancel_stroke()
   if next == @carvings { return }
-  @history.record(@snapshot)
-  _ = save(@slope.id(), :carve(next))
+  _ = take_step(:carve(next))
 }
 
 pub fn reshape(step: Step) {
   shape = @own?.shape else return
   if after_step(shape, step) == shape { return }
-  @history.record(@snapshot)
-  if save(@slope.id(), :reshape(step)) is :refused(flaw) { fail flaw }
+  if take_step(:reshape(step)) is :refused(flaw) { fail flaw }
 }
 
 pub fn mirror() -> Reply {
   shape = @own?.shape else return :done
   if shape.mirrored() == shape and @carvings.map(Carving.mirrored) == @carvings { return :done }
-  @history.record(@snapshot)
-  reply = save(@slope.id(), :mirror)
-  @is_flipped = not @is_flipped
-  reply
+  take_step(:mirror)
+}
+
+// It's recorded before it's saved, since saving may find another tab's work and clear the history.
+fn take_step(take deed: Deed) -> Reply {
+  seen = @history.snapshot(@progress, @slope.id())
+  @history.record(seen, deed == :mirror)
+  @saved.change(Edit { id: @slope.id(), seen, deed })
 }
 
 pub fn step_back() {
   if @is_dragging { return cancel_stroke() }
-  var earlier = copy @snapshot
-  if @history.undo(edit earlier) { restore(earlier) }
+  seen = @history.snapshot(@progress, @slope.id())
+  restore(seen, @history.undo(seen) else return)
 }
 
 pub fn step_forward() {
-  var later = copy @snapshot
-  if @history.redo(edit later) { restore(later) }
+  seen = @history.snapshot(@progress, @slope.id())
+  restore(seen, @history.redo(seen) else return)
 }
 
-fn restore(wanted: Snapshot) {
+fn restore(seen: Snapshot, wanted: Snapshot) {
   cancel_stroke()
-  _ = save(@slope.id(), :restore(wanted))
-  @is_flipped = wanted.is_flipped
+  _ = @saved.change(Edit { id: @slope.id(), seen, deed: :restore(wanted) })
 }
 
-fn save(id: Str, deed: Deed) -> Reply { @saved.change(Edit { id, seen: snapshot_of(id), deed }) }
+// Makes a change that Undo leaves alone.
+fn save(id: Str, take deed: Deed) -> Reply {
+  @saved.change(Edit { id, seen: @history.snapshot(@progress, id), deed })
+}
 
 task report_lost_work {
   run while @progress.has_lost_work

@@ -1,8 +1,9 @@
 // What the player does to the save. An edit that couldn't be saved is kept, so that it can be made
 // again on top of what another tab has saved since.
 import ./carving { Carving }
+import ./history { Snapshot, restore }
 import ./own { Name, OwnSlope }
-import ./progress { Progress, Reply, Snapshot }
+import ./progress { Progress, Reply }
 import ./shape { bare_snow }
 import ./shaping { Step, piece_at }
 
@@ -30,7 +31,7 @@ pub fn Edit.apply_to(self, edit progress: Progress) -> Reply {
     :carve(wanted) => progress.carve(@id, @seen.carvings, wanted)
     :reshape(step) => progress.reshape(@id, step) catch flaw { return :refused(flaw) }
     :mirror => return progress.mirror(@id)
-    :restore(wanted) => progress.restore(@id, @seen, wanted)
+    :restore(wanted) => restore(edit progress, @id, @seen, wanted)
     :dismiss_notice => progress.has_lost_work = false
   }
 
@@ -90,7 +91,7 @@ fn Replay.new_id(self, id: Str) -> Text { @new_ids.get(id) else id }
 fn Replay.take_in(edit self, made: Edit) {
   // Deleting this tab's copy of a link's slope mustn't delete the other's.
   id = if made.deed == :delete { made.id } else { @new_id(made.id) }
-  here = Snapshot { ..@progress.snapshot(id), is_flipped: made.seen.is_flipped }
+  here = Snapshot(@progress, id, made.seen.is_flipped)
   @stand_ins[(id, copy made.seen)] = copy here
   match made.deed {
     :add(own) => {
@@ -104,7 +105,7 @@ fn Replay.take_in(edit self, made: Edit) {
     }
     :reshape(step) if not meets_same_piece(step, made.seen, here) => {}
     :restore(wanted) if @stand_ins.get((id, copy wanted)) is some(earlier) =>
-      @progress.restore(id, here, earlier)
+      restore(edit @progress, id, here, earlier)
     else => _ = Edit { ..made, id }.apply_to(edit @progress)
   }
 }

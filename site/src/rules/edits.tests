@@ -12,11 +12,13 @@ const solution: List<Carving> = [pool(4, 4), pool(4, 5)]
 const soak_copy = OwnSlope.made("Mine", Shape.of_slope(slopes[0]))
 const from_link = OwnSlope { ..soak_copy, solution, is_received: true }
 
+fn snapshot(progress: Progress, id: Str) -> Snapshot { Snapshot(progress, id, false) }
+
 // A tab that can't save.
 data Tab { progress: Progress, unsaved: Unsaved = Unsaved() }
 
-fn Tab.play(edit self, id: Str, deed: Deed) {
-  made = Edit { id, seen: @progress.snapshot(id), deed }
+fn Tab.play(edit self, id: Str, deed: Deed, is_flipped: Bool = false) {
+  made = Edit { id, seen: Snapshot(@progress, id, is_flipped), deed }
   if made.apply_to(edit @progress).is_done() { @unsaved.add(made) }
 }
 
@@ -35,7 +37,7 @@ test "a score or a par stands, though the other tab's carvings would have spoile
   ours.play(id, :carve([pool(6, 0)]))
   theirs.play(id, :carve([pool(3, 4)]))
   both = ours.added_to(theirs)
-  expect Set.of(both.snapshot(id).carvings) == Set.of([pool(3, 4), pool(6, 0)])
+  expect Set.of(snapshot(both, id).carvings) == Set.of([pool(3, 4), pool(6, 0)])
   expect if id == soak { both.works[id].best == 2 } else { both.own[id].par() == 2 }
 }
 
@@ -52,27 +54,43 @@ test "a par stands though the other tab has mirrored the slope, and doesn't hold
 
 test "a pool that's carved and filled in, or undone, doesn't fill in the other tab's" {
   var (ours, theirs) = two_tabs()
-  bare = ours.progress.snapshot(soak)
+  bare = snapshot(ours.progress, soak)
   ours.play(soak, :carve([pool(6, 0)]))
   ours.play(mine, :visit)
   ours.play(soak, :visit)
   ours.play(soak, each(Deed.carve([]), Deed.restore(bare)))
   theirs.play(soak, :carve([pool(6, 0)]))
-  expect ours.added_to(theirs).snapshot(soak).carvings == [pool(6, 0)]
+  expect snapshot(ours.added_to(theirs), soak).carvings == [pool(6, 0)]
 }
 
 test "a change of shape that was undone costs the other tab nothing, and one that's redone is kept" {
   var (ours, theirs) = two_tabs()
-  before = ours.progress.snapshot(mine)
+  before = snapshot(ours.progress, mine)
   ours.play(mine, :reshape(:place(Spot(4, 4), :crag)))
-  after = ours.progress.snapshot(mine)
+  after = snapshot(ours.progress, mine)
   ours.play(mine, :restore(before))
   theirs.play(mine, :reshape(:place(Spot(6, 8), :crag)))
   theirs.play(mine, :carve(solution))
-  expect ours.added_to(theirs).snapshot(mine) == theirs.progress.snapshot(mine)
+  expect snapshot(ours.added_to(theirs), mine) == snapshot(theirs.progress, mine)
   ours.play(mine, :restore(after))
   expect ours.added_to(theirs).own[mine].shape.crags
     == soak_copy.shape.crags + [Spot(6, 8), Spot(4, 4)]
+}
+
+// A move and a Mirror bring this tab back to the shape that it began with, but not the other's
+// crag.
+test "undoing a Mirror and then a move that was just like it leaves the other tab's slope as it was" {
+  var progress = Progress {}
+  expect progress.add(mine, OwnSlope.made("Fork", fork())) == :done
+  var (ours, theirs) = (Tab { progress }, Tab { progress })
+  first = snapshot(progress, mine)
+  ours.play(mine, :reshape(:move(Spot(0, 2), Spot(0, 6))))
+  moved = snapshot(ours.progress, mine)
+  ours.play(mine, :mirror)
+  ours.play(mine, :restore(moved), is_flipped: true)
+  ours.play(mine, :restore(first))
+  theirs.play(mine, :reshape(:place(Spot(6, 8), :crag)))
+  expect ours.added_to(theirs).own[mine] == theirs.progress.own[mine]
 }
 
 test "where both tabs put a piece on one spot, the saved one stays, whatever became of the other" {
@@ -92,7 +110,7 @@ test "if each tab adds the fiftieth slope, both are kept" {
   theirs.play("own-theirs", :add(soak_copy))
   both = ours.added_to(theirs)
   expect both.own.keys()[49..] == ["own-theirs", "own-ours"]
-  expect both.snapshot("own-ours") == ours.progress.snapshot("own-ours")
+  expect snapshot(both, "own-ours") == snapshot(ours.progress, "own-ours")
 }
 
 test "a link that both tabs opened is one slope with the work of both, unless one deleted it" {
@@ -105,7 +123,7 @@ test "a link that both tabs opened is one slope with the work of both, unless on
   expect both.own.keys() == [mine, "own-theirs"] and both.current == "own-theirs"
   expect both.works["own-theirs"] == Work { carvings: solution + [pool(3, 4)], best: 2 }
   ours.play("own-ours", :delete)
-  expect ours.added_to(theirs).snapshot("own-theirs").carvings.has(pool(3, 4))
+  expect snapshot(ours.added_to(theirs), "own-theirs").carvings.has(pool(3, 4))
 }
 
 test "a slope that either tab deleted stays deleted" {
@@ -121,7 +139,7 @@ test "a slope that either tab deleted stays deleted" {
 fn Tab.play_at_random(edit self, edit dice: random.Rng, suffix: Str) {
   var history = List<Snapshot>(), id: Text = soak
   for number in 0..dice.below(25) {
-    (seen, spot) = (@progress.snapshot(id), Spot(3 + dice.below(3), 3 + dice.below(3)))
+    (seen, spot) = (snapshot(@progress, id), Spot(3 + dice.below(3), 3 + dice.below(3)))
     is_own = seen.own is not none
     match dice.below(12) {
       0 | 1 => {
@@ -166,7 +184,7 @@ test "whatever two tabs do, each keeps its own slopes, and a shared one has the 
     ids = tab.progress.own.keys().filter(it => it.ends_with(suffix))
     expect both.own.keys().filter(it => it.ends_with(suffix)) == ids
     for id in ids {
-      (kept, made) = (both.snapshot(id), tab.progress.snapshot(id))
+      (kept, made) = (snapshot(both, id), snapshot(tab.progress, id))
       expect Set.of(kept.carvings) == Set.of(made.carvings)
       expect kept.own?.name == made.own?.name and kept.own?.shape == made.own?.shape
       expect kept.own?.par() == made.own?.par()
@@ -175,6 +193,6 @@ test "whatever two tabs do, each keeps its own slopes, and a shared one has the 
     expect best_on(both, soak) <= best_on(tab.progress, soak)
   }
 
-  expect Set.of(both.snapshot(soak).carvings)
-    == Set.of(ours.progress.snapshot(soak).carvings + theirs.progress.snapshot(soak).carvings)
+  expect Set.of(snapshot(both, soak).carvings)
+    == Set.of(snapshot(ours.progress, soak).carvings + snapshot(theirs.progress, soak).carvings)
 }

@@ -281,34 +281,6 @@ pub fn Progress.mirror_twice(edit self, id: OwnId) {
   prove last == halfway.map(Carving.mirrored)
 }
 
-// What Undo and Redo bring back. `own` is none on the eight. Each Mirror turns `is_flipped` over,
-// which tells it from a move that gives the same shape.
-pub data Snapshot { own: OwnSlope?, carvings: List<Carving>, is_flipped: Bool = false }
-
-pub fn Progress.snapshot(self, id: Str) -> Snapshot {
-  Snapshot { own: @own.get(id), carvings: @slope(id).map(slope => @carvings_on(slope)) else [] }
-}
-
-// Undoes or redoes a step. Only one that changed the shape brings back a par.
-pub fn Progress.restore(edit self, id: Str, seen: Snapshot, wanted: Snapshot) {
-  claim differs_only_on(id, self, old self)
-
-  if wanted.own is some(earlier) and earlier.shape != seen.own?.shape {
-    // If another tab has shaped or deleted the slope since, its work stands.
-    if @own.get(id)?.shape != seen.own?.shape { return }
-
-    // Mirroring back keeps whatever par has been set either way round since.
-    if wanted.is_flipped != seen.is_flipped {
-      _ = @mirror(id)
-      return
-    }
-
-    if edit @own.get(id) is some(own) { own = OwnSlope { ..earlier, name: own.name } }
-  }
-
-  @carve(id, seen.carvings, wanted.carvings)
-}
-
 // Takes in a score from another tab's version of a slope, and the par too if the player made it.
 pub fn Progress.keep_score(edit self, id: Str, best: Size?, version: read OwnSlope?) {
   claim differs_only_on(id, self, old self)
@@ -393,7 +365,7 @@ pub fn Progress.delete(edit self, id: OwnId) {
 }
 
 // Every other slope keeps its name, shape, par, carvings and score.
-spec fn differs_only_on(id: Str, after: Progress, before: Progress) -> Bool {
+pub spec fn differs_only_on(id: Str, after: Progress, before: Progress) -> Bool {
   after.has_lost_work == before.has_lost_work and every other: Text {
     other == id
       or (after.own.get(other) == before.own.get(other)

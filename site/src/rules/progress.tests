@@ -3,6 +3,7 @@ import random
 import ./carving { Cut }
 import ./flow { Spring }
 import ./grid { Spot }
+import ./history { Snapshot, restore }
 import ./link { code_for, read_code }
 import ./monkey { Monkey }
 import ./salvage { read_save }
@@ -35,15 +36,15 @@ test "a slope's standing follows its best solution, and outlasts starting over" 
   expect progress.standing(first_soak) == :at_par and progress.standing(slopes[1]) == :unsolved
 }
 
-fn with_copy_of_first_soak() -> Progress {
+pub fn with_copy_of_first_soak() -> Progress {
   var progress = Progress {}
   expect progress.add("own-1", OwnSlope.made("First Soak", Shape.of_slope(first_soak))) == :done
   progress
 }
 
-fn own_slope(progress: Progress) -> Slope { progress.slope("own-1") else panic("it was added") }
+pub fn own_slope(progress: Progress) -> Slope { progress.slope("own-1") else panic("it was added") }
 
-fn play_own(edit progress: Progress, wanted: [Carving]) {
+pub fn play_own(edit progress: Progress, wanted: [Carving]) {
   progress.carve("own-1", progress.carvings_on(own_slope(progress)), wanted)
 }
 
@@ -97,8 +98,9 @@ test "a name has 1 to 30 characters, not all spaces" {
   for name in ["", "  ", "\u{3000}\t", "a".repeat(31)] { expect Name.of(name) is none }
 }
 
-fn snapshot(progress: Progress) -> Snapshot {
-  Snapshot { own: progress.own.get("own-1"), carvings: progress.carvings_on(own_slope(progress)) }
+pub fn snapshot(progress: Progress, is_flipped: Bool = false) -> Snapshot {
+  carvings = progress.carvings_on(own_slope(progress))
+  Snapshot { own: progress.own.get("own-1"), carvings, is_flipped }
 }
 
 test "a new shape loses the carvings that it refuses for good, and the rest may set its par" {
@@ -120,40 +122,6 @@ test "a step that's refused, or changes nothing, keeps the par" {
   expect progress.reshape("own-1", :place(Spot(0, 4), :crag)) fails Flaw.spot_taken
   progress.reshape("own-1", :change(Spot(0, 4), :spring(8, 52)))
   expect own_slope(progress).par == 2
-}
-
-test "undoing a change of shape brings back its par, but not its name" {
-  var progress = with_copy_of_first_soak()
-  play_own(edit progress, [pool(5, 4), pool(5, 3)])
-  play_own(edit progress, [pool(5, 4), pool(5, 3), pool(6, 0)])
-  before = snapshot(progress)
-  progress.reshape("own-1", :place(Spot(5, 4), :crag))
-  progress.rename("own-1", "Mine")
-  progress.restore("own-1", snapshot(progress), before)
-  expect own_slope(progress).par == 2 and own_slope(progress).name == "Mine"
-  expect snapshot(progress).carvings == before.carvings
-}
-
-test "undoing a carving keeps the par that it set" {
-  var progress = with_copy_of_first_soak()
-  before = snapshot(progress)
-  play_own(edit progress, [pool(5, 4), pool(5, 3)])
-  progress.restore("own-1", snapshot(progress), before)
-  expect own_slope(progress).par == 2 and snapshot(progress).carvings.is_empty()
-}
-
-test "a tab that missed a change of shape can't undo it, or carve what it refuses" {
-  var progress = with_copy_of_first_soak()
-  first = snapshot(progress)
-  progress.reshape("own-1", :place(Spot(6, 8), :crag))
-  seen = snapshot(progress)
-  progress.reshape("own-1", :place(Spot(5, 3), :crag))
-  newest = copy progress
-  progress.restore("own-1", seen, first)
-  expect progress == newest
-  progress.carve("own-1", [], [pool(5, 4), pool(5, 3)])
-  expect progress.works["own-1"] == Work { carvings: [pool(5, 4)] }
-  expect own_slope(progress).par is none
 }
 
 fn with_made(take shape: Shape) -> Progress {
@@ -184,7 +152,7 @@ test "a par that needs the odd unit is lost by mirroring, and Undo brings it bac
   expect own_slope(progress).par == 3 and progress.mirror("own-1") == :done_but_cost_par
   expect own_slope(progress).par is none and code_for(progress.own["own-1"]) is none
   expect progress.standing(own_slope(progress)) == :unsolved
-  progress.restore("own-1", snapshot(progress), before)
+  restore(edit progress, "own-1", snapshot(progress), before)
   expect snapshot(progress) == before
 }
 
@@ -257,7 +225,7 @@ test "any slope is mirrored whole, and mirroring again or undoing gives it back"
   if each(false, true) {
     _ = progress.mirror("own-1")
   } else {
-    progress.restore("own-1", snapshot(progress), first)
+    restore(edit progress, "own-1", snapshot(progress), first)
   }
 
   expect snapshot(progress).own?.shape == first.own?.shape
@@ -286,12 +254,12 @@ test "through any session, par is the fewest since the last change of shape, and
   var history = List<Seen>(), is_flipped = false
   play(edit progress, [pool(4, 4), pool(4, 5)])
   for _ in 0..40 {
-    before = Seen { snapshot: Snapshot { ..snapshot(progress), is_flipped }, best, other_way }
+    before = Seen { snapshot: snapshot(progress, is_flipped: is_flipped), best, other_way }
     spot = Spot(3 + dice.below(3), 3 + dice.below(3))
     is_undo = dice.below(5) == 0
     if is_undo {
       earlier = history.pop() else continue
-      progress.restore("own-1", before.snapshot, earlier.snapshot)
+      restore(edit progress, "own-1", before.snapshot, earlier.snapshot)
       expect snapshot(progress).carvings == earlier.snapshot.carvings
       if earlier.snapshot.is_flipped != is_flipped {
         (best, other_way) = turned_round(own_slope(progress), best, other_way)
