@@ -10,10 +10,11 @@
 //   something else now, another tab has saved.
 import browser
 import storage
-import ./rules/edits { Edit, Unsaved }
+import ./rules/edits { Edit }
 import ./rules/minerals { Deposits }
 import ./rules/progress { Progress, Reply }
 import ./rules/salvage { read_deposits, read_save, salvage, salvage_deposits }
+import ./rules/unsaved { Unsaved }
 
 // The player's carvings, scores and slopes. They're in :unsent, since only that outlasts a crash.
 // `on.outside_change` runs when it takes in something that this tab didn't do.

@@ -281,37 +281,6 @@ pub fn Progress.mirror_twice(edit self, id: OwnId) {
   prove last == halfway.map(Carving.mirrored)
 }
 
-// Takes in a score from another tab's version of a slope, and the par too if the player made it.
-pub fn Progress.keep_score(edit self, id: Str, best: Size?, version: read OwnSlope?) {
-  claim differs_only_on(id, self, old self)
-  claim @works.get(id)?.carvings == (old @works).get(id)?.carvings
-
-  // The better of the two stands.
-  claim if (old @own).get(id)?.is_received != false and (old @works).get(id) is some(work) {
-    @works.get(id)?.best
-      == if best is some(ours) and not (work.best is some(it) and it <= ours) {
-        best
-      } else {
-        work.best
-      }
-  }
-
-  claim if (old @own).get(id) is some(before) {
-    @own.get(id) is some(after)
-      and after.shape == before.shape
-      and after.is_as_good_as(before)
-      and if version is some(ours) and ours.shape == before.shape and not before.is_received {
-        after.is_as_good_as(ours)
-      }
-  }
-
-  if edit @own.get(id) is some(own) and not own.is_received {
-    if version is some(other) { own.keep_pars_of(other) }
-  } else if best is some(fewest) and edit @works.get(id) is some(work) {
-    work.best = min(fewest, work.best else fewest)
-  }
-}
-
 // Adds a slope and shows it.
 pub fn Progress.add(edit self, id: OwnId, own: OwnSlope) -> Reply {
   require not @own.has(id) and not @works.has(id)

@@ -1,4 +1,5 @@
 import random
+import ./edits { Deed }
 import ./grid { Spot }
 import ./mountain { slopes }
 import ./progress { Work }
