@@ -8,6 +8,7 @@ import ./keyboard
 import ./legend { MineralKey, WaterKey }
 import ./piece_card { PieceCard }
 import ./rules/minerals
+import ./showing
 import ./stage { Readout, Stage }
 import ./toolbar { Toolbar }
 import ./trail { Trail, Triumph }
@@ -26,7 +27,7 @@ view Page() {
       <Toolbar/>
       <Stage/>
       <Readout/>
-      if game.is_won { <Triumph/> }
+      if showing.is_won { <Triumph/> }
     </section>
     <section class="troop" aria-label="The troop">
       if game.is_shaping { <PieceCard/> }

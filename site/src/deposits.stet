@@ -1,8 +1,10 @@
 // The minerals on each slope, which build up while it's being watched.
 import ./game
+import ./hand
 import ./rules/minerals { Crust, deposit }
 import ./rules/seating { Bath }
 import ./saving { minerals_save }
+import ./showing
 
 const time_per_layer = 1500ms
 
@@ -17,7 +19,7 @@ task gather {
 
   loop {
     await sleep(time_per_layer)
-    await until not game.is_dragging
+    await until not hand.is_dragging
     add_layer(game.slope.id())
   }
 }
@@ -25,7 +27,7 @@ task gather {
 fn add_layer(id: Str) {
   seen = @crusts
   var grown = copy seen
-  deposit_if_visible(edit grown, game.outcome.baths)
+  deposit_if_visible(edit grown, showing.outcome.baths)
   if grown == seen { return }
 
   // If another window has saved layers that this one hasn't heard of, those stand instead.

@@ -1,25 +1,20 @@
-// The slope that's being played, and what has been carved in it.
+// The slope that's being played, and the changes that the player can make to it and to the list.
 import page
 import widgets/toasts
+import ./hand
 import ./rules/carving { Carving }
 import ./rules/edits { Deed, Edit }
 import ./rules/history { History, Snapshot }
 import ./rules/mountain { slopes }
-import ./rules/outcome { Outcome }
 import ./rules/own { Name, OwnId, OwnSlope }
 import ./rules/progress { Reply }
 import ./rules/shape { Shape }
 import ./rules/shaping { Step, after_step }
-import ./rules/stroke { Aim, Stroke, Tool }
 import ./saving { progress_save }
 
 live saved = progress_save(on.outside_change: forget_steps())
 
 var history = History()
-
-pub var tool = Tool.pool
-pub var aim: Aim? = none
-pub var drag_start: Aim? = none
 
 // The slope that this tab has switched from Carve to Shape.
 var shaped_id: Text? = none
@@ -30,30 +25,11 @@ pub live slope = @progress.slope(@progress.current) else slopes[0]
 // This is none on the eight.
 pub live own: OwnSlope? = @progress.own.get(@slope.id())
 
-live carvings = @progress.carvings_on(@slope)
+pub live carvings = @progress.carvings_on(@slope)
 
 pub live is_shaping = @shaped_id == @slope.id()
-pub live is_dragging = @drag_start is not none
 pub live can_undo = @history.can_undo()
 pub live can_redo = @history.can_redo()
-
-// What letting go would do during a drag, and otherwise what a click would.
-pub live planned = if @is_shaping {
-  none
-} else {
-  @aim.map(to => Stroke { tool: @tool, from: @drag_start else to, to }.change(@slope, @carvings))
-}
-
-// The water and the monkeys answer a drag while it's still going on.
-pub live shown = if @is_dragging and @planned is some(change) {
-  change.applied_to(@carvings)
-} else {
-  @carvings
-}
-
-pub live outcome = Outcome(@slope, @shown)
-
-pub live is_won = @outcome.is_solved() and not @is_dragging
 
 // After the last slope, this goes round to any that were skipped.
 pub fn next_unsolved(number: Int) -> Text? {
@@ -73,8 +49,8 @@ fn leave_slope() {
 }
 
 pub fn set_shaping(is_on: Bool) {
-  cancel_stroke()
-  @aim = none
+  hand.cancel_stroke()
+  hand.point_at(none)
   @shaped_id = if is_on { @slope.id() } else { none }
 }
 
@@ -105,31 +81,12 @@ pub fn delete(id: OwnId) {
   _ = save(id, :delete)
 }
 
-// The history is of one slope as this tab left it, and would do harm anywhere else.
-fn forget_steps() {
-  cancel_stroke()
-  @history.clear()
+// Makes a change that Undo leaves alone.
+fn save(id: Str, take deed: Deed) -> Reply {
+  @saved.change(Edit { id, seen: @history.snapshot(@progress, id), deed })
 }
 
-pub fn choose_tool(chosen: Tool) {
-  cancel_stroke()
-  @tool = chosen
-}
-
-pub fn point_at(target: Aim?) { @aim = target }
-
-pub fn begin_stroke() { @drag_start = @aim }
-
-pub fn cancel_stroke() { @drag_start = none }
-
-pub fn finish_stroke() {
-  if @is_dragging { carve(@shown) }
-}
-
-pub fn start_over() { carve([]) }
-
-fn carve(next: [Carving]) {
-  cancel_stroke()
+pub fn carve(next: [Carving]) {
   if next == @carvings { return }
   _ = take_step(:carve(next))
 }
@@ -154,7 +111,7 @@ fn take_step(take deed: Deed) -> Reply {
 }
 
 pub fn step_back() {
-  if @is_dragging { return cancel_stroke() }
+  if hand.is_dragging { return hand.cancel_stroke() }
   seen = @history.snapshot(@progress, @slope.id())
   restore(seen, @history.undo(seen) else return)
 }
@@ -165,13 +122,14 @@ pub fn step_forward() {
 }
 
 fn restore(seen: Snapshot, wanted: Snapshot) {
-  cancel_stroke()
+  hand.cancel_stroke()
   _ = @saved.change(Edit { id: @slope.id(), seen, deed: :restore(wanted) })
 }
 
-// Makes a change that Undo leaves alone.
-fn save(id: Str, take deed: Deed) -> Reply {
-  @saved.change(Edit { id, seen: @history.snapshot(@progress, id), deed })
+// The history is of one slope as this tab left it, and would do harm anywhere else.
+fn forget_steps() {
+  hand.cancel_stroke()
+  @history.clear()
 }
 
 task report_lost_work {

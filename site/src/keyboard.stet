@@ -1,6 +1,9 @@
 // Carving and shaping with the keys, and the shortcuts.
 import widgets/shortcuts { Command }
+import ./chisel
+import ./controls
 import ./game
+import ./hand
 import ./rules/grid { Spot }
 import ./rules/stroke { Aim, Side, Tool }
 import ./workbench { ShapeTool }
@@ -30,24 +33,24 @@ pub fn press_anywhere(event: KeyEvent) {
   chosen =
     @listener.press(event, if game.is_shaping { shaping_commands } else { commands }) else return
   match chosen {
-    :choose(tool) => game.choose_tool(tool)
+    :choose(tool) => chisel.choose_tool(tool)
     :choose_shaping(tool) => workbench.choose_tool(tool)
     :step_back => game.step_back()
     :step_forward => game.step_forward()
-    :cancel => workbench.let_go()
+    :cancel => controls.cancel()
   }
 }
 
 pub fn press_on_slope(event: KeyEvent) {
-  if game.is_dragging or event.alt or event.ctrl or event.meta { return }
+  if hand.is_dragging or event.alt or event.ctrl or event.meta { return }
   match event.key {
     "ArrowUp" => move_aim(-1, 0)
     "ArrowDown" => move_aim(1, 0)
     "ArrowLeft" => move_aim(0, -1)
     "ArrowRight" => move_aim(0, 1)
     "Enter" | " " => if not event.repeat {
-      game.begin_stroke()
-      workbench.finish_stroke()
+      hand.begin_stroke()
+      controls.finish_stroke()
     }
     else => return
   }
@@ -57,9 +60,9 @@ pub fn press_on_slope(event: KeyEvent) {
 
 // A spillway turns to face a sideways arrow before it moves that way.
 fn move_aim(down: Int, right: Int) {
-  aim = game.aim else return game.point_at(Aim { spot: Spot(3, 4), side: :right })
+  aim = hand.aim else return hand.point_at(Aim { spot: Spot(3, 4), side: :right })
   side: Side = if right == 0 { aim.side } else if right < 0 { :left } else { :right }
-  only_turns = not game.is_shaping and game.tool == :spillway and side != aim.side
+  only_turns = not game.is_shaping and chisel.tool == :spillway and side != aim.side
   spot = if only_turns { aim.spot } else { aim.spot.moved(down, right) else aim.spot }
-  game.point_at(Aim { spot, side })
+  hand.point_at(Aim { spot, side })
 }

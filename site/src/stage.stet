@@ -1,8 +1,10 @@
 // The picture is three canvases, one over another: the backdrop, the slope and the air.
 import browser
+import ./chisel
 import ./deposits
 import ./double_click
 import ./game
+import ./hand
 import ./keyboard
 import ./motion
 import ./pointer
@@ -14,6 +16,7 @@ import ./scene/layout { Camera, aim_nearest, center }
 import ./scene/picture { paint_landmarks, paint_troop, paint_waterworks }
 import ./scene/plan { paint_aim, paint_held, paint_plan }
 import ./scene/weather { paint_lanterns, paint_snowfall, paint_steam }
+import ./showing
 import ./troop
 import ./words { describe_spot, tool_hint }
 import ./workbench
@@ -45,19 +48,19 @@ fn animate_slope(element: HTMLCanvasElement) {
 }
 
 fn paint_slope(pen: Pen, time: F64) {
-  paint_waterworks(pen, game.shown, game.outcome, deposits.crusts, time)
+  paint_waterworks(pen, showing.carvings, showing.outcome, deposits.crusts, time)
   paint_landmarks(pen, game.slope, time)
-  if game.aim is some(aim) and game.planned is some(change) { paint_plan(pen, aim.spot, change) }
+  if hand.aim is some(aim) and chisel.planned is some(change) { paint_plan(pen, aim.spot, change) }
   if game.is_shaping { paint_shaping(pen) }
-  paint_troop(pen, game.outcome.guests, motion.walkers, time)
+  paint_troop(pen, showing.outcome.guests, motion.walkers, time)
 }
 
 fn paint_shaping(pen: Pen) {
-  if game.aim is some(aim) { paint_aim(pen, aim.spot, workbench.refusal is not none) }
+  if hand.aim is some(aim) { paint_aim(pen, aim.spot, workbench.refusal is not none) }
   if workbench.tool == :change and workbench.held is some(spot) { paint_held(pen, spot, none) }
 
   // A drag moves what it began on, even if something else has been picked up.
-  (start, goal) = (game.drag_start?.spot, game.aim?.spot)
+  (start, goal) = (hand.drag_start?.spot, hand.aim?.spot)
   moving = if start == goal { workbench.held else start } else { start else workbench.held }
   if workbench.tool == :move and moving is some(from) { paint_held(pen, from, goal) }
 }
@@ -66,7 +69,7 @@ fn paint_shaping(pen: Pen) {
 var air_camera: Camera? = none
 
 live labels =
-  @air_camera.map(camera => labels_for(camera, game.slope.springs, game.outcome)) else []
+  @air_camera.map(camera => labels_for(camera, game.slope.springs, showing.outcome)) else []
 
 fn animate_air(element: HTMLCanvasElement) {
   pen = element.get_context("2d") else return
@@ -75,7 +78,7 @@ fn animate_air(element: HTMLCanvasElement) {
     camera = camera_for(element)
     if @air_camera != camera { @air_camera = camera }
     wipe(pen, camera)
-    paint_steam(pen, game.outcome.flow.basins, motion.time)
+    paint_steam(pen, showing.outcome.flow.basins, motion.time)
     paint_snowfall(pen, camera, motion.time)
     paint_lanterns(pen, camera, motion.seconds_since_win)
     if game.is_shaping { paint_stone_names(pen, camera) }
@@ -93,13 +96,13 @@ fn paint_stone_names(pen: Pen, camera: Camera) {
 
 // Names the monkeys that are being pointed at, on the slope or in the list.
 fn paint_names(pen: Pen) {
-  for at, guest in game.outcome.guests {
+  for at, guest in showing.outcome.guests {
     // Just after a change of slope, the new troop may not have its walkers yet.
     feet = motion.walkers.get(at)?.position else return
 
     // While shaping, one that's on its stone is named already.
     if game.is_shaping and guest.seat is none { continue }
-    if troop.singled_out == guest.monkey.name or game.aim?.spot == aim_nearest(feet).spot {
+    if troop.singled_out == guest.monkey.name or hand.aim?.spot == aim_nearest(feet).spot {
       paint_name(pen, guest.monkey.name, feet)
     }
   }
@@ -135,14 +138,14 @@ pub view Readout() {
   <p class="readout" role="status">
     if workbench.refusal is some(flaw) {
       <b>{flaw.reason}</b>
-    } else if game.aim is some(aim) {
-      {describe_spot(aim.spot, game.slope, game.outcome)}
-      if game.planned is some(:refuse(refusal)) { " {refusal.reason}" }
+    } else if hand.aim is some(aim) {
+      {describe_spot(aim.spot, game.slope, showing.outcome)}
+      if chisel.planned is some(:refuse(refusal)) { " {refusal.reason}" }
       if workbench.tool == :move and workbench.held is not none { " Choose where it goes." }
     } else if game.is_shaping {
       {workbench.tool.hint}
     } else {
-      {tool_hint(game.tool)}
+      {tool_hint(chisel.tool)}
     }
   </p>
 }

@@ -1,6 +1,9 @@
 import icons { Icon }
+import ./chisel
 import ./game
+import ./hand
 import ./rules/stroke { Tool }
+import ./showing
 import ./words { tool_label }
 import ./workbench { ShapeTool }
 
@@ -23,14 +26,14 @@ table shape_tool_drawing(tool: ShapeTool) -> Literal {
 const mirror_drawing: Literal = "M12 3v2M12 8.5v2M12 13.5v2M12 19v2M8.5 6v12h-6zM15.5 6v12h6z"
 
 // A finger leaves its aim behind, which would keep the new tool's hint from showing.
-fn pick_up(tool: Tool) {
-  game.choose_tool(tool)
-  game.point_at(none)
+fn choose_carving_tool(tool: Tool) {
+  chisel.choose_tool(tool)
+  hand.point_at(none)
 }
 
-fn pick_up_for_shaping(tool: ShapeTool) {
+fn choose_shaping_tool(tool: ShapeTool) {
   workbench.choose_tool(tool)
-  game.point_at(none)
+  hand.point_at(none)
 }
 
 view ToolButton(label: Str, drawing: Literal, ...button) {
@@ -48,7 +51,7 @@ pub view Toolbar() {
           label={tool.label}
           drawing={shape_tool_drawing(tool)}
           aria-pressed={workbench.tool == tool}
-          on.click={pick_up_for_shaping(tool)}
+          on.click={choose_shaping_tool(tool)}
         />
       }
 
@@ -58,8 +61,8 @@ pub view Toolbar() {
         <ToolButton
           label={tool_label(tool)}
           drawing={tool_drawing(tool)}
-          aria-pressed={game.tool == tool}
-          on.click={pick_up(tool)}
+          aria-pressed={chisel.tool == tool}
+          on.click={choose_carving_tool(tool)}
         />
       }
     }
@@ -86,8 +89,8 @@ pub view Toolbar() {
         class="icon ghost"
         aria-label="Start over"
         data-tip="Start over"
-        disabled={game.shown.is_empty()}
-        on.click={game.start_over()}
+        disabled={showing.carvings.is_empty()}
+        on.click={chisel.start_over()}
       >
         <Icon name={icons.trash_2}/>
       </button>

@@ -3,6 +3,7 @@ import icons { Icon }
 import ./game
 import ./rules/mountain { slopes }
 import ./shelf { OwnActions, Shelf }
+import ./showing
 import ./words { describe_par, describe_score, standing_label }
 
 pub view Trail() {
@@ -24,7 +25,9 @@ pub view Trail() {
   <Shelf/>
   <div class="title" class.own={game.own is not none}>
     <h2>{game.slope.name}</h2>
-    <p>"{game.shown.size.with_noun("carving", "carvings")}, {describe_par(game.slope.par)}"</p>
+    <p>
+      "{showing.carvings.size.with_noun("carving", "carvings")}, {describe_par(game.slope.par)}"
+    </p>
   </div>
   if game.own is some(own) {
     <OwnActions key={game.slope.id()} id={game.slope.id()} own={own}/>
@@ -37,7 +40,7 @@ pub view Triumph() {
   <div class="triumph">
     <p>
       <b>"Everyone is warm."</b>
-      if game.slope.par is some(par) { " {describe_score(game.shown.size, par)}" }
+      if game.slope.par is some(par) { " {describe_score(showing.carvings.size, par)}" }
     </p>
     number = slopes.find_where(slope => slope.id() == game.slope.id()) else return
     if game.next_unsolved(number) is some(id) {

@@ -2,6 +2,7 @@
 import ./game
 import ./rules/monkey { tolerance }
 import ./rules/outcome { Guest }
+import ./showing
 import ./words { degrees, describe_mood, kind_label }
 
 // The monkey whose row the pointer is on, which the picture points out.
@@ -9,14 +10,14 @@ pub var singled_out: Text? = none
 
 pub view Troop() {
   <h2 aria-live="polite">
-    if game.outcome.guests.is_empty() {
+    if showing.outcome.guests.is_empty() {
       "No monkeys yet"
     } else {
-      "{game.outcome.content_count()} of {game.outcome.guests.size} content"
+      "{showing.outcome.content_count()} of {showing.outcome.guests.size} content"
     }
   </h2>
   <ul>
-    for guest in game.outcome.guests key guest.monkey.name {
+    for guest in showing.outcome.guests key guest.monkey.name {
       <li
         class.content={guest.mood == :content}
         on.pointerenter={@singled_out = guest.monkey.name}
@@ -47,7 +48,7 @@ view Thermometer(guest: Guest) {
 
 pub view WaterLedger() {
   live rising = game.slope.springs.sum(spring => spring.water.units)
-  live leaving = game.outcome.flow.units_leaving()
+  live leaving = showing.outcome.flow.units_leaving()
 
   <p class="ledger">
     "{@rising.with_noun("unit of water rises", "units of water rise")} here, and "

@@ -1,6 +1,7 @@
 // Shaping a slope that the player made: the tool in hand, and what it does on the picture.
 import widgets/toasts
 import ./game
+import ./hand
 import ./rules/grid { Spot }
 import ./rules/monkey { Kind }
 import ./rules/shape { Flaw, bare_snow }
@@ -28,7 +29,7 @@ pub var refusal: Flaw? = none
 var picked: Spot? = none
 
 live shape = game.own?.shape else bare_snow
-live aimed_spot = game.aim?.spot
+live aimed_spot = hand.aim?.spot
 live shaped_slope = if game.is_shaping { some(game.slope.id()) } else { none }
 
 // The spot of the piece that's been picked up. Undo or another tab may have taken it away.
@@ -101,8 +102,9 @@ task forget_refusal {
   @refusal = none
 }
 
+// Gives up a drag, and puts back a piece that was picked up.
 pub fn let_go() {
-  game.cancel_stroke()
+  hand.cancel_stroke()
   @picked = none
 }
 
@@ -129,11 +131,7 @@ action report_lost_par() {
   )
 }
 
-// Ends a click or a drag, whether the player is shaping or carving.
-pub fn finish_stroke() {
-  if not game.is_shaping { return game.finish_stroke() }
-  (some(from), some(to)) = (game.drag_start?.spot, @aimed_spot) else return
-  game.cancel_stroke()
+pub fn apply_stroke(from: Spot, to: Spot) {
   @refusal = none
   use_tool(from, to) catch flaw { @refusal = flaw }
 }
