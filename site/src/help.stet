@@ -25,7 +25,7 @@ pub view Help() {
         <AboutWater/>
         <AboutMonkeys/>
         <AboutCarving/>
-        <section><h3>"Keys"</h3><shortcuts.Sheet commands={keyboard.commands}/></section>
+        <section><h3>"Keys"</h3><shortcuts.Sheet commands={keyboard.carving_commands}/></section>
         <AboutMaking/>
         <AboutSharing/>
       </div>

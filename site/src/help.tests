@@ -37,3 +37,10 @@ test "the help explains Mirror" {
   tab.click("How it works")
   expect tab.has_text(css(".help"), "“Mirror”, in Shape, flips the slope")
 }
+
+test "the help lists the keys for carving" {
+  tab = open_game()
+  tab.click("How it works")
+  expect tab.texts(css(".help dt"))
+    == ["Pool", "Spillway", "Fall", "Fill in", "Undo", "Redo", "Cancel a drag"]
+}

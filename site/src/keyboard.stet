@@ -8,32 +8,39 @@ import ./rules/grid { Spot }
 import ./rules/stroke { Aim, Side, Tool }
 import ./workbench { ShapeTool }
 
-pub type Action = choose(Tool) | choose_shaping(ShapeTool) | step_back | step_forward | cancel
+pub type Action =
+  | choose_carving(Tool)
+  | choose_shaping(ShapeTool)
+  | step_back
+  | step_forward
+  | cancel
 
-pub const commands: List<Command<Action>> = [
-  Command { id: :choose(:pool), label: "Pool", keys: "1" },
-  Command { id: :choose(:spillway), label: "Spillway", keys: "2" },
-  Command { id: :choose(:fall), label: "Fall", keys: "3" },
-  Command { id: :choose(:fill), label: "Fill in", keys: "4" },
+const common_commands: List<Command<Action>> = [
   Command { id: :step_back, label: "Undo", keys: "mod+z" },
   Command { id: :step_forward, label: "Redo", keys: "mod+shift+z" },
   Command { id: :cancel, label: "Cancel a drag", keys: "escape" },
 ]
 
-// While shaping, the numbers choose among its tools instead.
+// The numbers choose among the tools that are showing, in the toolbar's order.
+pub const carving_commands: List<Command<Action>> = Tool.all.map(tool => Command {
+  id: Action.choose_carving(tool),
+  label: tool.label,
+  keys: "{Int(tool) + 1}",
+}) + common_commands
+
 const shaping_commands: List<Command<Action>> = ShapeTool.all.map(tool => Command {
   id: Action.choose_shaping(tool),
   label: tool.label,
   keys: "{Int(tool) + 1}",
-}) + commands.filter(command => command.id is not :choose(_))
+}) + common_commands
 
 var listener = shortcuts.Listener()
 
 pub fn press_anywhere(event: KeyEvent) {
-  chosen =
-    @listener.press(event, if game.is_shaping { shaping_commands } else { commands }) else return
+  commands = if game.is_shaping { shaping_commands } else { carving_commands }
+  chosen = @listener.press(event, commands) else return
   match chosen {
-    :choose(tool) => chisel.choose_tool(tool)
+    :choose_carving(tool) => chisel.choose_tool(tool)
     :choose_shaping(tool) => workbench.choose_tool(tool)
     :step_back => game.step_back()
     :step_forward => game.step_forward()

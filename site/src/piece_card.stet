@@ -1,6 +1,7 @@
 // The settings for the spring or the monkey that's being placed or changed.
 import ./game
 import ./rules/monkey { Kind }
+import ./rules/shape { Limits, liked_degrees, spring_degrees, spring_units }
 import ./workbench { Draft }
 
 fn set_kind(take kind: Kind) {
@@ -19,13 +20,13 @@ pub view PieceCard() {
       </h2>
       <NumberField
         label="Units"
-        range={(1, 30)}
+        limits={spring_units}
         typed={draft.units}
         on.type={workbench.set_draft(Draft { ..workbench.draft, units: value })}
       />
       <NumberField
         label="Degrees"
-        range={(1, 99)}
+        limits={spring_degrees}
         typed={draft.degrees}
         on.type={workbench.set_draft(Draft { ..workbench.draft, degrees: value })}
       />
@@ -35,7 +36,7 @@ pub view PieceCard() {
       <Ranks/>
       <NumberField
         label="Likes"
-        range={(25, 48)}
+        limits={liked_degrees}
         typed={draft.likes}
         on.type={workbench.set_draft(Draft { ..workbench.draft, likes: value })}
       />
@@ -44,14 +45,14 @@ pub view PieceCard() {
   </div>
 }
 
-view NumberField(label: Str, range: (Int, Int), typed: Str, on.type: Text) {
+view NumberField(label: Str, limits: Limits, typed: Str, on.type: Text) {
   <label>
-    <span>{label} " " <small aria-hidden="true">"{range.0} to {range.1}"</small></span>
+    <span>{label} " " <small aria-hidden="true">"{limits.lowest} to {limits.highest}"</small></span>
     <input
       type="number"
       aria-label={label}
-      min={range.0}
-      max={range.1}
+      min={limits.lowest}
+      max={limits.highest}
       value={typed}
       on.input={on.type(value)}
       on.change={workbench.apply_draft()}

@@ -136,3 +136,14 @@ test "a slope can be shaped with the keys alone" {
   expect troop(tab) == ["Goro youngster, likes 41°"]
   expect tab.is_visible("10 units of water rise here, and 10 reach the river.")
 }
+
+test "each number's field gives its limits" {
+  tab = open_game()
+  make_slope(tab, "Mine")
+  expect tab.texts(css(".settings small")) == ["1 to 30", "1 to 99"]
+  expect (tab.attribute("Degrees", "min"), tab.attribute("Degrees", "max"))
+    == (some("1"), some("99"))
+  place_monkey(tab, (3, 1), "Elder", 49)
+  expect tab.texts(css(".settings small")) == ["25 to 48"]
+  expect readout(tab) == "A monkey likes a whole number of degrees, from 25° to 48°."
+}

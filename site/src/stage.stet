@@ -18,7 +18,7 @@ import ./scene/plan { paint_aim, paint_held, paint_plan }
 import ./scene/weather { paint_lanterns, paint_snowfall, paint_steam }
 import ./showing
 import ./troop
-import ./words { describe_spot, tool_hint }
+import ./words { describe_spot }
 import ./workbench
 
 fn keep_backdrop_painted(element: HTMLCanvasElement) {
@@ -145,7 +145,7 @@ pub view Readout() {
     } else if game.is_shaping {
       {workbench.tool.hint}
     } else {
-      {tool_hint(chisel.tool)}
+      {chisel.tool.hint}
     }
   </p>
 }

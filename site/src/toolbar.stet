@@ -4,7 +4,6 @@ import ./game
 import ./hand
 import ./rules/stroke { Tool }
 import ./showing
-import ./words { tool_label }
 import ./workbench { ShapeTool }
 
 table tool_drawing(tool: Tool) -> Literal {
@@ -59,7 +58,7 @@ pub view Toolbar() {
     } else {
       for tool in Tool.all {
         <ToolButton
-          label={tool_label(tool)}
+          label={tool.label}
           drawing={tool_drawing(tool)}
           aria-pressed={chisel.tool == tool}
           on.click={choose_carving_tool(tool)}

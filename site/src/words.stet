@@ -4,7 +4,6 @@ import ./rules/monkey { Kind }
 import ./rules/outcome { Guest, Outcome, is_scalding }
 import ./rules/progress { Standing }
 import ./rules/slope { Slope }
-import ./rules/stroke { Tool }
 import ./rules/water { Temperature }
 
 pub fn degrees(temperature: Temperature) -> Text {
@@ -16,20 +15,6 @@ pub fn degrees(temperature: Temperature) -> Text {
 }
 
 expect degrees(420) == "42°" and degrees(5) == "0.5°"
-
-pub table tool_label(tool: Tool) -> Str {
-  :pool     => "Pool"
-  :spillway => "Spillway"
-  :fall     => "Fall"
-  :fill     => "Fill in"
-}
-
-pub table tool_hint(tool: Tool) -> Str {
-  :pool     => "Click the slope to carve a pool, or drag along a ledge for a broad bath."
-  :spillway => "Drag down to the left or right. A spillway leads water aside, and loses no heat."
-  :fall     => "Click a ledge to drop its water straight down. The spray takes 12% of its heat."
-  :fill     => "Click a carving to fill it in, or drag across several."
-}
 
 // What's at the spot that's being pointed at.
 pub fn describe_spot(spot: Spot, slope: Slope, outcome: Outcome) -> Text {

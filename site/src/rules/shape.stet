@@ -9,6 +9,19 @@ import ./slope { Slope }
 pub const most_springs = 6
 pub const most_monkeys = 12
 
+// Both ends are allowed.
+pub data Limits { lowest: Int, highest: Int }
+
+fn Limits.has(self, number: Int) -> Bool { @lowest <= number <= @highest }
+
+fn Limits.has_whole_degrees(self, tenths: Int) -> Bool { tenths % 10 == 0 and @has(tenths / 10) }
+
+fn Limits.in_words(self, unit: Str) -> Text { "from {@lowest}{unit} to {@highest}{unit}" }
+
+pub const spring_units = Limits { lowest: 1, highest: 30 }
+pub const spring_degrees = Limits { lowest: 1, highest: 99 }
+pub const liked_degrees = Limits { lowest: 25, highest: 48 }
+
 // The last slope has the whole troop, so it has a name for each monkey that there's room for.
 pub const namesakes: List<Monkey> = slopes[slopes.size - 1].troop
 
@@ -68,12 +81,12 @@ pub proof fn mirrors_back(shape: Shape, carvings: [Carving]) {
 
 // What's wrong with a shape, or with a change to one.
 pub table Flaw     | reason: Str {
-  too_many_springs | "A slope can have only 6 springs."
-  too_many_monkeys | "A slope can have only 12 monkeys."
+  too_many_springs | "A slope can have only {most_springs} springs."
+  too_many_monkeys | "A slope can have only {most_monkeys} monkeys."
   spot_taken       | "There's something on that spot already."
-  spring_units     | "A spring gives a whole number of units, from 1 to 30."
-  spring_degrees   | "A spring is a whole number of degrees, from 1° to 99°."
-  favorite         | "A monkey likes a whole number of degrees, from 25° to 48°."
+  spring_units     | "A spring gives a whole number of units, {spring_units.in_words("")}."
+  spring_degrees   | "A spring is a whole number of degrees, {spring_degrees.in_words("°")}."
+  favorite         | "A monkey likes a whole number of degrees, {liked_degrees.in_words("°")}."
   name             | "Each monkey needs a name of its own."
   no_child         | "A mother needs a youngster that has no mother."
   has_mother       | "While it has a mother, a child can't be removed or change rank."
@@ -87,12 +100,15 @@ pub fn Shape.flaw(self) -> Flaw? {
   if @springs.size > most_springs { return :too_many_springs }
   if @monkeys.size > most_monkeys { return :too_many_monkeys }
   if has_repeat(@spots()) { return :spot_taken }
-  if not @springs.all(spring => 1 <= spring.water.units <= 30) { return :spring_units }
-  if not @springs.all(spring => is_whole(spring.water.temperature, 1, 99)) {
+  if not @springs.all(spring => spring_units.has(spring.water.units)) { return :spring_units }
+  if not @springs.all(spring => spring_degrees.has_whole_degrees(spring.water.temperature)) {
     return :spring_degrees
   }
 
-  if not @monkeys.all(monkey => is_whole(monkey.favorite, 25, 48)) { return :favorite }
+  if not @monkeys.all(monkey => liked_degrees.has_whole_degrees(monkey.favorite)) {
+    return :favorite
+  }
+
   if has_repeat(@monkeys.map(monkey => monkey.name)) { return :name }
   if not @monkeys.all(monkey => namesakes.any(it => it.name == monkey.name)) { return :name }
   if not @monkeys.all(monkey => @has_own_child(monkey)) { return :no_child }
@@ -101,10 +117,6 @@ pub fn Shape.flaw(self) -> Flaw? {
 
 pub fn Shape.spots(self) -> List<Spot> {
   @springs.map(spring => spring.spot) + @monkeys.map(monkey => monkey.home) + @crags
-}
-
-fn is_whole(tenths: Int, lowest: Int, highest: Int) -> Bool {
-  tenths % 10 == 0 and lowest <= tenths / 10 <= highest
 }
 
 pub fn has_repeat<T: Equal>(items: [T]) -> Bool {

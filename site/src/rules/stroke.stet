@@ -4,7 +4,12 @@ import ./carving { Carving, Cut, has_no_repeats }
 import ./grid { Spot }
 import ./slope { Refusal, Slope }
 
-pub type Tool = pool | spillway | fall | fill
+pub table Tool | label: Str | hint: Str {
+  pool         | "Pool"     | "Click the slope to carve a pool, or drag along a ledge for a broad bath."
+  spillway     | "Spillway" | "Drag down to the left or right. A spillway leads water aside, and loses no heat."
+  fall         | "Fall"     | "Click a ledge to drop its water straight down. The spray takes 12% of its heat."
+  fill         | "Fill in"  | "Click a carving to fill it in, or drag across several."
+}
 
 // A spillway heads toward whichever half of the spot is aimed at.
 pub type Side = left | right
