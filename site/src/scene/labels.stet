@@ -1,5 +1,6 @@
 // The figures that are written on the picture.
 import browser
+import ../rules/basin { Basin }
 import ../rules/flow { Spring }
 import ../rules/outcome { Outcome }
 import ../rules/seating { Bath }
@@ -21,8 +22,14 @@ fn Label.patch(self) -> Patch {
   Patch { middle: @at, across: (letters / 2.0 + 0.45) * @height, down: 0.75 * @height }
 }
 
-// The labels so far, and what else the next one should keep off.
-data Sheet { camera: Camera, faces: List<Patch>, thoughts: List<Patch>, labels: List<Label> = [] }
+// What the next label should keep off. `taken` is the labels so far. `size` scales the lettering.
+data Sheet {
+  camera: Camera,
+  size: F64,
+  faces: List<Patch>,
+  thoughts: List<Patch>,
+  taken: List<Patch> = [],
+}
 
 const no_faults = (false, 0, 0)
 
@@ -38,11 +45,10 @@ fn Sheet.faults(self, patch: Patch, taken: [Patch]) -> (Bool, Int, Int) {
 
 // Puts a label at the nearest of its places where it hides nothing, or failing that just a thought.
 // If there's no such place it shrinks, and in the end takes the place where it hides least.
-fn Sheet.add(edit self, usual: Label, places_for: fn(Patch) -> List<Point>) {
-  taken = @labels.map(Label.patch)
+fn Sheet.fit(self, usual: Label, taken: [Patch], places_for: fn(Patch) -> List<Point>) -> Label {
   here = usual.patch()
   if @faults(here, taken) == no_faults and not @thoughts.any(thought => thought.overlaps(here)) {
-    return @labels.push(usual)
+    return usual
   }
 
   var label = copy usual
@@ -59,53 +65,97 @@ fn Sheet.add(edit self, usual: Label, places_for: fn(Patch) -> List<Point>) {
     if @faults(label.patch(), taken) == no_faults { break }
   }
 
-  @labels.push(label)
+  label
+}
+
+fn Sheet.add(edit self, usual: Label, places_for: fn(Patch) -> List<Point>) -> Label {
+  label = @fit(usual, @taken, places_for)
+  @taken.push(label.patch())
+  label
 }
 
 // Words shrink less than the picture does, so that they can still be read on a phone.
 pub fn lettering(camera: Camera) -> F64 { max(0.68 / camera.scale(), 1.0) }
 
 // They make way for where the monkeys will settle, so they stay put while the monkeys walk there.
+//
+// Each keeps off those that were placed before it, so the order matters. Springs go first, so that
+// theirs seldom move as the player carves. Baths go last, since theirs have the most places to go.
+// They're listed in the same order, which paints a bath's on top if any still overlap.
 pub fn labels_for(camera: Camera, springs: [Spring], outcome: Outcome) -> List<Label> {
-  size = lettering(camera)
-  guests = outcome.guests
-  var sheet = Sheet { camera, faces: guests.map(face_of), thoughts: guests.filter_map(thought_of) }
-  for spring in springs {
-    label = spring_label(spring, size)
-    sheet.add(label, _ => places_along(label.at, center(spring.spot)))
+  var sheet = Sheet {
+    camera,
+    size: lettering(camera),
+    faces: outcome.guests.map(face_of),
+    thoughts: outcome.guests.filter_map(thought_of),
   }
 
-  // Where channels divide the water, each one shows its share.
-  forks = outcome.flow.basins.filter(basin => basin.streams.size > 1)
+  at_springs = sheet.label_springs(springs)
+  at_forks = sheet.label_forks(outcome.flow.basins)
+  at_baths = sheet.label_baths(outcome.baths)
+  sheet.spread_out(springs, at_springs, at_forks + at_baths) + at_forks + at_baths
+}
+
+fn Sheet.label_springs(edit self, springs: [Spring]) -> List<Label> {
+  var labels = List<Label>()
+  for spring in springs {
+    usual = @spring_label(spring)
+    labels.push(@add(usual, _ => places_along(usual.at, center(spring.spot))))
+  }
+
+  labels
+}
+
+// Where channels divide the water, each one shows its share.
+fn Sheet.label_forks(edit self, basins: [Basin]) -> List<Label> {
+  var labels = List<Label>()
+  forks = basins.filter(basin => basin.streams.size > 1)
   for stream in forks.flat_map(basin => basin.streams) {
     outlet = stream.outlet
     if outlet.course == :trickle { continue }
     (top, foot) = (center(outlet.from), place(outlet.from.level + 1, outlet.to))
-    label = Label { at: top.toward(foot, 0.44), words: "{stream.water.units}", height: 11.0 * size }
-    sheet.add(label, _ => places_along(top, foot))
+    usual = Label {
+      at: top.toward(foot, 0.44),
+      words: "{stream.water.units}",
+      height: 11.0 * @size,
+    }
+
+    labels.push(@add(usual, _ => places_along(top, foot)))
   }
 
-  for bath in outcome.baths {
-    at = place(bath.span.level, bath.span.first).moved(-36, 27)
-    label = Label { at, words: degrees(bath.temperature), height: 14.0 * size }
-    sheet.add(label, room => places_at_bath(bath, outcome.baths, room.across))
-  }
-
-  // A player can crowd springs together. One whose label is still in the way looks further afield.
-  for at, spring in springs {
-    patch = sheet.labels[at].patch()
-    if sheet.labels.count(other => other.patch().overlaps(patch)) == 1 { continue }
-    _ = sheet.labels.remove(at)
-    sheet.add(spring_label(spring, size), _ => places_around(center(spring.spot)))
-    sheet.labels.insert(at, sheet.labels.pop() else panic("it was just added"))
-  }
-
-  sheet.labels
+  labels
 }
 
-fn spring_label(spring: Spring, size: F64) -> Label {
+fn Sheet.label_baths(edit self, baths: [Bath]) -> List<Label> {
+  var labels = List<Label>()
+  for bath in baths {
+    at = place(bath.span.level, bath.span.first).moved(-36, 27)
+    usual = Label { at, words: degrees(bath.temperature), height: 14.0 * @size }
+    labels.push(@add(usual, room => places_at_bath(bath, baths, room.across)))
+  }
+
+  labels
+}
+
+// A player can crowd springs together. Once the rest are placed, a spring whose label is still in
+// the way looks further afield. `first_tries` has a label for each spring.
+fn Sheet.spread_out(self, springs: [Spring], first_tries: [Label], rest: [Label]) -> List<Label> {
+  var labels: List<Label> = first_tries
+  fixed = rest.map(Label.patch)
+  for at, spring in springs {
+    var others = labels.map(Label.patch) + fixed
+    own = others.remove(at)
+    if others.any(other => other.overlaps(own)) {
+      labels[at] = @fit(@spring_label(spring), others, _ => places_around(center(spring.spot)))
+    }
+  }
+
+  labels
+}
+
+fn Sheet.spring_label(self, spring: Spring) -> Label {
   words = "{spring.water.units} × {degrees(spring.water.temperature)}"
-  Label { at: center(spring.spot).moved(0, -52), words, height: 14.0 * size }
+  Label { at: center(spring.spot).moved(0, -52), words, height: 14.0 * @size }
 }
 
 fn places_around(spring: Point) -> List<Point> {
