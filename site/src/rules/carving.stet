@@ -3,11 +3,11 @@ import json { Json }
 import ./grid { Spot }
 
 // A spillway leads one level down and one column across, and a fall leads straight down.
-pub table Cut    | across: Int | label: Str {
-  pool           | 0           | "pool"
-  left_spillway  | -1          | "spillway to the left"
-  fall           | 0           | "fall"
-  right_spillway | 1           | "spillway to the right"
+pub table Cut    | across: Int {
+  pool           | 0
+  left_spillway  | -1
+  fall           | 0
+  right_spillway | 1
 }
 
 pub Cut is Json
@@ -31,9 +31,3 @@ pub fn Carving.mirrored(self) -> Carving {
 }
 
 pub fn has_pool(carvings: [Carving], spot: Spot) -> Bool { carvings.has(Carving(spot, :pool)) }
-
-pub spec fn has_no_repeats(carvings: [Carving]) -> Bool {
-  every later in 0..carvings.size {
-    every earlier in 0..later { carvings[earlier] != carvings[later] }
-  }
-}

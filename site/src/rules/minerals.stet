@@ -17,7 +17,7 @@ pub table Mineral | label: Str | from: Temperature | color: Literal {
 
 pub Mineral is Json
 
-pub fn mineral_at(temperature: Temperature) -> Mineral {
+fn mineral_at(temperature: Temperature) -> Mineral {
   claim result.from <= temperature
   claim every other: Mineral { other.from > temperature or other.from <= result.from }
 

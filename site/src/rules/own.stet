@@ -1,9 +1,10 @@
 // A slope that the player has made, or has been sent.
 import json { Json }
 import unicode
-import ./carving { Carving, has_no_repeats }
+import ./carving { Carving }
 import ./outcome { Outcome }
-import ./shape { Shape, has_repeat }
+import ./repeats { has_no_repeats, has_repeat }
+import ./shape { Shape }
 import ./slope { Slope }
 
 // None of the eight has a name that starts like this, so it can't be taken for one of theirs.

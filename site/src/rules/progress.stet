@@ -1,9 +1,10 @@
 // What's saved between visits, and how it's read. The parts in progress/ change it.
 import json { Json }
-import ./carving { Carving, has_no_repeats }
+import ./carving { Carving }
 import ./mountain { slopes }
 import ./outcome { Outcome }
 import ./own { Name, OwnId, OwnSlope, solves }
+import ./repeats { has_no_repeats }
 import ./shape { Flaw, mirrors_back, mirrors_safely }
 import ./shaping { Step, after_step }
 import ./slope { Slope }

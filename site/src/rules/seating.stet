@@ -1,5 +1,5 @@
 // Which bath each monkey picks.
-import ./grid { Span, Spot }
+import ./grid { Span }
 import ./paths { Steps }
 import ./water { Temperature }
 

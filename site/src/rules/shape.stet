@@ -2,8 +2,9 @@
 import ./carving { Carving }
 import ./flow { Spring }
 import ./grid { Spot }
-import ./monkey { Monkey, rank }
+import ./monkey { Monkey }
 import ./mountain { slopes }
+import ./repeats { has_no_repeats, has_repeat }
 import ./slope { Slope }
 
 pub const most_springs = 6
@@ -119,16 +120,6 @@ pub fn Shape.spots(self) -> List<Spot> {
   @springs.map(spring => spring.spot) + @monkeys.map(monkey => monkey.home) + @crags
 }
 
-pub fn has_repeat<T: Equal>(items: [T]) -> Bool {
-  claim result == not are_all_different(items)
-
-  for at, item in items {
-    if items[..at].has(item) { return true }
-  }
-
-  false
-}
-
 // It's true of any monkey that isn't a mother.
 fn Shape.has_own_child(self, monkey: Monkey) -> Bool {
   :mother(child) = monkey.kind else return true
@@ -142,12 +133,12 @@ pub spec fn is_lawful(shape: Shape) -> Bool {
   opaque
   shape.springs.size <= 6
     and shape.monkeys.size <= 12
-    and are_all_different(
+    and has_no_repeats(
       shape.springs.map(spring => spring.spot)
         + shape.monkeys.map(monkey => monkey.home)
         + shape.crags
     )
-    and are_all_different(shape.monkeys.map(monkey => monkey.name))
+    and has_no_repeats(shape.monkeys.map(monkey => monkey.name))
     and (every spring in shape.springs { is_lawful_spring(spring) })
     and every monkey in shape.monkeys { is_lawful_monkey(monkey, shape.monkeys) }
 }
@@ -166,10 +157,4 @@ spec fn is_lawful_monkey(monkey: Monkey, troop: [Monkey]) -> Bool {
       (any other in troop { other.name == child and other.kind == :youngster })
         and troop.count(other => other.kind == :mother(child)) == 1
     }
-}
-
-pub spec fn are_all_different<T: Equal>(items: [T]) -> Bool {
-  every later in 0..items.size {
-    every earlier in 0..later { items[earlier] != items[later] }
-  }
 }

@@ -19,7 +19,7 @@ pub fn piece_at(shape: Shape, spot: Spot) -> Piece? {
   if shape.crags.has(spot) { :crag } else { none }
 }
 
-pub fn monkey_at(shape: Shape, spot: Spot) -> Monkey? {
+fn monkey_at(shape: Shape, spot: Spot) -> Monkey? {
   shape.monkeys.first_where(monkey => monkey.home == spot)
 }
 

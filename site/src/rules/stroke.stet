@@ -1,7 +1,8 @@
 // What a click or a drag does to the carvings. It depends only on where the drag began and ended,
 // so a quick hand skips nothing, and a shaky one carves nothing extra.
-import ./carving { Carving, Cut, has_no_repeats }
+import ./carving { Carving, Cut }
 import ./grid { Spot }
+import ./repeats { has_no_repeats }
 import ./slope { Refusal, Slope }
 
 pub table Tool | label: Str | hint: Str {

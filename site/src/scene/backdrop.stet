@@ -4,7 +4,7 @@ import ../rules/grid { level_count }
 import ./brush { Pen, disc, fade, glow, line, outline, oval, placed, polygon, shape }
 import ./layout { Camera, Point, ledge_y, scatter, scene_height, scene_width }
 
-pub const river_y = 822.0
+const river_y = 822.0
 
 pub fn paint_backdrop(pen: Pen, camera: Camera) {
   paint_sky(pen, camera)

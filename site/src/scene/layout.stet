@@ -5,7 +5,7 @@ import ../rules/stroke { Aim }
 pub const scene_width = 1000.0
 pub const scene_height = 900.0
 pub const column_width = 104.0
-pub const level_height = 90.0
+const level_height = 90.0
 
 const middle = scene_width / 2.0
 const top_ledge = 196.0
