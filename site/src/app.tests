@@ -1,5 +1,7 @@
 import test_tabs { css, open_tab, wait }
-import ./helpers { click_at, color_at, drag, moods, open_game, pixel_of }
+import ./helpers {
+  click_at, color_at, drag, make_slope, moods, open_game, pixel_of, readout, share, title,
+}
 import ./rules/carving { Carving }
 import ./rules/grid { Spot }
 import ./rules/mountain { slopes }
@@ -9,6 +11,33 @@ import ./scene/layout { place }
 import ./scene/monkeys { face_of }
 
 with test_tabs
+
+test "First Soak is solved as README.md shows" {
+  tab = open_game()
+  click_at(tab, 4, 4)
+  expect readout(tab) == "Bath: 8 units at 44.9°, 2 of 2 seats taken."
+  expect moods(tab)[0] == "Waiting on the rim. 44.9° is too hot."
+  click_at(tab, 4, 5)
+  expect readout(tab) == "Bath: 8 units at 42.4°, 3 of 4 seats taken."
+  expect tab.is_visible("Everyone is warm. And you did it in par.")
+  tab.click("Next slope")
+  expect title(tab)[0] == "Scald and Snowmelt"
+}
+
+test "a slope is made and shared as README.md shows" {
+  set_time_limit(120s)
+  tab = open_game(frame_rate: 2)
+  make_slope(tab, "Tub")
+  click_at(tab, 0, 4)
+  expect readout(tab) == "Stream: 10 units at 46°."
+  tab.click("Monkey")
+  click_at(tab, 0, 0)
+  expect tab.texts(css(".who")) == ["Goro elder, likes 41°"]
+  tab.click("Carve")
+  click_at(tab, 1, 4)
+  expect moods(tab) == ["Blissful at 42.8°."] and title(tab)[1] == "1 carving, par 1"
+  expect title(open_game(address: share(tab), browser: "friend")) == ["Tub", "0 carvings, par 1"]
+}
 
 test "the backdrop is painted again when the window changes size" {
   tab = open_tab("/")
